@@ -1,0 +1,16 @@
+# Notes
+
+## Open questions about the spec
+- **What is a point's "predicted worst ellipse"?** We take it to be the ellipse that the worst open target would have after a bearing from that point. The other reading is the largest ellipse left among all the targets. Our choice is as good as any by that measure too, but it would count more points as tied.
+- **How large is an ellipse?** We use √(major² + minor²) of its semi-axes, to the millimeter. By area, a sliver many kilometers long could close a target. By the major axis alone, every point would tie for a target's first bearing.
+- **Does a restart count as a disconnect?** We say no, or no assignment would survive one. A team has ten minutes to sign in again and keep its point. The line isn't saved, so idle teams line up in the order that they ask again.
+- **Should a prediction count the bearings that other teams are on their way to take?** We count only those that have been reported, so two teams may be sent to neighboring points.
+
+## Rules that must always hold
+1. Teams are served in the order they became idle.
+2. No point is given to two teams at once.
+3. A team is sent to the free point that most shrinks the worst open target's ellipse, and a tie goes to the lowest point number.
+4. A bearing counts only if it's from the team that's now sent to that point, and is from 0 to 3599 tenths of a degree.
+5. A target closes once its ellipse is small enough, and not before.
+6. A team that disconnects or gives up returns its point to the pool.
+7. Nothing that the server has confirmed is lost in a restart.
