@@ -1,0 +1,7 @@
+// Why a request was refused. The client gets "ERR" and the case's name.
+pub type Refusal =
+  | unknown  // The line isn't a command.
+  | args     // It has the wrong number of arguments.
+  | range    // An argument isn't a whole number in its range.
+  | exists   // That number is already in use.
+  | full     // There's no room for another.
