@@ -1,7 +1,7 @@
 // df-tasking --listen HOST:PORT [--data DIR]
 //
 // Sends direction-finding teams to the observation points where their bearings will help most.
-// README.md describes the protocol.
+// COORDINATORS and TEAMS list who may sign in. README.md describes them, and the protocol.
 import cli
 import net
 import system
@@ -9,6 +9,7 @@ import tasks
 import server/listener
 import server/state_machine
 import ./engine { Engine }
+import ./sign_in { Tokens }
 import ./talk
 
 data Options is cli.Cli {
@@ -20,16 +21,17 @@ fn main() {
   system.private_file_modes()  // so that this machine's other users can't read what it saves
   options = cli.read<Options>("df-tasking")
   folder: Path = options.data?.path() else "data"
-  with Engine = state_machine.new() { engine.run(folder, () => serve(options.listen)) }
+  tokens = Tokens.from_env()
+  with Engine = state_machine.new() { engine.run(folder, () => serve(options.listen, tokens)) }
 }
 
-fn serve(address: net.Address) {
+fn serve(address: net.Address, tokens: Tokens) {
   has_listened = listener.serve(
     address.host,
     address.port,
     talk.options,
     port => Console.line("listening on {address.line_with_port(port)}"),
-    connection => talk.handle_connection(edit connection),
+    connection => talk.handle_connection(edit connection, tokens),
     talk.send_goodbye,
   )
   if not has_listened { tasks.quit(1) }

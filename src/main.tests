@@ -1,15 +1,48 @@
 // These tests run the real main on a simulated network, disk and clock.
-import server/scenarios { power_loss, start, write_bytes }
+import server/scenarios { close, power_loss, start, wait, write_bytes }
 
 with scenarios
 
+fn token_of(name: Str) -> Text { "{name}-0123456789abcdef" }
+
+// Starts the server, and signs a coordinator in on the connection "base".
 fn with_server(scenario: fn()) {
-  scenarios.run(main, settings: ["--listen", "127.0.0.1:8090"], scenario)
+  teams = ["ann", "bob", "cat", "dan"].map(name => "{name}:{token_of(name)}").join(",")
+  coordinators = "COORDINATORS=base:{token_of("base")}"
+  scenarios.run(
+    main,
+    settings: ["--listen", "127.0.0.1:8090", coordinators, "TEAMS={teams}"],
+    () => {
+      connect_base()
+      scenario()
+    },
+  )
+}
+
+// Closes the named connection, whether or not it's open.
+fn hang_up(connection: Str) {
+  _ = write_bytes(connection, "", 1ms)
+  close(connection)
+}
+
+fn connect_base() {
+  hang_up("base")
+  expect send("base", "COORDINATOR {token_of("base")}") == "OK"
+}
+
+// Signs a team in on a new connection that's named after it, and returns the reply.
+fn connect_team(name: Str) -> Text {
+  hang_up(name)
+  send(name, "TEAM {token_of(name)}")
 }
 
 // Sends a request on the named connection, which stays open. Returns what arrives within a second.
 fn send(connection: Str, request: Str) -> Text {
   write_bytes(connection, "{request}\n", 1s).bytes().utf8_lossy().trim_end()
+}
+
+fn receive(connection: Str) -> Text {
+  write_bytes(connection, "", 1s).bytes().utf8_lossy().trim_end()
 }
 
 test "points are listed by number, and survive a power failure" {
@@ -22,15 +55,36 @@ test "points are listed by number, and survive a power failure" {
 
     power_loss()
     start([])
-    expect send("later", "POINTS") == "OK 2\n3 0 10000000 free\n7 100 -200 free"
+    connect_base()
+    expect send("base", "POINTS") == "OK 2\n3 0 10000000 free\n7 100 -200 free"
   })
 }
 
-test "a line that isn't a command closes the connection, and the lines after it aren't run" {
+test "without a token for its role, a connection is closed and its later lines aren't run" {
   with_server(() => {
-    reply = write_bytes("stranger", "HELLO\nPOINT 1 0 0\n", 1s)
-    expect reply.bytes() == "ERR unknown\n"
+    greeting = each("POINTS", "COORDINATOR guess", "COORDINATOR {token_of("ann")}", "TEAM")
+    reply = write_bytes("stranger", "{greeting}\nPOINT 1 0 0\n", 1s)
+    expect reply.bytes() == "ERR token\n"
     expect reply.is_closed()
     expect send("base", "POINTS") == "OK 0"
+  })
+}
+
+test "only a coordinator loads the tasking, and a mistyped command doesn't end a connection" {
+  with_server(() => {
+    expect connect_team("ann") == "OK"
+    expect send("ann", "POINT 1 0 0") == "ERR role"
+    expect send("ann", "PIONTS") == "ERR unknown"
+    expect send("ann", "POINTS") == "OK 0"
+  })
+}
+
+test "a client may be silent for hours once it has signed in, and not before" {
+  with_server(() => {
+    expect connect_team("ann") == "OK"
+    _ = write_bytes("stranger", "", 1s)
+    wait(5h)
+    expect receive("stranger") == "BYE idle"
+    expect send("ann", "POINTS") == "OK 0"
   })
 }

@@ -5,6 +5,20 @@ import ./tasking { PointNumber }
 
 pub type Request = add_point(PointNumber, Place) | list_points
 
+pub type Role = coordinator | team
+
+// The first line of a connection.
+pub data Greeting { role: Role, token: Text }
+
+pub fn parse_greeting(line: [u8]) -> Greeting {
+  text = line.utf8() else fail Refusal.token
+  match text.words().list() {
+    ["COORDINATOR", token] => Greeting { role: :coordinator, token }
+    ["TEAM", token] => Greeting { role: :team, token }
+    else => fail Refusal.token
+  }
+}
+
 pub fn parse(line: [u8]) -> Request {
   text = line.utf8() else fail Refusal.unknown
   match text.words().list() {

@@ -3,5 +3,8 @@ pub type Refusal =
   | unknown  // The line isn't a command.
   | args     // It has the wrong number of arguments.
   | range    // An argument isn't a whole number in its range.
+  | token    // The first line didn't have a valid token.
+  | later    // Too many wrong tokens have come from this address.
+  | role     // That command is for the other role.
   | exists   // That number is already in use.
   | full     // There's no room for another.
