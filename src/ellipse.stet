@@ -1,0 +1,77 @@
+// Error ellipses. Each is kept as the inverse of its covariance matrix, since independent
+// measurements then simply add up.
+import bytes { Bytes }
+import ./geometry { Vector }
+
+// An ellipse is this many standard deviations across each semi-axis, and so holds 95% of a normal
+// distribution in the plane. It's √(-2 ln 0.05).
+const deviations_for_95_percent = 2.447746830680816
+
+pub type Millimeters = Int
+
+// The fields are the entries of that symmetric matrix, in 1/m².
+pub type Ellipse { east_east: F64, east_north: F64, north_north: F64 }
+pub Ellipse is Bytes
+
+pub fn Ellipse.circle(radius: F64) -> Ellipse {
+  weight = (deviations_for_95_percent / radius).powi(2)
+  Ellipse { east_east: weight, east_north: 0.0, north_north: weight }
+}
+
+// Adds a measurement of the position along the unit vector `direction`, with a variance in m².
+pub fn Ellipse.narrowed(self, direction: Vector, variance: F64) -> Ellipse {
+  Ellipse {
+    east_east: @east_east + direction.east * direction.east / variance,
+    east_north: @east_north + direction.east * direction.north / variance,
+    north_north: @north_north + direction.north * direction.north / variance,
+  }
+}
+
+// Multiplies the covariance by `factor`, and so the axes by its square root.
+pub fn Ellipse.inflated(self, factor: F64) -> Ellipse {
+  Ellipse {
+    east_east: @east_east / factor,
+    east_north: @east_north / factor,
+    north_north: @north_north / factor,
+  }
+}
+
+// Multiplies an offset by the inverse of the covariance.
+pub fn Ellipse.weigh(self, offset: Vector) -> Vector {
+  Vector {
+    east: @east_east * offset.east + @east_north * offset.north,
+    north: @east_north * offset.east + @north_north * offset.north,
+  }
+}
+
+// Returns the offset that `weigh` takes to `weighted`.
+pub fn Ellipse.solve(self, weighted: Vector) -> Vector {
+  Vector {
+    east: @north_north * weighted.east - @east_north * weighted.north,
+    north: @east_east * weighted.north - @east_north * weighted.east,
+  } / @determinant()
+}
+
+// The measure by which ellipses are compared, which is √(major² + minor²) of the semi-axes. It's
+// rounded so that mirror images tie, however their floats were rounded.
+pub fn Ellipse.size(self) -> Millimeters {
+  meters = deviations_for_95_percent * ((@east_east + @north_north) / @determinant()).sqrt()
+  (meters * 1000.0).round().to_int()
+    else panic("an ellipse is a circle that was narrowed or inflated")
+}
+
+// The semi-axes are in meters, and the major one's direction is in degrees from north, below 180.
+pub data Axes { major: F64, minor: F64, direction: F64 }
+
+pub fn Ellipse.axes(self) -> Axes {
+  half_difference = (@east_east - @north_north) / 2.0
+  larger = (@east_east + @north_north) / 2.0 + half_difference.hypot(@east_north)
+  smaller = @determinant() / larger
+  Axes {
+    major: deviations_for_95_percent / smaller.sqrt(),
+    minor: deviations_for_95_percent / larger.sqrt(),
+    direction: ((-@east_north).atan2(half_difference) / 2.0).to_degrees().floor_mod(180.0),
+  }
+}
+
+fn Ellipse.determinant(self) -> F64 { @east_east * @north_north - @east_north * @east_north }
