@@ -1,0 +1,103 @@
+import math { tau }
+import random
+
+const valley = Search { center: Place { east: 0, north: 0 }, radius: 5000, bearing_error: 30 }
+
+fn sighting(east: geometry.Coordinate, north: geometry.Coordinate, bearing: Bearing) -> Sighting {
+  Sighting { from: Place { east, north }, bearing }
+}
+
+fn Fix.is_within(self, meters: F64, east: F64, north: F64) -> Bool {
+  (@position - Vector { east, north }).length() <= meters
+}
+
+test "with no bearings, the fix is the search circle" {
+  fix = triangulate(valley, [])
+  expect fix.is_within(0.0, 0.0, 0.0)
+  expect fix.error_ellipse().size() == 7_071_068
+}
+
+test "two bearings at right angles give their crossing, and axes in proportion to their ranges" {
+  fix = triangulate(valley, [sighting(600, -200, 0), sighting(-1400, 800, 900)])
+  expect fix.is_within(3.0, 600.0, 800.0)
+
+  // By hand, 2.448 × √((range × 3°)² + 10²) is 257.5 m from 2 km, and 130.5 m from 1 km.
+  axes = fix.error_ellipse().axes()
+  expect axes.major.is_near(257.5, 1.0) and axes.minor.is_near(130.5, 1.0)
+}
+
+test "bearings either side of north agree" {
+  fix = triangulate(valley, [
+    sighting(0, -1000, 3599),
+    sighting(0, -1000, 1),
+    sighting(900, 0, 2700),
+  ])
+  expect fix.is_within(0.1, 0.0, 0.0)
+}
+
+test "bearings along one line leave the range as unknown as it was" {
+  fix = triangulate(valley, [sighting(0, -1000, 0), sighting(0, -2000, 0), sighting(0, 900, 1800)])
+  expect fix.error_ellipse().axes().major.is_near(5000.0, 0.01)
+}
+
+test "a bearing that's read off the wrong end of the antenna leaves a large ellipse" {
+  good = [sighting(600, -200, 0), sighting(-1400, 800, 900)]
+  expect triangulate(valley, good + [sighting(1600, 1800, 2250)]).error_ellipse().size() < 300_000
+  expect triangulate(valley, good + [sighting(1600, 1800, 450)]).error_ellipse().size() > 1_000_000
+}
+
+test "a target is found when the search's center is behind the teams" {
+  fix = triangulate(valley, [sighting(-1000, 1000, 450), sighting(1000, 1000, 3150)])
+  expect fix.is_within(10.0, 0.0, 2000.0)
+}
+
+test "a prediction comes true if the bearing points at the fix" {
+  first = [sighting(0, -1000, 0)]
+  next = each(sighting(2000, 0, 2700), sighting(-700, -700, 450), sighting(0, 3000, 1800))
+  predicted = triangulate(valley, first).size_after_bearing(valley, next.from)
+  expect predicted == triangulate(valley, first + [next]).error_ellipse().size()
+}
+
+test "whatever the bearings are, there's a fix, and no prediction is worse than it" (
+  search: Search,
+  sightings: List<Sighting>,
+  from: Place,
+) {
+  fix = triangulate(search, sightings)
+  expect fix.position.length() < 1e12 and fix.error_ellipse().axes().major < 1e12
+  expect 0 <= fix.size_after_bearing(search, from) <= fix.error_ellipse().size()
+}
+
+test "the thinnest ellipse that the limits allow keeps its length" {
+  search = Search { ..valley, radius: 100_000, bearing_error: 1 }
+  fix = triangulate(search, List.filled(10_000, sighting(-1, -1, 450)))
+  expect fix.error_ellipse().axes().major.is_near(100_000.0, 1000.0)
+}
+
+fn normal(edit rng: random.Rng) -> F64 {
+  (-2.0 * (1.0 - rng.float()).ln()).sqrt() * (tau * rng.float()).cos()
+}
+
+test "the target is inside its ellipse about 19 times in 20, or 9 in 10 from two bearings" {
+  var rng = random.new(1), inside = 0
+  count = each(2, 3, 8)
+  for _ in 0..1000 {
+    truth = Vector { east: normal(edit rng), north: normal(edit rng) } * 2043.0  // 5000 / 2.448
+    var sightings = List<Sighting>()
+    for _ in 0..count {
+      from = Place { east: rng.below(10_000) - 5000, north: rng.below(10_000) - 5000 }
+      offset = truth - from.vector()
+      tenths = offset.east.atan2(offset.north).to_degrees() * 10.0 + 30.0 * normal(edit rng)
+      bearing = (tenths.round().to_int() else panic("an angle is finite")).floor_mod(3600)
+      sightings.push(Sighting { from, bearing })
+    }
+
+    fix = triangulate(valley, sightings)
+    miss = truth - fix.position
+    if fix.error_ellipse().weigh(miss).dot(miss) <= 5.991 { inside += 1 }  // χ² at 95%
+  }
+
+  // An ellipse takes each bearing's range from the fix. Two bearings at a shallow angle can cross
+  // much nearer to a team than the target is, and then it's too small.
+  expect if count == 2 { 900 <= inside <= 980 } else { 930 <= inside <= 980 }
+}
