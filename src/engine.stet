@@ -3,15 +3,16 @@
 import bytes { Bytes }
 import error
 import server/state_machine
-import ./geometry { Place }
+import ./geometry { Place, PointNumber }
 import ./refusal { Refusal }
 import ./report
-import ./tasking { PointNumber, Tasking }
+import ./tasking { TargetNumber, Tasking }
+import ./triangulation { Radius, Search }
 
-pub type Command = add_point(PointNumber, Place)
+pub type Command = add_point(PointNumber, Place) | add_target(TargetNumber, Search, goal: Radius)
 pub Command is Bytes
 
-pub type Query = points
+pub type Query = points | targets
 
 // Commands and queries are both answered with the text of their reply.
 pub shared port Engine = state_machine.Machine<Tasking, Command, Query, Text, Refusal, Text>
@@ -31,11 +32,16 @@ fn apply(edit tasking: Tasking, command: Command) -> Text {
       tasking.add_point(number, place)
       "OK"
     }
+    :add_target(number, search, goal) => {
+      tasking.add_target(number, search, goal)
+      "OK {report.target(tasking, number)}"
+    }
   }
 }
 
 fn answer(tasking: Tasking, query: Query) -> Text {
   match query {
     :points => report.points(tasking)
+    :targets => report.targets(tasking)
   }
 }

@@ -5,6 +5,8 @@ const max_coordinate = 10_000_000  // This is enough for any UTM easting or nort
 
 pub type Coordinate = Int where -max_coordinate <= it <= max_coordinate
 
+pub type PointNumber = Int where 0 <= it
+
 // A place as people give it, in whole meters.
 pub data Place { east: Coordinate, north: Coordinate }
 pub Place is Bytes

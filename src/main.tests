@@ -60,6 +60,22 @@ test "points are listed by number, and survive a power failure" {
   })
 }
 
+test "a target starts as its search circle, and survives a power failure" {
+  with_server(() => {
+    circle = "4 open at 10 -20 size 1415 goal 50 axes 1000 1000 toward 0 bearings 0"
+    expect send("base", "TARGET 4 10 -20 1000 30 50") == "OK {circle}"
+    expect send("base", "TARGET 4 0 0 1000 30 50") == "ERR exists"
+    for bad in ["0 30 50", "100001 30 50", "1000 0 50", "1000 451 50", "1000 30 0", "1000 2.5 50"] {
+      expect send("base", "TARGET 5 0 0 {bad}") == "ERR range"
+    }
+
+    power_loss()
+    start([])
+    connect_base()
+    expect send("base", "TARGETS") == "OK 1\n{circle}"
+  })
+}
+
 test "without a token for its role, a connection is closed and its later lines aren't run" {
   with_server(() => {
     greeting = each("POINTS", "COORDINATOR guess", "COORDINATOR {token_of("ann")}", "TEAM")
@@ -74,6 +90,7 @@ test "only a coordinator loads the tasking, and a mistyped command doesn't end a
   with_server(() => {
     expect connect_team("ann") == "OK"
     expect send("ann", "POINT 1 0 0") == "ERR role"
+    expect send("ann", "TARGET 1 0 0 1000 30 50") == "ERR role"
     expect send("ann", "PIONTS") == "ERR unknown"
     expect send("ann", "POINTS") == "OK 0"
   })

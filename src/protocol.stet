@@ -1,9 +1,14 @@
 // Parses a line into a request. Each number's range is checked here, as it comes in.
-import ./geometry { Coordinate, Place }
+import ./geometry { Coordinate, Place, PointNumber }
 import ./refusal { Refusal }
-import ./tasking { PointNumber }
+import ./tasking { TargetNumber }
+import ./triangulation { BearingError, Radius, Search }
 
-pub type Request = add_point(PointNumber, Place) | list_points
+pub type Request =
+  | add_point(PointNumber, Place)
+  | add_target(TargetNumber, Search, goal: Radius)
+  | list_points
+  | list_targets
 
 pub type Role = coordinator | team
 
@@ -23,8 +28,18 @@ pub fn parse(line: [u8]) -> Request {
   text = line.utf8() else fail Refusal.unknown
   match text.words().list() {
     ["POINT", point, east, north] => :add_point(parse_point(point), parse_place(east, north))
+    ["TARGET", target, east, north, radius, bearing_error, goal] => {
+      search = Search {
+        center: parse_place(east, north),
+        radius: parse_radius(radius),
+        bearing_error: BearingError.of(parse_int(bearing_error)) else fail Refusal.range,
+      }
+
+      :add_target(parse_target(target), search, parse_radius(goal))
+    }
     ["POINTS"] => :list_points
-    ["POINT" | "POINTS", ..] => fail Refusal.args
+    ["TARGETS"] => :list_targets
+    ["POINT" | "TARGET" | "POINTS" | "TARGETS", ..] => fail Refusal.args
     else => fail Refusal.unknown
   }
 }
@@ -32,6 +47,12 @@ pub fn parse(line: [u8]) -> Request {
 fn parse_int(word: Str) -> Int { word.to_int() else fail Refusal.range }
 
 fn parse_point(word: Str) -> PointNumber { PointNumber.of(parse_int(word)) else fail Refusal.range }
+
+fn parse_target(word: Str) -> TargetNumber {
+  TargetNumber.of(parse_int(word)) else fail Refusal.range
+}
+
+fn parse_radius(word: Str) -> Radius { Radius.of(parse_int(word)) else fail Refusal.range }
 
 fn parse_place(east: Str, north: Str) -> Place {
   Place {

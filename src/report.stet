@@ -1,5 +1,5 @@
 // Words the replies that describe the tasking.
-import ./tasking { Tasking }
+import ./tasking { TargetNumber, Tasking }
 
 pub fn points(tasking: Tasking) -> Text {
   listing(tasking.points.keys().sorted().map(number => {
@@ -7,5 +7,25 @@ pub fn points(tasking: Tasking) -> Text {
     "{number} {place.east} {place.north} free"
   }))
 }
+
+pub fn targets(tasking: Tasking) -> Text {
+  listing(tasking.targets.keys().sorted().map(number => target(tasking, number)))
+}
+
+pub fn target(tasking: Tasking, number: TargetNumber) -> Text {
+  found = tasking.targets[number]
+  position = found.fix.position
+  axes = found.fix.error_ellipse().axes()
+
+  // The size is rounded up, so that it shows as within the goal exactly when it is.
+  [
+    "{number} {found.status().name} at {whole(position.east)} {whole(position.north)}",
+    "size {found.size.ceil_div(1000)} goal {found.goal}",
+    "axes {whole(axes.major)} {whole(axes.minor)} toward {whole(axes.direction * 10.0) % 1800}",
+    "bearings {found.sightings.size}",
+  ].join(" ")
+}
+
+fn whole(value: F64) -> Int { value.round().to_int() else panic("a fix is finite") }
 
 fn listing(lines: List<Text>) -> Text { (["OK {lines.size}"] + lines).join("\n") }

@@ -50,8 +50,11 @@ pub fn handle_connection(edit connection: listener.Connection, tokens: Tokens) {
 fn respond(role: Role, request: Request) -> Text {
   match (role, request) {
     (_, :list_points) => engine.look_up(:points)
+    (_, :list_targets) => engine.look_up(:targets)
     (:coordinator, :add_point(number, place)) => engine.execute(:add_point(number, place))
-    (:team, :add_point(_, _)) => fail Refusal.role
+    (:coordinator, :add_target(number, search, goal)) =>
+      engine.execute(:add_target(number, search, goal))
+    (:team, :add_point(_, _) | :add_target(_, _, _)) => fail Refusal.role
   }
 }
 
