@@ -10,14 +10,29 @@ const max_targets = 1_000
 
 pub type TargetNumber = Int where 0 <= it
 
+// Where a team has been sent, and the target that it was sent there for.
+pub data Assignment { point: PointNumber, target: TargetNumber }
+
 pub type Tasking {
   pub readonly points: Map<PointNumber, Place> = Map(),
   pub readonly targets: Map<TargetNumber, Target> = Map(),
+  pub readonly assignments: Map<Text, Assignment> = Map(),  // These are by the team's name.
 }
+  claim every _, assignment in @assignments { @points.has(assignment.point) }
+
+  // No point is given to two teams at once.
+  // allow(slow-guard): there's at most one assignment for each team in TEAMS.
+  claim every team, assignment in @assignments {
+    every other_team, other in @assignments {
+      team == other_team or assignment.point != other.point
+    }
+  }
 
 pub Tasking is Bytes
 
 pub fn Tasking.new() -> Tasking { Tasking {} }
+
+// ## Loading
 
 pub fn Tasking.add_point(edit self, number: PointNumber, place: Place) {
   if @points.has(number) { fail Refusal.exists }
@@ -29,4 +44,106 @@ pub fn Tasking.add_target(edit self, number: TargetNumber, search: Search, goal:
   if @targets.has(number) { fail Refusal.exists }
   if @targets.size >= max_targets { fail Refusal.full }
   @targets[number] = Target(search, goal)
+}
+
+// ## Choosing a point
+
+spec fn Tasking.is_free(self, point: PointNumber) -> Bool {
+  @points.has(point) and every _, assignment in @assignments { assignment.point != point }
+}
+
+spec fn Tasking.has_free_point(self) -> Bool {
+  any point, _ in @points { @is_free(point) }
+}
+
+spec fn Tasking.has_open_target(self) -> Bool {
+  any _, target in @targets { target.status() is :open }
+}
+
+// It's open, and every other open target has a smaller ellipse, or the same and a higher number.
+spec fn Tasking.is_worst(self, number: TargetNumber) -> Bool {
+  @targets.get(number) is some(worst)
+    and worst.status() is :open
+    and every other_number, other in @targets {
+      if other.status() is :open {
+        other.size < worst.size or (other.size == worst.size and number <= other_number)
+      }
+    }
+}
+
+// It's free, and every other free point would leave a larger ellipse, or the same and has a higher
+// number.
+spec fn Tasking.is_best(self, point: PointNumber, target: Target) -> Bool {
+  @is_free(point) and every other, place in @points {
+    size = target.predicted_size(point, @points[point])
+    other_size = target.predicted_size(other, place)
+    if @is_free(other) { size < other_size or (size == other_size and point <= other) }
+  }
+}
+
+fn Tasking.worst_target(self) -> TargetNumber? {
+  claim (result is not none) == @has_open_target()
+  claim if result is some(number) { @is_worst(number) }
+
+  open = @targets.keys().filter(number => @targets[number].status() is :open)
+  open.min_by(number => (-@targets[number].size, number))
+}
+
+fn Tasking.free_points(self) -> List<PointNumber> {
+  claim every point in result { @is_free(point) }
+  claim every point, _ in @points {
+    if @is_free(point) { result.has(point) }
+  }
+
+  held = Set.of(@assignments.values().map(assignment => assignment.point))
+  @points.keys().filter(point => not held.has(point))
+}
+
+fn Tasking.best_point(self, target: Target) -> PointNumber? {
+  claim (result is not none) == @has_free_point()
+  claim if result is some(point) { @is_best(point, target) }
+
+  @free_points().min_by(point => (target.predicted_size(point, @points[point]), point))
+}
+
+// Whether a team that asked now would be sent somewhere.
+pub fn Tasking.has_work(self) -> Bool {
+  claim result == (@has_open_target() and @has_free_point())
+
+  @worst_target() is not none and not @free_points().is_empty()
+}
+
+// ## Sending teams out
+
+spec fn Tasking.differs_only_for(self, before: Tasking, team: Str) -> Bool {
+  identical(@points, before.points) and identical(@targets, before.targets) and every other: Text {
+    other == team or @assignments.get(other) == before.assignments.get(other)
+  }
+}
+
+// Sends a team to the best free point, if there's work for it.
+pub fn Tasking.assign(edit self, team: Str) -> Assignment? {
+  claim (result is not none) == (old @has_open_target() and old @has_free_point())
+  claim if result is some(chosen) {
+    (old self).is_worst(chosen.target)
+      and (old self).is_best(chosen.point, (old @targets)[chosen.target])
+      and @assignments.get(team) == chosen
+  }
+
+  claim if result is none { identical(self, old self) }
+  claim @differs_only_for(old self, team)
+
+  target = try @worst_target()
+  assignment = Assignment { point: try @best_point(@targets[target]), target }
+  @assignments[team] = assignment
+  assignment
+}
+
+// Returns the team's point to the pool, if it has one.
+pub fn Tasking.release(edit self, team: Str) {
+  claim not @assignments.has(team)
+  claim if (old @assignments).get(team) is some(held) { @is_free(held.point) }
+  claim @differs_only_for(old self, team)
+
+  @assignments.swap_remove(team)
 }
