@@ -9,13 +9,19 @@ import ./report
 import ./tasking { TargetNumber, Tasking }
 import ./triangulation { Radius, Search }
 
-pub type Command = add_point(PointNumber, Place) | add_target(TargetNumber, Search, goal: Radius)
+pub type Command =
+  | add_point(PointNumber, Place)
+  | add_target(TargetNumber, Search, goal: Radius)
+  | team(name: Text, TeamCommand)
+
+pub type TeamCommand = assign | release
 pub Command is Bytes
 
-pub type Query = points | targets
+type Query = points | targets | has_work
+type QueryResult = listing(Text) | has_work(Bool)
 
-// Commands and queries are both answered with the text of their reply.
-pub shared port Engine = state_machine.Machine<Tasking, Command, Query, Text, Refusal, Text>
+// A command is answered with the text of its reply.
+pub shared port Engine = state_machine.Machine<Tasking, Command, Query, Text, Refusal, QueryResult>
 
 // Loads what's saved in `folder`, and runs the engine for as long as `serve` runs.
 pub fn run(folder: Path, serve: concurrent fn() fails error.Error) {
@@ -24,7 +30,16 @@ pub fn run(folder: Path, serve: concurrent fn() fails error.Error) {
 
 pub fn execute(command: Command) -> Text { state_machine.execute(Engine, command) }
 
-pub fn look_up(query: Query) -> Text { state_machine.look_up(Engine, query) }
+pub fn list_points() -> Text { listing(:points) }
+
+pub fn list_targets() -> Text { listing(:targets) }
+
+fn listing(query: Query) -> Text {
+  :listing(text) = state_machine.look_up(Engine, query) else panic("a listing was asked for")
+  text
+}
+
+pub fn has_work() -> Bool { state_machine.look_up(Engine, :has_work) is :has_work(true) }
 
 fn apply(edit tasking: Tasking, command: Command) -> Text {
   match command {
@@ -36,12 +51,27 @@ fn apply(edit tasking: Tasking, command: Command) -> Text {
       tasking.add_target(number, search, goal)
       "OK {report.target(tasking, number)}"
     }
+    :team(name, team_command) => apply_for_team(edit tasking, name, team_command)
   }
 }
 
-fn answer(tasking: Tasking, query: Query) -> Text {
+fn apply_for_team(edit tasking: Tasking, team: Str, command: TeamCommand) -> Text {
+  match command {
+    :assign => {
+      assignment = tasking.assign(team) else fail Refusal.no_work
+      report.orders(tasking, assignment)
+    }
+    :release => {
+      tasking.release(team)
+      "OK"
+    }
+  }
+}
+
+fn answer(tasking: Tasking, query: Query) -> QueryResult {
   match query {
-    :points => report.points(tasking)
-    :targets => report.targets(tasking)
+    :points => :listing(report.points(tasking))
+    :targets => :listing(report.targets(tasking))
+    :has_work => :has_work(tasking.has_work())
   }
 }

@@ -9,6 +9,7 @@ import tasks
 import server/listener
 import server/state_machine
 import ./engine { Engine }
+import ./line { Line }
 import ./sign_in { Tokens }
 import ./talk
 
@@ -22,7 +23,9 @@ fn main() {
   options = cli.read<Options>("df-tasking")
   folder: Path = options.data?.path() else "data"
   tokens = Tokens.from_env()
-  with Engine = state_machine.new() { engine.run(folder, () => serve(options.listen, tokens)) }
+  with Engine = state_machine.new(), Line = line.new() {
+    engine.run(folder, () => serve(options.listen, tokens))
+  }
 }
 
 fn serve(address: net.Address, tokens: Tokens) {
@@ -33,6 +36,7 @@ fn serve(address: net.Address, tokens: Tokens) {
     port => Console.line("listening on {address.line_with_port(port)}"),
     connection => talk.handle_connection(edit connection, tokens),
     talk.send_goodbye,
+    background: line.keep_moving,
   )
   if not has_listened { tasks.quit(1) }
 }

@@ -1,5 +1,8 @@
 // These tests run the real main on a simulated network, disk and clock.
-import server/scenarios { close, power_loss, start, wait, write_bytes }
+import tasks
+import server/scenarios {
+  checkpoint, close, power_loss, send_sigterm, set_disk_fault, start, wait, write_bytes,
+}
 
 with scenarios
 
@@ -103,5 +106,114 @@ test "a client may be silent for hours once it has signed in, and not before" {
     wait(5h)
     expect receive("stranger") == "BYE idle"
     expect send("ann", "POINTS") == "OK 0"
+  })
+}
+
+// ## The line
+
+// Has the coordinator send each request, which must be accepted.
+fn load(requests: [Str]) {
+  for request in requests { expect send("base", request).starts_with("OK") }
+}
+
+const hiker = "TARGET 1 0 0 5000 30 200"
+
+// Signs each team in, and has it ask for a point when there's none to be had.
+fn line_up(teams: [Str]) {
+  for team in teams {
+    expect connect_team(team) == "OK"
+    expect send(team, "NEXT") == ""
+  }
+}
+
+test "idle teams are served in the order that they asked, and the first gets the best point" {
+  with_server(() => {
+    load(["POINT 1 0 3000", "POINT 2 0 1000"])
+    line_up(["cat", "ann", "dan", "bob"])
+    wait(3h)
+    load([hiker])
+    expect receive("cat") == "GO 2 0 1000 1"
+    expect receive("ann") == "GO 1 0 3000 1"
+    expect receive("dan") == ""
+    expect send("base", "POINTS") == "OK 2\n1 0 3000 held ann\n2 0 1000 held cat"
+
+    load(["POINT 3 0 2000"])
+    expect receive("bob") == ""
+    expect receive("dan") == "GO 3 0 2000 1"
+  })
+}
+
+test "a team that gives up or asks again returns its point, and goes behind those that wait" {
+  with_server(() => {
+    line_up(["ann", "bob", "cat"])
+    load([hiker, "POINT 1 0 3000"])
+    expect receive("ann") == "GO 1 0 3000 1"
+    expect send("ann", "NEXT") == ""
+    expect receive("bob") == "GO 1 0 3000 1"
+    expect send("bob", "GIVEUP\nNEXT") == "OK"
+    expect receive("cat") == "GO 1 0 3000 1"
+    expect send("cat", "GIVEUP") == "OK"
+    expect receive("ann") == "GO 1 0 3000 1"
+    expect receive("bob") == ""
+  })
+}
+
+test "a team is sent at once when there's work, and a coordinator is never sent" {
+  with_server(() => {
+    load([hiker, "POINT 1 0 3000"])
+    expect send("base", "NEXT") == "ERR role"
+    expect connect_team("ann") == "OK"
+    expect write_bytes("ann", "NEXT\n", 10ms).bytes() == "GO 1 0 3000 1\n"
+  })
+}
+
+test "a team that hangs up leaves the line" {
+  with_server(() => {
+    line_up(["ann", "bob"])
+    hang_up("ann")
+    load([hiker, "POINT 1 0 3000"])
+    expect receive("bob") == "GO 1 0 3000 1"
+  })
+}
+
+test "teams that ask at once get different points, and don't pass one that was waiting" {
+  with_server(() => {
+    load(["POINT 1 0 1000", "POINT 2 0 2000", "POINT 3 0 3000"])
+    line_up(["ann"])
+    others = ["bob", "cat", "dan"]
+    for team in others { expect connect_team(team) == "OK" }
+
+    (_, replies) = simulate(only: [], () => {
+      tasks.all(() => load([hiker]), () => tasks.map(others, team => send(team, "NEXT")))
+    })
+
+    expect receive("ann") == "GO 1 0 1000 1"
+    expect replies.sorted() == ["", "GO 2 0 2000 1", "GO 3 0 3000 1"]
+  })
+}
+
+test "on a slow disk, a team with a point to return doesn't fall behind one that asks after it" {
+  with_server(() => {
+    line_up(["ann"])
+    load([hiker, "POINT 1 0 3000"])
+    expect receive("ann") == "GO 1 0 3000 1"
+    expect connect_team("bob") == "OK"
+
+    set_disk_fault(:slow(2s))
+    for team in ["ann", "bob"] { _ = write_bytes(team, "NEXT\n", 10ms) }
+    wait(30s)
+    expect receive("ann") == "GO 1 0 3000 1"
+    expect receive("bob") == ""
+  })
+}
+
+test "a shutdown doesn't wait for the teams in line" {
+  with_server(() => {
+    line_up(["ann"])
+    since = checkpoint()
+    send_sigterm()
+    expect since.exit_codes() == [0]
+    expect checkpoint().at - since.at < 2000
+    expect receive("ann") == "BYE draining"
   })
 }

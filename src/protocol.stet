@@ -7,6 +7,8 @@ import ./triangulation { BearingError, Radius, Search }
 pub type Request =
   | add_point(PointNumber, Place)
   | add_target(TargetNumber, Search, goal: Radius)
+  | next
+  | give_up
   | list_points
   | list_targets
 
@@ -37,9 +39,11 @@ pub fn parse(line: [u8]) -> Request {
 
       :add_target(parse_target(target), search, parse_radius(goal))
     }
+    ["NEXT"] => :next
+    ["GIVEUP"] => :give_up
     ["POINTS"] => :list_points
     ["TARGETS"] => :list_targets
-    ["POINT" | "TARGET" | "POINTS" | "TARGETS", ..] => fail Refusal.args
+    ["POINT" | "TARGET" | "NEXT" | "GIVEUP" | "POINTS" | "TARGETS", ..] => fail Refusal.args
     else => fail Refusal.unknown
   }
 }

@@ -8,3 +8,5 @@ pub type Refusal =
   | role     // That command is for the other role.
   | exists   // That number is already in use.
   | full     // There's no room for another.
+  // There's no free point, or no open target. A team is kept waiting, and isn't told this.
+  | no_work

@@ -1,10 +1,17 @@
 // Words the replies that describe the tasking.
-import ./tasking { TargetNumber, Tasking }
+import ./tasking { Assignment, TargetNumber, Tasking }
+
+pub fn orders(tasking: Tasking, assignment: Assignment) -> Text {
+  place = tasking.points[assignment.point]
+  "GO {assignment.point} {place.east} {place.north} {assignment.target}"
+}
 
 pub fn points(tasking: Tasking) -> Text {
+  holders = Map.of(tasking.assignments.entry_list(), entry => (entry.value.point, entry.key))
   listing(tasking.points.keys().sorted().map(number => {
     place = tasking.points[number]
-    "{number} {place.east} {place.north} free"
+    status: Text = if holders.get(number) is some(team) { "held {team}" } else { "free" }
+    "{number} {place.east} {place.north} {status}"
   }))
 }
 

@@ -4,7 +4,8 @@ import net
 import tasks
 import server/listener
 import ./engine
-import ./protocol { Request, Role }
+import ./line
+import ./protocol { Request }
 import ./refusal { Refusal }
 import ./sign_in { Tokens }
 
@@ -20,21 +21,33 @@ pub const options: listener.Options = listener.Options {
 
 pub fn handle_connection(edit connection: listener.Connection, tokens: Tokens) {
   connection.mark_idle()
-  line = connection.read_line(max_line_size)
-  greeting = protocol.parse_greeting(line) catch e { return connection.send("ERR {e.name}\n") }
-  _name = tokens.verify(connection.socket, greeting) catch e {
+  first_line = connection.read_line(max_line_size)
+  greeting = protocol.parse_greeting(first_line) catch e {
+    return connection.send("ERR {e.name}\n")
+  }
+
+  name = tokens.verify(connection.socket, greeting) catch e {
     return connection.send("ERR {e.name}\n")
   }
 
   connection.send("OK\n")
+  serve_requests(edit connection, match greeting.role {
+    :coordinator => :coordinator
+    :team => :team(name)
+  })
+}
 
+type Caller = coordinator | team(Text)
+
+fn serve_requests(edit connection: listener.Connection, caller: Caller) {
   // A team may walk for hours between requests. TCP keepalive finds a connection that's dead.
   connection.idle_timeout = forever
   loop {
     connection.mark_idle()  // A shutdown doesn't wait for a connection that is between requests.
     request_line = connection.read_line(max_line_size)
-    reply = respond(greeting.role, protocol.parse(request_line)) catch e {
+    reply = respond(edit connection, caller, protocol.parse(request_line)) catch e {
       match e {
+        listener.EndReason(reason) => fail reason
         Refusal(reason) => "ERR {reason.name}"
         error.Error(failure) => {
           Log.line("can't carry out a request: {failure}")
@@ -47,14 +60,19 @@ pub fn handle_connection(edit connection: listener.Connection, tokens: Tokens) {
   }
 }
 
-fn respond(role: Role, request: Request) -> Text {
-  match (role, request) {
-    (_, :list_points) => engine.look_up(:points)
-    (_, :list_targets) => engine.look_up(:targets)
+fn respond(edit connection: listener.Connection, caller: Caller, request: Request) -> Text {
+  match (caller, request) {
+    (_, :list_points) => engine.list_points()
+    (_, :list_targets) => engine.list_targets()
     (:coordinator, :add_point(number, place)) => engine.execute(:add_point(number, place))
     (:coordinator, :add_target(number, search, goal)) =>
       engine.execute(:add_target(number, search, goal))
-    (:team, :add_point(_, _) | :add_target(_, _, _)) => fail Refusal.role
+    (:team(team), :next) => {
+      _ = engine.execute(:team(team, :release))
+      line.wait_for_point(edit connection, team)
+    }
+    (:team(team), :give_up) => engine.execute(:team(team, :release))
+    else => fail Refusal.role
   }
 }
 
