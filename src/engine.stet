@@ -3,7 +3,7 @@
 import bytes { Bytes }
 import error
 import server/state_machine
-import ./geometry { Place, PointNumber }
+import ./geometry { Bearing, Place, PointNumber }
 import ./refusal { Refusal }
 import ./report
 import ./tasking { TargetNumber, Tasking }
@@ -14,7 +14,7 @@ pub type Command =
   | add_target(TargetNumber, Search, goal: Radius)
   | team(name: Text, TeamCommand)
 
-pub type TeamCommand = assign | release
+pub type TeamCommand = assign | release | bearing(PointNumber, TargetNumber, Bearing)
 pub Command is Bytes
 
 type Query = points | targets | has_work
@@ -64,6 +64,10 @@ fn apply_for_team(edit tasking: Tasking, team: Str, command: TeamCommand) -> Tex
     :release => {
       tasking.release(team)
       "OK"
+    }
+    :bearing(point, target, bearing) => {
+      tasking.accept_bearing(team, point, target, bearing)
+      "OK {report.target(tasking, target)}"
     }
   }
 }

@@ -217,3 +217,73 @@ test "a shutdown doesn't wait for the teams in line" {
     expect receive("ann") == "BYE draining"
   })
 }
+
+// ## Bearings
+
+// Signs a team in, has it ask for a point, and returns the reply.
+fn send_out(team: Str) -> Text {
+  expect connect_team(team) == "OK"
+  send(team, "NEXT")
+}
+
+test "a bearing is accepted only from the team that's now sent to that point" {
+  with_server(() => {
+    load([hiker, "POINT 1 0 -1000", "POINT 2 -2000 0"])
+    expect send_out("ann") == "GO 1 0 -1000 1"
+    expect connect_team("bob") == "OK"
+    expect send("bob", "BEARING 1 1 0") == "ERR not_yours"
+    expect send("ann", "BEARING 2 1 0") == "ERR not_yours"
+    expect send("ann", "BEARING 1 2 0") == "ERR missing"
+    expect send("base", "BEARING 1 1 0") == "ERR role"
+
+    expect send("ann", "GIVEUP") == "OK"
+    expect send("bob", "NEXT") == "GO 1 0 -1000 1"
+    expect send("ann", "BEARING 1 1 0") == "ERR not_yours"
+    expect send("base", "TARGETS").ends_with("bearings 0")
+    expect send("bob", "BEARING 1 1 0").ends_with("bearings 1")
+  })
+}
+
+test "a bearing is from 0 to 3599" {
+  with_server(() => {
+    load([hiker, "POINT 1 0 -1000"])
+    expect send_out("ann") == "GO 1 0 -1000 1"
+    for bad in ["-1", "3600", "12.5", "north", "99999999999999999999"] {
+      expect send("ann", "BEARING 1 1 {bad}") == "ERR range"
+    }
+
+    for good in ["0", "3599"] {
+      expect send("ann", "BEARING 1 1 {good}").starts_with("OK 1 open")
+    }
+  })
+}
+
+test "a team is sent across its first bearing, and the target closes on the second" {
+  with_server(() => {
+    load([hiker, "POINT 1 0 -900", "POINT 2 0 950", "POINT 3 -1000 0"])
+    expect send_out("ann") == "GO 1 0 -900 1"
+    expect send("ann", "BEARING 1 1 0")
+      == "OK 1 open at 0 0 size 5002 goal 200 axes 5000 118 toward 0 bearings 1"
+    expect send("ann", "NEXT") == "GO 3 -1000 0 1"
+    expect send("ann", "BEARING 3 1 900")
+      == "OK 1 closed at 0 0 size 176 goal 200 axes 130 118 toward 0 bearings 2"
+    expect send("ann", "BEARING 3 1 1000") == "ERR closed"
+
+    // Nobody is sent anywhere until there's another target.
+    expect send("ann", "NEXT") == ""
+    load(["TARGET 2 0 2000 500 30 50"])
+    expect receive("ann") == "GO 2 0 950 2"
+  })
+}
+
+test "a team may report on any open target, and is next sent for the worst" {
+  with_server(() => {
+    load([hiker, "TARGET 2 0 0 3000 30 200", "POINT 1 0 -900", "POINT 2 -1000 0"])
+    expect send_out("ann") == "GO 1 0 -900 1"
+    expect send("ann", "BEARING 1 1 0").starts_with("OK 1 open")
+    expect send("ann", "NEXT") == "GO 2 -1000 0 1"
+    expect send("ann", "BEARING 2 2 900").starts_with("OK 2 open")
+    expect send("ann", "BEARING 2 1 900").starts_with("OK 1 closed")
+    expect send("ann", "NEXT") == "GO 1 0 -900 2"
+  })
+}

@@ -1,5 +1,5 @@
 // Parses a line into a request. Each number's range is checked here, as it comes in.
-import ./geometry { Coordinate, Place, PointNumber }
+import ./geometry { Bearing, Coordinate, Place, PointNumber }
 import ./refusal { Refusal }
 import ./tasking { TargetNumber }
 import ./triangulation { BearingError, Radius, Search }
@@ -8,6 +8,7 @@ pub type Request =
   | add_point(PointNumber, Place)
   | add_target(TargetNumber, Search, goal: Radius)
   | next
+  | bearing(PointNumber, TargetNumber, Bearing)
   | give_up
   | list_points
   | list_targets
@@ -40,10 +41,13 @@ pub fn parse(line: [u8]) -> Request {
       :add_target(parse_target(target), search, parse_radius(goal))
     }
     ["NEXT"] => :next
+    ["BEARING", point, target, tenths] =>
+      :bearing(parse_point(point), parse_target(target), parse_bearing(tenths))
     ["GIVEUP"] => :give_up
     ["POINTS"] => :list_points
     ["TARGETS"] => :list_targets
-    ["POINT" | "TARGET" | "NEXT" | "GIVEUP" | "POINTS" | "TARGETS", ..] => fail Refusal.args
+    ["POINT" | "TARGET" | "NEXT" | "BEARING" | "GIVEUP" | "POINTS" | "TARGETS", ..] =>
+      fail Refusal.args
     else => fail Refusal.unknown
   }
 }
@@ -54,6 +58,13 @@ fn parse_point(word: Str) -> PointNumber { PointNumber.of(parse_int(word)) else 
 
 fn parse_target(word: Str) -> TargetNumber {
   TargetNumber.of(parse_int(word)) else fail Refusal.range
+}
+
+fn parse_bearing(word: Str) -> Bearing {
+  claim succeeds == (word.to_int() is some(tenths) and 0 <= tenths <= 3599)
+  claim if succeeds { word.to_int() == result }
+
+  Bearing.of(parse_int(word)) else fail Refusal.range
 }
 
 fn parse_radius(word: Str) -> Radius { Radius.of(parse_int(word)) else fail Refusal.range }

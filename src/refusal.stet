@@ -1,12 +1,15 @@
 // Why a request was refused. The client gets "ERR" and the case's name.
 pub type Refusal =
-  | unknown  // The line isn't a command.
-  | args     // It has the wrong number of arguments.
-  | range    // An argument isn't a whole number in its range.
-  | token    // The first line didn't have a valid token.
-  | later    // Too many wrong tokens have come from this address.
-  | role     // That command is for the other role.
-  | exists   // That number is already in use.
-  | full     // There's no room for another.
+  | unknown    // The line isn't a command.
+  | args       // It has the wrong number of arguments.
+  | range      // An argument isn't a whole number in its range.
+  | token      // The first line didn't have a valid token.
+  | later      // Too many wrong tokens have come from this address.
+  | role       // That command is for the other role.
+  | exists     // That number is already in use.
+  | missing    // There's no such target.
+  | closed     // The target isn't open any more.
+  | not_yours  // The team isn't the one that's now sent to that point.
+  | full       // There's no room for another.
   // There's no free point, or no open target. A team is kept waiting, and isn't told this.
   | no_work

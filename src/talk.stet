@@ -71,6 +71,8 @@ fn respond(edit connection: listener.Connection, caller: Caller, request: Reques
       _ = engine.execute(:team(team, :release))
       line.wait_for_point(edit connection, team)
     }
+    (:team(team), :bearing(point, target, bearing)) =>
+      engine.execute(:team(team, :bearing(point, target, bearing)))
     (:team(team), :give_up) => engine.execute(:team(team, :release))
     else => fail Refusal.role
   }

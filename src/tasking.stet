@@ -1,9 +1,9 @@
 // The tasking and its rules. Nothing here waits or uses a port.
 import bytes { Bytes }
-import ./geometry { Place, PointNumber }
+import ./geometry { Bearing, Place, PointNumber }
 import ./refusal { Refusal }
 import ./target { Target }
-import ./triangulation { Radius, Search }
+import ./triangulation { Radius, Search, Sighting }
 
 const max_points = 10_000
 const max_targets = 1_000
@@ -146,4 +146,40 @@ pub fn Tasking.release(edit self, team: Str) {
   claim @differs_only_for(old self, team)
 
   @assignments.swap_remove(team)
+}
+
+// ## Bearings
+
+// A team may take a bearing on any open target that it can hear, and not only on the one that it
+// was sent for.
+pub fn Tasking.accept_bearing(
+  edit self,
+  team: Str,
+  point: PointNumber,
+  target: TargetNumber,
+  bearing: Bearing,
+) {
+  spec is_sent_there = (old @assignments).get(team) is some(held) and held.point == point
+  spec is_open = (old @targets).get(target) is some(found) and found.status() is :open
+
+  claim succeeds == (is_sent_there and is_open)
+  claim if succeeds {
+    @targets[target].sightings.get(point) is some(sighting)
+      and sighting.from == @points[point]
+      and sighting.bearing == bearing
+      and 0 <= sighting.bearing <= 3599
+  }
+
+  claim if fails { identical(self, old self) }
+  claim every other: TargetNumber {
+    other == target or identical(@targets.get(other), (old @targets).get(other))
+  }
+
+  claim identical(self, Tasking { ..old self, targets: @targets })
+
+  if @assignments.get(team)?.point != point { fail Refusal.not_yours }
+  sighting = Sighting { from: @points[point], bearing }
+  edit heard = @targets.get(target) else fail Refusal.missing
+  if heard.status() is not :open { fail Refusal.closed }
+  heard.record(point, sighting)
 }
