@@ -6,26 +6,33 @@ import server/state_machine
 import ./geometry { Bearing, Place, PointNumber }
 import ./refusal { Refusal }
 import ./report
+import ./sessions { Session, Sessions }
 import ./tasking { TargetNumber, Tasking }
 import ./triangulation { Radius, Search }
+
+pub type State { tasking: Tasking = Tasking(), sessions: Sessions = Sessions() }
+pub State is Bytes
+
+fn State.new() -> State { State {} }
 
 pub type Command =
   | add_point(PointNumber, Place)
   | add_target(TargetNumber, Search, goal: Radius)
-  | team(name: Text, TeamCommand)
+  | sign_in(Session)
+  | team(Session, TeamCommand)
 
-pub type TeamCommand = assign | release | bearing(PointNumber, TargetNumber, Bearing)
+pub type TeamCommand = assign | release | bearing(PointNumber, TargetNumber, Bearing) | disconnect
 pub Command is Bytes
 
 type Query = points | targets | has_work
 type QueryResult = listing(Text) | has_work(Bool)
 
 // A command is answered with the text of its reply.
-pub shared port Engine = state_machine.Machine<Tasking, Command, Query, Text, Refusal, QueryResult>
+pub shared port Engine = state_machine.Machine<State, Command, Query, Text, Refusal, QueryResult>
 
 // Loads what's saved in `folder`, and runs the engine for as long as `serve` runs.
 pub fn run(folder: Path, serve: concurrent fn() fails error.Error) {
-  state_machine.run(Engine, folder, Tasking.new, execute: apply, look_up: answer, serve: serve)
+  state_machine.run(Engine, folder, State.new, execute: apply, look_up: answer, serve: serve)
 }
 
 pub fn execute(command: Command) -> Text { state_machine.execute(Engine, command) }
@@ -41,41 +48,60 @@ fn listing(query: Query) -> Text {
 
 pub fn has_work() -> Bool { state_machine.look_up(Engine, :has_work) is :has_work(true) }
 
-fn apply(edit tasking: Tasking, command: Command) -> Text {
+fn apply(edit state: State, command: Command) -> Text {
   match command {
     :add_point(number, place) => {
-      tasking.add_point(number, place)
+      state.tasking.add_point(number, place)
       "OK"
     }
     :add_target(number, search, goal) => {
-      tasking.add_target(number, search, goal)
-      "OK {report.target(tasking, number)}"
+      state.tasking.add_target(number, search, goal)
+      "OK {report.target(state.tasking, number)}"
     }
-    :team(name, team_command) => apply_for_team(edit tasking, name, team_command)
+    :sign_in(session) => {
+      state.sessions.begin(session)
+      assignment = state.tasking.assignments.get(session.team) else return "OK"
+      report.orders(state.tasking, assignment)
+    }
+    :team(session, team_command) => apply_for_team(edit state, session, team_command)
   }
 }
 
-fn apply_for_team(edit tasking: Tasking, team: Str, command: TeamCommand) -> Text {
+fn apply_for_team(edit state: State, session: Session, command: TeamCommand) -> Text {
+  // A connection that has been replaced can't change anything, not even by ending.
+  claim if not (old state.sessions).is_latest(session) { fails and identical(state, old state) }
+
+  // Otherwise a team that gives up or disconnects always returns its point.
+  claim if (old state.sessions).is_latest(session) and command is :release | :disconnect {
+    succeeds and not state.tasking.assignments.has(session.team)
+  }
+
+  if not state.sessions.is_latest(session) { fail Refusal.replaced }
   match command {
     :assign => {
-      assignment = tasking.assign(team) else fail Refusal.no_work
-      report.orders(tasking, assignment)
+      assignment = state.tasking.assign(session.team) else fail Refusal.no_work
+      report.orders(state.tasking, assignment)
     }
     :release => {
-      tasking.release(team)
+      state.tasking.release(session.team)
       "OK"
     }
     :bearing(point, target, bearing) => {
-      tasking.accept_bearing(team, point, target, bearing)
-      "OK {report.target(tasking, target)}"
+      state.tasking.accept_bearing(session.team, point, target, bearing)
+      "OK {report.target(state.tasking, target)}"
+    }
+    :disconnect => {
+      state.sessions.end(session.team)
+      state.tasking.release(session.team)
+      "OK"
     }
   }
 }
 
-fn answer(tasking: Tasking, query: Query) -> QueryResult {
+fn answer(state: State, query: Query) -> QueryResult {
   match query {
-    :points => :listing(report.points(tasking))
-    :targets => :listing(report.targets(tasking))
-    :has_work => :has_work(tasking.has_work())
+    :points => :listing(report.points(state.tasking))
+    :targets => :listing(report.targets(state.tasking))
+    :has_work => :has_work(state.tasking.has_work())
   }
 }

@@ -7,6 +7,7 @@ import server/state_machine
 import server/waiters
 import ./engine
 import ./refusal { Refusal }
+import ./sessions { Session }
 
 const key = "points"
 const retry_delay = 1s
@@ -62,7 +63,7 @@ fn follow_engine() {
 type Turn = sent(reply: Text) | refused(Refusal) | failed(error.Error)
 
 // Waits in line until the team is sent to a point, and returns the reply that says where.
-pub fn wait_for_point(edit connection: listener.Connection, team: Str) -> Text {
+pub fn wait_for_point(edit connection: listener.Connection, session: Session) -> Text {
   connection.flush()
   turn = waiters.wait_in_queue(
     edit connection,
@@ -70,7 +71,7 @@ pub fn wait_for_point(edit connection: listener.Connection, team: Str) -> Text {
     forever,
     waiters.WaitOptions {},
     query => Line.answer(query),
-    _ => take_turn(team),
+    _ => take_turn(session),
   ) else fail listener.EndReason.draining
 
   match take turn {
@@ -81,8 +82,8 @@ pub fn wait_for_point(edit connection: listener.Connection, team: Str) -> Text {
 }
 
 // Returns none if the team should keep its place and try again.
-fn take_turn(team: Str) -> Turn? {
-  reply = engine.execute(:team(team, :assign)) catch e {
+fn take_turn(session: Session) -> Turn? {
+  reply = engine.execute(:team(session, :assign)) catch e {
     match e {
       Refusal(:no_work) => return none
       Refusal(reason) => return :refused(reason)

@@ -8,6 +8,7 @@ import system
 import tasks
 import server/listener
 import server/state_machine
+import ./departures { Departures }
 import ./engine { Engine }
 import ./line { Line }
 import ./sign_in { Tokens }
@@ -23,7 +24,7 @@ fn main() {
   options = cli.read<Options>("df-tasking")
   folder: Path = options.data?.path() else "data"
   tokens = Tokens.from_env()
-  with Engine = state_machine.new(), Line = line.new() {
+  with Engine = state_machine.new(), Line = line.new(), Departures = departures.new() {
     engine.run(folder, () => serve(options.listen, tokens))
   }
 }
@@ -36,7 +37,7 @@ fn serve(address: net.Address, tokens: Tokens) {
     port => Console.line("listening on {address.line_with_port(port)}"),
     connection => talk.handle_connection(edit connection, tokens),
     talk.send_goodbye,
-    background: line.keep_moving,
+    background: () => { _ = tasks.all(line.keep_moving, departures.return_points) },
   )
   if not has_listened { tasks.quit(1) }
 }

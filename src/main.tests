@@ -287,3 +287,74 @@ test "a team may report on any open target, and is next sent for the worst" {
     expect send("ann", "NEXT") == "GO 1 0 -900 2"
   })
 }
+
+// ## Disconnecting
+
+// Ann holds the only point, and Bob waits for it.
+fn send_ann_out_before_bob() {
+  load([hiker, "POINT 1 0 3000"])
+  expect send_out("ann") == "GO 1 0 3000 1"
+  line_up(["bob"])
+}
+
+test "a team that disconnects returns its point to the pool" {
+  with_server(() => {
+    send_ann_out_before_bob()
+    if each(true, false) {
+      hang_up("ann")
+    } else {
+      expect send("ann", "x".repeat(2000)) == "BYE too_long"
+    }
+
+    expect receive("bob") == "GO 1 0 3000 1"
+    expect connect_team("ann") == "OK"
+    expect send("ann", "BEARING 1 1 0") == "ERR not_yours"
+  })
+}
+
+test "a point that's left while the disk is full is returned once there's room" {
+  with_server(() => {
+    send_ann_out_before_bob()
+    set_disk_fault(:full)
+    hang_up("ann")
+    wait(20s)
+    expect receive("bob") == ""
+
+    set_disk_fault(:ok)
+    wait(20s)
+    expect receive("bob") == "GO 1 0 3000 1"
+  })
+}
+
+test "a team that connects again keeps its point, and its old connection can't act for it" {
+  with_server(() => {
+    send_ann_out_before_bob()
+    expect send("ann-again", "TEAM {token_of("ann")}") == "GO 1 0 3000 1"
+    reply = write_bytes("ann", "{each("GIVEUP", "NEXT", "BEARING 1 1 0")}\n", 1s)
+    expect reply.bytes() == "ERR replaced\n" and reply.is_closed()
+    hang_up("ann")
+
+    expect receive("bob") == ""
+    expect send("ann-again", "BEARING 1 1 1800").ends_with("bearings 1")
+  })
+}
+
+test "a team's old connection isn't given a point, and doesn't hold up the line" {
+  with_server(() => {
+    line_up(["ann", "bob"])
+    expect send("ann-again", "TEAM {token_of("ann")}\nNEXT") == "OK"
+    load([hiker, "POINT 1 0 3000"])
+    expect receive("ann") == "ERR replaced"
+    expect receive("bob") == "GO 1 0 3000 1"
+    expect receive("ann-again") == ""
+  })
+}
+
+test "a team that hangs up just as its turn comes doesn't strand the point" {
+  with_server(() => {
+    load([hiker])
+    line_up(["ann", "bob"])
+    _ = simulate(only: [], () => tasks.all(() => load(["POINT 1 0 3000"]), () => hang_up("ann")))
+    expect receive("bob") == "GO 1 0 3000 1"
+  })
+}

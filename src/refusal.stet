@@ -6,6 +6,7 @@ pub type Refusal =
   | token      // The first line didn't have a valid token.
   | later      // Too many wrong tokens have come from this address.
   | role       // That command is for the other role.
+  | replaced   // The team has signed in on another connection since.
   | exists     // That number is already in use.
   | missing    // There's no such target.
   | closed     // The target isn't open any more.

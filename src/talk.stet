@@ -3,10 +3,12 @@ import error
 import net
 import tasks
 import server/listener
+import ./departures { Presence }
 import ./engine
 import ./line
 import ./protocol { Request }
 import ./refusal { Refusal }
+import ./sessions { Session }
 import ./sign_in { Tokens }
 
 const max_line_size = 1_024
@@ -30,14 +32,28 @@ pub fn handle_connection(edit connection: listener.Connection, tokens: Tokens) {
     return connection.send("ERR {e.name}\n")
   }
 
-  connection.send("OK\n")
-  serve_requests(edit connection, match greeting.role {
-    :coordinator => :coordinator
-    :team => :team(name)
-  })
+  match greeting.role {
+    :coordinator => {
+      connection.send("OK\n")
+      serve_requests(edit connection, :coordinator)
+    }
+    :team => serve_team(edit connection, name)
+  }
 }
 
-type Caller = coordinator | team(Text)
+fn serve_team(edit connection: listener.Connection, team: Str) {
+  // This comes first, since a sign-in that fails may still have been saved.
+  presence = Presence(team)
+  reply = engine.execute(:sign_in(presence.session)) catch e {
+    Log.line("can't sign a team in: {e}")
+    return connection.send("ERR down\n")
+  }
+
+  connection.send("{reply}\n")
+  serve_requests(edit connection, :team(presence.session))
+}
+
+type Caller = coordinator | team(Session)
 
 fn serve_requests(edit connection: listener.Connection, caller: Caller) {
   // A team may walk for hours between requests. TCP keepalive finds a connection that's dead.
@@ -48,6 +64,7 @@ fn serve_requests(edit connection: listener.Connection, caller: Caller) {
     reply = respond(edit connection, caller, protocol.parse(request_line)) catch e {
       match e {
         listener.EndReason(reason) => fail reason
+        Refusal(:replaced) => return connection.send("ERR replaced\n")
         Refusal(reason) => "ERR {reason.name}"
         error.Error(failure) => {
           Log.line("can't carry out a request: {failure}")
@@ -67,13 +84,13 @@ fn respond(edit connection: listener.Connection, caller: Caller, request: Reques
     (:coordinator, :add_point(number, place)) => engine.execute(:add_point(number, place))
     (:coordinator, :add_target(number, search, goal)) =>
       engine.execute(:add_target(number, search, goal))
-    (:team(team), :next) => {
-      _ = engine.execute(:team(team, :release))
-      line.wait_for_point(edit connection, team)
+    (:team(session), :next) => {
+      _ = engine.execute(:team(session, :release))
+      line.wait_for_point(edit connection, session)
     }
-    (:team(team), :bearing(point, target, bearing)) =>
-      engine.execute(:team(team, :bearing(point, target, bearing)))
-    (:team(team), :give_up) => engine.execute(:team(team, :release))
+    (:team(session), :bearing(point, target, bearing)) =>
+      engine.execute(:team(session, :bearing(point, target, bearing)))
+    (:team(session), :give_up) => engine.execute(:team(session, :release))
     else => fail Refusal.role
   }
 }

@@ -1,0 +1,21 @@
+// Which connection speaks for each team. A laptop that loses its link may connect again before the
+// server has noticed, so a team's latest session replaces any earlier one.
+import bytes { Bytes }
+
+pub data Session { team: Text, id: Int }
+pub Session is Bytes
+
+pub fn Session.new(team: Str) -> Session { Session { team, id: Random.below(1 << 62) } }
+
+pub type Sessions { latest: Map<Text, Int> = Map() }
+pub Sessions is Bytes
+
+pub fn Sessions.new() -> Sessions { Sessions {} }
+
+pub fn Sessions.begin(edit self, session: Session) { @latest[session.team] = session.id }
+
+pub fn Sessions.is_latest(self, session: Session) -> Bool {
+  @latest.get(session.team) == session.id
+}
+
+pub fn Sessions.end(edit self, team: Str) { @latest.swap_remove(team) }
