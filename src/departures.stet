@@ -7,6 +7,8 @@ import ./engine
 import ./refusal { Refusal }
 import ./sessions { Session }
 
+// How long a team has to sign in again after a restart, before it counts as disconnected.
+const time_to_reconnect = 10m
 const retry_delay = 1s
 const departed = tasks.Notify.new()
 
@@ -33,8 +35,17 @@ fn depart(session: Session) {
   if not listener.is_stopping() { Departures.add(session) }
 }
 
-// Runs until it's canceled.
-pub fn return_points() {
+// Runs until it's canceled. `interrupted` has the sessions that were open when the server last
+// ended.
+pub fn return_points(interrupted: [Session]) {
+  _ = tasks.all(end_departed, () => {
+    if tasks.sleep(time_to_reconnect) is :woke {
+      for session in interrupted { Departures.add(session) }
+    }
+  })
+}
+
+fn end_departed() {
   while departed.wait_for_item(() => Departures.take_first()) is :ok(session) {
     while not try_to_end(session) and tasks.sleep(retry_delay) is :woke {}
   }

@@ -24,8 +24,8 @@ pub type Command =
 pub type TeamCommand = assign | release | bearing(PointNumber, TargetNumber, Bearing) | disconnect
 pub Command is Bytes
 
-type Query = points | targets | has_work
-type QueryResult = listing(Text) | has_work(Bool)
+type Query = points | targets | has_work | sessions
+type QueryResult = listing(Text) | has_work(Bool) | sessions(List<Session>)
 
 // A command is answered with the text of its reply.
 pub shared port Engine = state_machine.Machine<State, Command, Query, Text, Refusal, QueryResult>
@@ -47,6 +47,11 @@ fn listing(query: Query) -> Text {
 }
 
 pub fn has_work() -> Bool { state_machine.look_up(Engine, :has_work) is :has_work(true) }
+
+pub fn list_sessions() -> List<Session> {
+  :sessions(list) = state_machine.look_up(Engine, :sessions) else panic("sessions were asked for")
+  list
+}
 
 fn apply(edit state: State, command: Command) -> Text {
   match command {
@@ -103,5 +108,6 @@ fn answer(state: State, query: Query) -> QueryResult {
     :points => :listing(report.points(state.tasking))
     :targets => :listing(report.targets(state.tasking))
     :has_work => :has_work(state.tasking.has_work())
+    :sessions => :sessions(state.sessions.list())
   }
 }

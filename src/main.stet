@@ -30,6 +30,7 @@ fn main() {
 }
 
 fn serve(address: net.Address, tokens: Tokens) {
+  interrupted = engine.list_sessions()  // This has to come before any team can sign in.
   has_listened = listener.serve(
     address.host,
     address.port,
@@ -37,7 +38,9 @@ fn serve(address: net.Address, tokens: Tokens) {
     port => Console.line("listening on {address.line_with_port(port)}"),
     connection => talk.handle_connection(edit connection, tokens),
     talk.send_goodbye,
-    background: () => { _ = tasks.all(line.keep_moving, departures.return_points) },
+    background: () => {
+      _ = tasks.all(line.keep_moving, () => departures.return_points(interrupted))
+    },
   )
   if not has_listened { tasks.quit(1) }
 }

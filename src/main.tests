@@ -1,7 +1,7 @@
 // These tests run the real main on a simulated network, disk and clock.
 import tasks
 import server/scenarios {
-  checkpoint, close, power_loss, send_sigterm, set_disk_fault, start, wait, write_bytes,
+  checkpoint, close, kill, power_loss, send_sigterm, set_disk_fault, start, wait, write_bytes,
 }
 
 with scenarios
@@ -356,5 +356,103 @@ test "a team that hangs up just as its turn comes doesn't strand the point" {
     line_up(["ann", "bob"])
     _ = simulate(only: [], () => tasks.all(() => load(["POINT 1 0 3000"]), () => hang_up("ann")))
     expect receive("bob") == "GO 1 0 3000 1"
+  })
+}
+
+// ## Restarts and faults
+
+// Ends the server in each way that it can end, and starts it again.
+fn restart() {
+  match each("sigterm", "kill", "power") {
+    "sigterm" => send_sigterm()
+    "kill" => kill()
+    else => power_loss()
+  }
+
+  start([])
+  connect_base()
+}
+
+test "after a restart, a team has its point and its bearings, and nobody else is given the point" {
+  with_server(() => {
+    send_ann_out_before_bob()
+    expect send("ann", "BEARING 1 1 1795").starts_with("OK")
+    targets = send("base", "TARGETS")
+
+    restart()
+    expect send("base", "TARGETS") == targets
+    line_up(["bob"])
+    wait(9m)
+    expect connect_team("ann") == "GO 1 0 3000 1"
+    wait(5m)
+    expect receive("bob") == ""
+    expect send("ann", "BEARING 1 1 1800").starts_with("OK")
+  })
+}
+
+test "a team that isn't back ten minutes after a restart loses its point" {
+  with_server(() => {
+    send_ann_out_before_bob()
+    restart()
+    line_up(["bob"])
+    wait(10m)
+    expect receive("bob") == "GO 1 0 3000 1"
+    expect connect_team("ann") == "OK"
+  })
+}
+
+test "a bearing that can't be saved doesn't count, and the team keeps its point to try again" {
+  with_server(() => {
+    send_ann_out_before_bob()
+    set_disk_fault(:full)
+    expect write_bytes("ann", "BEARING 1 1 1800\n", 30s).bytes() == "ERR down\n"
+    expect send("base", "TARGETS").ends_with("bearings 0")
+
+    set_disk_fault(:ok)
+    wait(10s)
+    expect send("ann", "BEARING 1 1 1800").ends_with("bearings 1")
+  })
+}
+
+test "the first team keeps its place while the disk has no room for its assignment" {
+  with_server(() => {
+    load([hiker])
+    line_up(["ann", "bob"])
+
+    // The disk fills while the point is being synced, and so before it's assigned.
+    set_disk_fault(:slow(2s))
+    expect send("base", "POINT 1 0 3000") == ""
+    set_disk_fault(:full)
+    wait(20s)
+    expect receive("base") == "OK"
+    expect receive("ann") == ""
+
+    set_disk_fault(:ok)
+    wait(20s)
+    expect receive("ann") == "GO 1 0 3000 1"
+    expect receive("bob") == ""
+  })
+}
+
+// This runs many times, each with a different fault inside `simulate`: a crash, a power loss, a
+// full disk or a failed sync, at each write and sync in turn.
+test "whatever fails, a confirmed bearing is kept, and a point is never two teams'" {
+  with_server(() => {
+    send_ann_out_before_bob()
+    (bearing, give_up, orders) = simulate(() => {
+      (send("ann", "BEARING 1 1 1800"), send("ann", "GIVEUP"), receive("bob"))
+    })
+
+    wait(10s)
+    connect_base()
+    if bearing.starts_with("OK") { expect send("base", "TARGETS").ends_with("bearings 1") }
+
+    // Each team connects again, without hanging up first, to ask where it stands.
+    ann = send("ann-again", "TEAM {token_of("ann")}")
+    bob = send("bob-again", "TEAM {token_of("bob")}")
+    go = "GO 1 0 3000 1"
+    expect (ann == go and bob == "OK") or (ann == "OK" and (bob == go or bob == "OK"))
+    if give_up == "OK" { expect ann == "OK" }
+    if orders == go { expect bob == go }
   })
 }

@@ -19,3 +19,5 @@ pub fn Sessions.is_latest(self, session: Session) -> Bool {
 }
 
 pub fn Sessions.end(edit self, team: Str) { @latest.swap_remove(team) }
+
+pub fn Sessions.list(self) -> List<Session> { @latest.map((team, id) => Session { team, id }) }
