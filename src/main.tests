@@ -276,6 +276,15 @@ test "a team is sent across its first bearing, and the target closes on the seco
   })
 }
 
+test "two points at one place don't count as two views of a target" {
+  with_server(() => {
+    load([hiker, "POINT 1 0 -900", "POINT 2 0 -900", "POINT 3 0 -3000"])
+    expect send_out("ann") == "GO 1 0 -900 1"
+    expect send("ann", "BEARING 1 1 0").ends_with("bearings 1")
+    expect send("ann", "NEXT") == "GO 3 0 -3000 1"
+  })
+}
+
 test "a team may report on any open target, and is next sent for the worst" {
   with_server(() => {
     load([hiker, "TARGET 2 0 0 3000 30 200", "POINT 1 0 -900", "POINT 2 -1000 0"])

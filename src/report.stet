@@ -29,7 +29,7 @@ pub fn target(tasking: Tasking, number: TargetNumber) -> Text {
     "{number} {found.status().name} at {whole(position.east)} {whole(position.north)}",
     "size {found.size.ceil_div(1000)} goal {found.goal}",
     "axes {whole(axes.major)} {whole(axes.minor)} toward {whole(axes.direction * 10.0) % 1800}",
-    "bearings {found.sightings.size}",
+    "bearings {found.bearings.size}",
   ].join(" ")
 }
 

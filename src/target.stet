@@ -1,7 +1,7 @@
 // One transmitter that's being looked for, with the bearings that have been taken on it.
 import bytes { Bytes }
 import ./ellipse { Millimeters }
-import ./geometry { Place, PointNumber }
+import ./geometry { Bearing, Place }
 import ./triangulation { Fix, Radius, Search, Sighting }
 
 pub type Status = open | closed
@@ -9,7 +9,7 @@ pub type Status = open | closed
 pub type Target {
   search: Search,
   pub readonly goal: Radius,  // The target closes once its size is at most this many meters.
-  pub readonly sightings: Map<PointNumber, Sighting> = Map(),
+  pub readonly bearings: Map<Place, Bearing> = Map(),
   pub readonly fix: Fix,
   pub readonly size: Millimeters,  // This is the size of the fix's error ellipse.
 }
@@ -25,15 +25,16 @@ pub fn Target.status(self) -> Status {
   if @size <= @goal * 1000 { :closed } else { :open }
 }
 
-// Bearings from one point share their errors, such as a reflection from a cliff, so a second one
+// Bearings from one place share their errors, such as a reflection from a cliff, so a second one
 // replaces the first. That also lets a team correct a slip, or safely repeat a report.
-pub fn Target.record(edit self, point: PointNumber, sighting: Sighting) {
-  @sightings[point] = sighting
-  @fix = triangulation.triangulate(@search, @sightings.values())
+pub fn Target.record(edit self, from: Place, bearing: Bearing) {
+  @bearings[from] = bearing
+  sightings = @bearings.map((place, taken) => Sighting { from: place, bearing: taken })
+  @fix = triangulation.triangulate(@search, sightings)
   @size = @fix.error_ellipse().size()
 }
 
-// The size that the ellipse is expected to have after a bearing from this point.
-pub fn Target.predicted_size(self, point: PointNumber, place: Place) -> Millimeters {
-  if @sightings.has(point) { @size } else { @fix.size_after_bearing(@search, place) }
+// The size that the ellipse is expected to have after a bearing from this place.
+pub fn Target.predicted_size(self, from: Place) -> Millimeters {
+  if @bearings.has(from) { @size } else { @fix.size_after_bearing(@search, from) }
 }

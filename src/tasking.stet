@@ -3,7 +3,7 @@ import bytes { Bytes }
 import ./geometry { Bearing, Place, PointNumber }
 import ./refusal { Refusal }
 import ./target { Target }
-import ./triangulation { Radius, Search, Sighting }
+import ./triangulation { Radius, Search }
 
 const max_points = 10_000
 const max_targets = 1_000
@@ -75,8 +75,8 @@ spec fn Tasking.is_worst(self, number: TargetNumber) -> Bool {
 // number.
 spec fn Tasking.is_best(self, point: PointNumber, target: Target) -> Bool {
   @is_free(point) and every other, place in @points {
-    size = target.predicted_size(point, @points[point])
-    other_size = target.predicted_size(other, place)
+    size = target.predicted_size(@points[point])
+    other_size = target.predicted_size(place)
     if @is_free(other) { size < other_size or (size == other_size and point <= other) }
   }
 }
@@ -103,7 +103,7 @@ fn Tasking.best_point(self, target: Target) -> PointNumber? {
   claim (result is not none) == @has_free_point()
   claim if result is some(point) { @is_best(point, target) }
 
-  @free_points().min_by(point => (target.predicted_size(point, @points[point]), point))
+  @free_points().min_by(point => (target.predicted_size(@points[point]), point))
 }
 
 // Whether a team that asked now would be sent somewhere.
@@ -163,13 +163,7 @@ pub fn Tasking.accept_bearing(
   spec is_open = (old @targets).get(target) is some(found) and found.status() is :open
 
   claim succeeds == (is_sent_there and is_open)
-  claim if succeeds {
-    @targets[target].sightings.get(point) is some(sighting)
-      and sighting.from == @points[point]
-      and sighting.bearing == bearing
-      and 0 <= sighting.bearing <= 3599
-  }
-
+  claim if succeeds { @targets[target].bearings.get(@points[point]) == bearing }
   claim if fails { identical(self, old self) }
   claim every other: TargetNumber {
     other == target or identical(@targets.get(other), (old @targets).get(other))
@@ -178,8 +172,7 @@ pub fn Tasking.accept_bearing(
   claim identical(self, Tasking { ..old self, targets: @targets })
 
   if @assignments.get(team)?.point != point { fail Refusal.not_yours }
-  sighting = Sighting { from: @points[point], bearing }
   edit heard = @targets.get(target) else fail Refusal.missing
   if heard.status() is not :open { fail Refusal.closed }
-  heard.record(point, sighting)
+  heard.record(@points[point], bearing)
 }

@@ -22,7 +22,6 @@ pub data Search { center: Place, radius: Radius, bearing_error: BearingError }
 pub Search is Bytes
 
 pub data Sighting { from: Place, bearing: Bearing }
-pub Sighting is Bytes
 
 // `ellipse` trusts the search's bearing error. `misfit` is at least 1, and says how many times
 // larger the variance is when the bearings disagree by more than that error explains.
