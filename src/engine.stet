@@ -18,6 +18,8 @@ fn State.new() -> State { State {} }
 pub type Command =
   | add_point(PointNumber, Place)
   | add_target(TargetNumber, Search, goal: Radius)
+  | remove_point(PointNumber)
+  | remove_target(TargetNumber)
   | sign_in(Session)
   | team(Session, TeamCommand)
 
@@ -32,7 +34,13 @@ pub shared port Engine = state_machine.Machine<State, Command, Query, Text, Refu
 
 // Loads what's saved in `folder`, and runs the engine for as long as `serve` runs.
 pub fn run(folder: Path, serve: concurrent fn() fails error.Error) {
-  state_machine.run(Engine, folder, State.new, execute: apply, look_up: answer, serve: serve)
+  config = state_machine.Config<Command> { may_grow: may_grow }
+  state_machine.run(Engine, folder, State.new, config, apply, answer, serve)
+}
+
+// When memory is short, the other commands still run, so that room can be made.
+fn may_grow(command: Command) -> Bool {
+  command is :add_point(_, _) | :add_target(_, _, _) | :team(_, :bearing(_, _, _))
 }
 
 pub fn execute(command: Command) -> Text { state_machine.execute(Engine, command) }
@@ -62,6 +70,14 @@ fn apply(edit state: State, command: Command) -> Text {
     :add_target(number, search, goal) => {
       state.tasking.add_target(number, search, goal)
       "OK {report.target(state.tasking, number)}"
+    }
+    :remove_point(number) => {
+      state.tasking.remove_point(number)
+      "OK"
+    }
+    :remove_target(number) => {
+      state.tasking.remove_target(number)
+      "OK"
     }
     :sign_in(session) => {
       state.sessions.begin(session)

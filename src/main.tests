@@ -297,6 +297,36 @@ test "a team may report on any open target, and is next sent for the worst" {
   })
 }
 
+// ## Removing
+
+test "removing a target that can't be heard frees the teams for the others" {
+  with_server(() => {
+    load([hiker, "TARGET 2 0 0 1000 30 50", "POINT 1 0 3000"])
+    expect send_out("ann") == "GO 1 0 3000 1"
+    expect send("ann", "REMOVE TARGET 1") == "ERR role"
+    expect send("base", "REMOVE TARGET 1") == "OK"
+    expect send("base", "REMOVE TARGET 1") == "ERR missing"
+    expect send("ann", "BEARING 1 1 0") == "ERR missing"
+    expect send("ann", "NEXT") == "GO 1 0 3000 2"
+  })
+}
+
+test "a removed point's number can be used again, and no longer belongs to its old team" {
+  with_server(() => {
+    send_ann_out_before_bob()
+    expect send("ann", "BEARING 1 1 1800").starts_with("OK")
+    expect send("ann", "REMOVE POINT 1") == "ERR role"
+    expect send("base", "REMOVE POINT 1") == "OK"
+    expect send("base", "REMOVE POINT 1") == "ERR missing"
+    expect receive("bob") == ""
+
+    load(["POINT 1 3000 0"])
+    expect receive("bob") == "GO 1 3000 0 1"
+    expect send("ann", "BEARING 1 1 1800") == "ERR not_yours"
+    expect send("bob", "BEARING 1 1 2700").ends_with("bearings 2")
+  })
+}
+
 // ## Disconnecting
 
 // Ann holds the only point, and Bob waits for it.

@@ -7,6 +7,8 @@ import ./triangulation { BearingError, Radius, Search }
 pub type Request =
   | add_point(PointNumber, Place)
   | add_target(TargetNumber, Search, goal: Radius)
+  | remove_point(PointNumber)
+  | remove_target(TargetNumber)
   | next
   | bearing(PointNumber, TargetNumber, Bearing)
   | give_up
@@ -40,13 +42,15 @@ pub fn parse(line: [u8]) -> Request {
 
       :add_target(parse_target(target), search, parse_radius(goal))
     }
+    ["REMOVE", "POINT", point] => :remove_point(parse_point(point))
+    ["REMOVE", "TARGET", target] => :remove_target(parse_target(target))
     ["NEXT"] => :next
     ["BEARING", point, target, tenths] =>
       :bearing(parse_point(point), parse_target(target), parse_bearing(tenths))
     ["GIVEUP"] => :give_up
     ["POINTS"] => :list_points
     ["TARGETS"] => :list_targets
-    ["POINT" | "TARGET" | "NEXT" | "BEARING" | "GIVEUP" | "POINTS" | "TARGETS", ..] =>
+    ["POINT" | "TARGET" | "REMOVE" | "NEXT" | "BEARING" | "GIVEUP" | "POINTS" | "TARGETS", ..] =>
       fail Refusal.args
     else => fail Refusal.unknown
   }

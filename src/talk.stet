@@ -84,6 +84,8 @@ fn respond(edit connection: listener.Connection, caller: Caller, request: Reques
     (:coordinator, :add_point(number, place)) => engine.execute(:add_point(number, place))
     (:coordinator, :add_target(number, search, goal)) =>
       engine.execute(:add_target(number, search, goal))
+    (:coordinator, :remove_point(number)) => engine.execute(:remove_point(number))
+    (:coordinator, :remove_target(number)) => engine.execute(:remove_target(number))
     (:team(session), :next) => {
       _ = engine.execute(:team(session, :release))
       line.wait_for_point(edit connection, session)

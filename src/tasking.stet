@@ -46,6 +46,19 @@ pub fn Tasking.add_target(edit self, number: TargetNumber, search: Search, goal:
   @targets[number] = Target(search, goal)
 }
 
+// A team that was sent there is left without a point. Bearings from there still count.
+pub fn Tasking.remove_point(edit self, number: PointNumber) {
+  if not @points.has(number) { fail Refusal.missing }
+  @assignments.retain((_, assignment) => assignment.point != number)
+  @points.swap_remove(number)
+}
+
+// Teams that were sent for it keep their points, where they may hear other targets.
+pub fn Tasking.remove_target(edit self, number: TargetNumber) {
+  if not @targets.has(number) { fail Refusal.missing }
+  @targets.swap_remove(number)
+}
+
 // ## Choosing a point
 
 spec fn Tasking.is_free(self, point: PointNumber) -> Bool {
