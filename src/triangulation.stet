@@ -25,7 +25,7 @@ pub data Sighting { from: Place, bearing: Bearing }
 
 // `ellipse` trusts the search's bearing error. `misfit` is at least 1, and says how many times
 // larger the variance is when the bearings disagree by more than that error explains.
-pub type Fix { pub readonly position: Vector, ellipse: Ellipse, misfit: F64 }
+pub type Fix { pub readonly position: Vector, ellipse: Ellipse, pub readonly misfit: F64 }
 pub Fix is Bytes
 
 pub fn Fix.error_ellipse(self) -> Ellipse { @ellipse.inflated(@misfit) }

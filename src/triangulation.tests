@@ -1,5 +1,5 @@
-import math { tau }
 import random
+import ./field
 
 const valley = Search { center: Place { east: 0, north: 0 }, radius: 5000, bearing_error: 30 }
 
@@ -74,23 +74,15 @@ test "the thinnest ellipse that the limits allow keeps its length" {
   expect fix.error_ellipse().axes().major.is_near(100_000.0, 1000.0)
 }
 
-fn normal(edit rng: random.Rng) -> F64 {
-  (-2.0 * (1.0 - rng.float()).ln()).sqrt() * (tau * rng.float()).cos()
-}
-
 test "the target is inside its ellipse about 19 times in 20, or 9 in 10 from two bearings" {
   var rng = random.new(1), inside = 0
   count = each(2, 3, 8)
   for _ in 0..1000 {
-    truth = Vector { east: normal(edit rng), north: normal(edit rng) } * 2043.0  // 5000 / 2.448
-    var sightings = List<Sighting>()
-    for _ in 0..count {
-      from = Place { east: rng.below(10_000) - 5000, north: rng.below(10_000) - 5000 }
-      offset = truth - from.vector()
-      tenths = offset.east.atan2(offset.north).to_degrees() * 10.0 + 30.0 * normal(edit rng)
-      bearing = (tenths.round().to_int() else panic("an angle is finite")).floor_mod(3600)
-      sightings.push(Sighting { from, bearing })
-    }
+    truth = field.hidden_target(edit rng)
+    sightings = List.filled_by(count, _ => {
+      from = field.any_place(edit rng)
+      Sighting { from, bearing: field.noisy_bearing(from, truth, edit rng) }
+    })
 
     fix = triangulate(valley, sightings)
     miss = truth - fix.position

@@ -1,0 +1,24 @@
+// Makes up targets, and the bearings that teams would take on them, in a square 10 km across.
+import math { tau }
+import random
+import ./geometry { Bearing, Place, Vector }
+
+fn normal(edit rng: random.Rng) -> F64 {
+  (-2.0 * (1.0 - rng.float()).ln()).sqrt() * (tau * rng.float()).cos()
+}
+
+// It's within 5 km of the origin 19 times in 20.
+pub fn hidden_target(edit rng: random.Rng) -> Vector {
+  Vector { east: normal(edit rng), north: normal(edit rng) } * 2043.0
+}
+
+pub fn any_place(edit rng: random.Rng) -> Place {
+  Place { east: rng.below(10_000) - 5000, north: rng.below(10_000) - 5000 }
+}
+
+// Its error has a standard deviation of 3°.
+pub fn noisy_bearing(from: Place, truth: Vector, edit rng: random.Rng) -> Bearing {
+  offset = truth - from.vector()
+  tenths = offset.east.atan2(offset.north).to_degrees() * 10.0 + 30.0 * normal(edit rng)
+  (tenths.round().to_int() else panic("an angle is finite")).floor_mod(3600)
+}
