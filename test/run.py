@@ -1,0 +1,133 @@
+#!/usr/bin/env python3
+"""Runs the built server on real sockets, with the most points and targets that it allows.
+
+The test runner sets PROGRAM and PORT. Behavior, races and faults are tested in src/main.tests.
+"""
+import math
+import os
+import random
+import signal
+import socket
+import subprocess
+import time
+
+POINTS, TARGETS, TEAMS = 10_000, 1_000, 200
+PORT = int(os.environ["PORT"])
+rng = random.Random(1)
+
+
+def token(name):
+    return f"{name}-0123456789abcdef"
+
+
+def start_server():
+    teams = ",".join(f"team{i}:{token(f'team{i}')}" for i in range(TEAMS))
+    server = subprocess.Popen(
+        [os.environ["PROGRAM"], "--listen", f"127.0.0.1:{PORT}"],
+        env={**os.environ, "COORDINATORS": f"base:{token('base')}", "TEAMS": teams},
+        stdout=subprocess.PIPE,
+    )
+    assert server.stdout.readline().startswith(b"listening"), "the server didn't start"
+    return server
+
+
+class Client:
+    def __init__(self, role, name):
+        self.socket = socket.create_connection(("127.0.0.1", PORT), timeout=60)
+        self.lines = self.socket.makefile("r")
+        self.greeting = self.ask(f"{role} {token(name)}")
+
+    def send(self, request):
+        self.socket.sendall(f"{request}\n".encode())
+
+    def receive(self):
+        return self.lines.readline().strip()
+
+    def ask(self, request):
+        self.send(request)
+        return self.receive()
+
+    def listing(self, request):
+        return [self.receive() for _ in range(int(self.ask(request).split()[1]))]
+
+    def close(self):
+        self.lines.close()
+        self.socket.close()
+
+
+def load(base, requests):
+    for first in range(0, len(requests), 500):
+        batch = requests[first : first + 500]
+        base.send("\n".join(batch))
+        for request in batch:
+            assert base.receive().startswith("OK"), request
+
+
+def anywhere():
+    return rng.randrange(450_000, 550_000), rng.randrange(9_900_000, 10_000_000)
+
+
+def timed(what, work):
+    began = time.monotonic()
+    result = work()
+    print(f"{what}: {time.monotonic() - began:.2f} s")
+    return result
+
+
+server = start_server()
+try:
+    base = Client("COORDINATOR", "base")
+    points = ["POINT {} {} {}".format(number, *anywhere()) for number in range(POINTS)]
+    timed("loading points", lambda: load(base, points))
+    assert base.ask(f"POINT {POINTS} 0 0") == "ERR full"
+
+    teams = [Client("TEAM", f"team{i}") for i in range(TEAMS)]
+    for team in teams:
+        team.send("NEXT")
+
+    truths = [anywhere() for _ in range(TARGETS)]
+    targets = [
+        f"TARGET {number} {east + 900} {north - 700} 5000 30 50"
+        for number, (east, north) in enumerate(truths)
+    ]
+    timed("loading targets and sending teams", lambda: load(base, targets))
+    assert base.ask(f"TARGET {TARGETS} 0 0 5000 30 50") == "ERR full"
+
+    orders = [team.receive() for team in teams]
+    assert len({order.split()[1] for order in orders}) == TEAMS, "a point was given twice"
+
+    def report_and_move_on():
+        for i, team in enumerate(teams):
+            point, east, north, target = map(int, orders[i].split()[1:])
+            angle = math.atan2(truths[target][0] - east, truths[target][1] - north)
+            reply = team.ask(f"BEARING {point} {target} {round(math.degrees(angle) * 10) % 3600}")
+            assert reply.startswith("OK") or reply == "ERR closed", reply
+            orders[i] = team.ask("NEXT")
+
+    timed("a bearing and a move for each team", report_and_move_on)
+    listed_points = timed("listing points", lambda: base.listing("POINTS"))
+    listed_targets = timed("listing targets", lambda: base.listing("TARGETS"))
+    assert (len(listed_points), len(listed_targets)) == (POINTS, TARGETS)
+    assert sum(" held " in line for line in listed_points) == TEAMS
+
+    # The first restart runs the log again, and the second loads a snapshot.
+    for stop, exit_code in [(signal.SIGKILL, -9), (signal.SIGTERM, 0)]:
+        server.send_signal(stop)
+        assert server.wait(60) == exit_code
+        server = timed("restarting", start_server)
+        base = Client("COORDINATOR", "base")
+        assert base.listing("POINTS") == listed_points
+        assert base.listing("TARGETS") == listed_targets
+        teams = [Client("TEAM", f"team{i}") for i in range(TEAMS)]
+        assert [team.greeting for team in teams] == orders
+
+    for team in teams:
+        team.close()
+
+    deadline = time.monotonic() + 30
+    while any(" held " in line for line in base.listing("POINTS")):
+        assert time.monotonic() < deadline, "a team that disconnected still has its point"
+        time.sleep(0.1)
+finally:
+    server.kill()
+    server.wait()
