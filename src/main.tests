@@ -207,6 +207,23 @@ test "on a slow disk, a team with a point to return doesn't fall behind one that
   })
 }
 
+test "teams whose requests share one slow sync line up in the order that they asked" {
+  with_server(() => {
+    load([hiker])
+    teams = ["dan", "ann", "cat", "bob"]
+    for team in teams { expect connect_team(team) == "OK" }
+
+    set_disk_fault(:slow(2s))
+    for team in teams { _ = write_bytes(team, "NEXT\n", 10ms) }
+    wait(10s)
+    set_disk_fault(:ok)
+    for number, team in teams {
+      load(["POINT {number} 0 3000"])
+      expect receive(team) == "GO {number} 0 3000 1"
+    }
+  })
+}
+
 test "a shutdown doesn't wait for the teams in line" {
   with_server(() => {
     line_up(["ann"])
