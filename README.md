@@ -1,3 +1,66 @@
 # DF Team Tasking
 
-A TCP server that sends direction-finding teams to the observation points where their bearings will help most. SPEC.md describes it.
+A TCP server for teams that find radio collars or a lost hiker's beacon with directional receivers. It triangulates each target from the teams' bearings. Idle teams wait in line, and each is sent to the free observation point that most shrinks the worst open target's error ellipse. The tasking is saved, and survives a restart.
+
+## Running it
+    stet build
+    export COORDINATORS=base:base-0123456789abcdef
+    export TEAMS=ann:ann-0123456789abcdef,bob:bob-0123456789abcdef
+    tmp/main --listen 127.0.0.1:7000 --data data
+
+Those are `name:token` pairs. For real use, make each token from 16 random bytes, as `openssl rand -hex 16` does. The protocol isn't encrypted, so keep it on a network that you trust, or in a tunnel.
+
+Connect with any line-based client, such as `nc 127.0.0.1 7000`. The coordinator loads a target and some points (`>` marks what's typed):
+
+    > COORDINATOR base-0123456789abcdef
+    OK
+    > TARGET 1 0 0 5000 30 200
+    OK 1 open at 0 0 size 7072 goal 200 axes 5000 5000 toward 0 bearings 0
+    > POINT 1 0 -900
+    OK
+    > POINT 2 0 950
+    OK
+    > POINT 3 -1000 0
+    OK
+
+On another connection, a team finds it:
+
+    > TEAM ann-0123456789abcdef
+    OK
+    > NEXT
+    GO 1 0 -900 1
+    > BEARING 1 1 0
+    OK 1 open at 0 0 size 5002 goal 200 axes 5000 118 toward 0 bearings 1
+    > NEXT
+    GO 3 -1000 0 1
+    > BEARING 3 1 900
+    OK 1 closed at 0 0 size 176 goal 200 axes 130 118 toward 0 bearings 2
+
+## The protocol
+A request is a line of up to 1,024 bytes, and every number is whole. Places are meters east and north on a flat grid such as UTM, up to 10,000,000 either way. Angles are tenths of a degree, clockwise from the grid's north. The coordinator numbers the points and targets, from 0 up, and there's room for 10,000 points and 1,000 targets.
+
+| Who | Request | What it does |
+|-|-|-|
+| First line | `COORDINATOR token` | Signs in. |
+| First line | `TEAM token` | Signs in, and replaces the team's earlier connection. If the team still has a point, the reply is its `GO` line. |
+| Coordinator | `POINT point east north` | Adds an observation point. |
+| Coordinator | `TARGET target east north radius error goal` | Adds a target that's thought to be within `radius` of that place. `error` is the standard deviation of its bearings (1 to 450). It closes once its size is at most `goal`. `radius` and `goal` are from 1 to 100,000 m. |
+| Coordinator | `REMOVE POINT point`, `REMOVE TARGET target` | Takes one away, and frees its number. A team at a removed point loses it, and isn't told. Bearings from there still count. |
+| Team | `NEXT` | Returns the team's point, and waits in line. The reply is `GO point east north target`, whenever its turn comes. To leave the line, disconnect. |
+| Team | `BEARING point target angle` | Reports a bearing from 0 to 3599, on any open target. It replaces an earlier one on that target from the same place. |
+| Team | `GIVEUP` | Returns the team's point, without joining the line. |
+| Anyone | `POINTS`, `TARGETS` | Replies `OK n` and n lines. A point's line is `point east north free` or `point east north held team`. |
+
+A target's line has its position, its size and goal, the semi-axes of its 95% ellipse, the major axis's direction and its number of bearings. The size is √(major² + minor²). The ellipse counts the search circle and 10 m of error in where a team stands, and it grows when the bearings disagree.
+
+A request that's refused gets `ERR word`, and changes nothing. src/refusal.stet explains each word but `down`, which means that the request may or may not have been saved. It's safe to send that request again. The server closes the connection after a failed sign-in and after `ERR replaced`. It also does after `BYE draining` (it's stopping), `BYE idle`, `BYE full` and `BYE too_long`.
+
+A team that disconnects returns its point, and a link that goes dead counts as that after two or three minutes. After the server restarts, a team has ten minutes to sign in and keep its point.
+
+## What's proved
+- No point is given to two teams at once.
+- The team whose turn it is gets a point exactly when one is free and a target is open. It's sent for the open target with the largest ellipse. No other free point has a smaller predicted ellipse for that target, and a tie goes to the lowest point number. Working out the ellipses and the predictions is only tested.
+- A bearing is recorded exactly when it's from the team that's now sent to that point, and its target is open. One that's refused changes nothing. Only 0 to 3599 is read as a bearing.
+- Recording that a team gave up or disconnected frees its point, and leaves the other teams' points alone. A connection that has been replaced can't change anything. Noticing a disconnect is only tested.
+
+The rest is only tested. That includes the order of the line, when a target closes, signing in, that each request is passed to the right rule, the wording of replies, and that confirmed changes survive crashes and disk faults. In simulated searches, a target is inside its ellipse about 19 times in 20, or 9 in 10 when it has only two bearings.
