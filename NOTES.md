@@ -1,12 +1,5 @@
 # Notes
 
-## Open questions about the spec
-- **What is a point's "predicted worst ellipse"?** We take it to be the ellipse that the worst open target would have after a bearing from that point. The other reading is the largest ellipse left among all the targets. Our choice is as good as any by that measure too, but it would count more points as tied.
-- **How large is an ellipse?** We use √(major² + minor²) of its semi-axes, to the millimeter. By area, a sliver many kilometers long could close a target. By the major axis alone, every point would tie for a target's first bearing.
-- **Does a restart count as a disconnect?** We say no, or no assignment would survive one. A team has ten minutes to sign in again and keep its point. The line isn't saved, so idle teams line up in the order that they ask again.
-- **Should a prediction count the bearings that other teams are on their way to take?** We count only those that have been reported, so two teams may be sent to neighboring points.
-- **What should happen when the worst target can't be shrunk any more?** We follow the spec, so teams are still sent for it, even to a point that can't help, and smaller targets wait. The coordinator can add points or remove it. In the same way, a team that gives a point up and asks again is usually sent back there, until the coordinator removes the point.
-
 ## Rules that must always hold
 1. Teams are served in the order they became idle.
 2. No point is given to two teams at once.
@@ -17,6 +10,11 @@
 7. Nothing that the server has confirmed is lost in a restart.
 
 ## Other rules
+- A point's "predicted worst ellipse" is the one that the worst open target would have after a bearing from that point.
+- Ellipses are compared by √(major² + minor²) of their semi-axes, to the millimeter.
+- A prediction counts only the bearings that have been reported, so two teams may be sent to neighboring points.
+- Teams are still sent for a worst target that can't be shrunk, even to a point that can't help, and smaller targets wait. The coordinator can add points or remove it. In the same way, a team that gives a point up and asks again is usually sent back there, until the coordinator removes the point.
+- A restart isn't a disconnect: a team has ten minutes to sign in again and keep its point. The line isn't saved, so idle teams line up in the order that they ask again.
 - A point returns to the pool when its team moves on, too, so it can be visited again. It's predicted to do nothing for a target that already has a bearing from that place.
 - Of open targets whose ellipses are the same size, the one with the lowest number is the worst.
 - A team keeps its point when its target closes or is removed, until it asks for another, gives up or disconnects.
