@@ -1,6 +1,7 @@
 // Makes up targets, and the bearings that teams would take on them, in a square 10 km across.
 import math { tau }
 import random
+import ./ellipse { Axes }
 import ./geometry { Bearing, Place, Vector }
 
 fn normal(edit rng: random.Rng) -> F64 {
@@ -21,4 +22,12 @@ pub fn noisy_bearing(from: Place, truth: Vector, edit rng: random.Rng) -> Bearin
   offset = truth - from.vector()
   tenths = offset.east.atan2(offset.north).to_degrees() * 10.0 + 30.0 * normal(edit rng)
   (tenths.round().to_int() else panic("an angle is finite")).floor_mod(3600)
+}
+
+// Whether an ellipse holds a place, going by the figures that a user sees.
+pub fn holds(center: Vector, axes: Axes, place: Vector) -> Bool {
+  angle = axes.direction.to_radians()
+  along = Vector { east: angle.sin(), north: angle.cos() }
+  offset = place - center
+  (offset.dot(along) / axes.major).hypot(offset.dot(along.turned_right()) / axes.minor) <= 1.0
 }

@@ -3,6 +3,9 @@ import tasks
 import server/scenarios {
   checkpoint, close, kill, power_loss, send_sigterm, set_disk_fault, start, wait, write_bytes,
 }
+import ./ellipse { Axes }
+import ./field
+import ./geometry { Vector }
 
 with scenarios
 
@@ -311,6 +314,62 @@ test "a team may report on any open target, and is next sent for the worst" {
     expect send("ann", "BEARING 2 2 900").starts_with("OK 2 open")
     expect send("ann", "BEARING 2 1 900").starts_with("OK 1 closed")
     expect send("ann", "NEXT") == "GO 1 0 -900 2"
+  })
+}
+
+// ## Ellipses
+
+// What a reply says about a target.
+data Answer { status: Text, position: Vector, size: F64, axes: Axes }
+
+fn Answer.holds(self, east: F64, north: F64) -> Bool {
+  field.holds(@position, @axes, Vector { east, north })
+}
+
+fn figure(word: Str) -> F64 { word.to_float() else panic("a reply has a number here") }
+
+// Sends a team to a new point at `place`, where it reports a bearing on the hiker.
+fn report_from(place: Str, bearing: Int) -> Answer {
+  load(["POINT 1 {place}"])
+  expect send_out("ann") == "GO 1 {place} 1"
+  words = send("ann", "BEARING 1 1 {bearing}").words().list()
+  load(["REMOVE POINT 1"])
+  ["OK", "1", status, "at", east, north, "size", size, _, _, _, major, minor, _, toward, ..] =
+    words else panic("the bearing was refused")
+
+  Answer {
+    status,
+    position: Vector { east: figure(east), north: figure(north) },
+    size: figure(size),
+    axes: Axes { major: figure(major), minor: figure(minor), direction: figure(toward) / 10.0 },
+  }
+}
+
+test "two bearings that are almost parallel leave a target open, with a long ellipse along them" {
+  with_server(() => {
+    (first_place, first, second_place, second, east, north) = each(
+      ("84 -120", 728, "108 -106", 692, 3494.0, 1044.0),
+      ("560 -587", 645, "-92 -933", 592, 1462.0, -118.0),
+      ("493 -34", 2600, "615 -3", 2529, -2205.0, -630.0),
+    )
+
+    load([hiker])
+    _ = report_from(first_place, first)
+    answer = report_from(second_place, second)
+    expect answer.status == "open" and answer.holds(east, north)
+  })
+}
+
+test "bearings that cross well close a target, even one that's next to the teams" {
+  with_server(() => {
+    (south, west, within, smallest, largest) =
+      each(("0 -900", "-1000 0", 20.0, 160.0, 195.0), ("0 -100", "-100 0", 10.0, 30.0, 50.0))
+
+    load([hiker])
+    _ = report_from(south, 0)
+    answer = report_from(west, 900)
+    expect answer.status == "closed" and answer.position.length() <= within
+    expect smallest <= answer.size <= largest
   })
 }
 
