@@ -1,3 +1,6 @@
+import random
+import ./field
+
 const valley = Search { center: Place { east: 0, north: 0 }, radius: 5000, bearing_error: 30 }
 const south = Place { east: 0, north: -1000 }
 const west = Place { east: -1000, north: 0 }
@@ -32,4 +35,22 @@ test "a corrected bearing leaves no trace of the wrong one" {
   corrected.record(south, 0)
   plain.record(south, 0)
   expect corrected == plain
+}
+
+test "honest bearings never close a target far from where it is, however close the teams stand" {
+  spread = each(30, 300, 3000)
+  var rng = random.new(3), worst_miss = 0.0
+  for _ in 0..300 {
+    truth = field.hidden_target(edit rng)
+    var target = Target(valley, 200)
+    while target.bearings.size < 3 and target.status() is :open {
+      from = Place { east: rng.below(spread), north: rng.below(spread) }
+      target.record(from, field.noisy_bearing(from, truth, edit rng))
+    }
+
+    miss = (target.fix.position - truth).length()
+    if target.status() is :closed { worst_miss = max(worst_miss, miss) }
+  }
+
+  expect worst_miss <= 400.0
 }

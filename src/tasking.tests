@@ -113,6 +113,7 @@ test "teams that go where they're sent close their targets, and those are where 
       closed += 1
       bearings += target.bearings.size
       if miss <= 150.0 { within_goal += 1 }
+      expect miss <= 300.0
     }
   }
 
