@@ -360,6 +360,26 @@ test "two bearings that are almost parallel leave a target open, with a long ell
   })
 }
 
+test "a first bearing's ellipse lies along it, ahead of the team, and allows for its error" {
+  with_server(() => {
+    load([hiker])
+    east = report_from("0 -900", 900)
+    expect east.status == "open" and east.position.east > 0.0
+    expect 87.0 <= east.axes.direction <= 93.0
+    expect east.holds(2000.0, -800.0) and east.holds(2000.0, -1000.0)
+
+    // Each of these replaces the one before.
+    west = report_from("0 -900", 2700)
+    expect west.status == "open" and west.position.east < 0.0
+    expect 87.0 <= west.axes.direction <= 93.0
+    expect west.holds(-2000.0, -900.0)
+
+    south = report_from("0 -900", 1800)
+    expect south.status == "open" and south.position.north < -900.0
+    expect south.holds(100.0, -2900.0)
+  })
+}
+
 test "bearings that cross well close a target, even one that's next to the teams" {
   with_server(() => {
     (south, west, within, smallest, largest) =
