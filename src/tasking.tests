@@ -81,14 +81,23 @@ fn expect_best(tasking: Tasking, chosen: Assignment, held: [PointNumber]) {
   }
 }
 
-// Three teams take turns to report on their targets and move on, until nobody is sent anywhere.
-fn search_until_done(edit tasking: Tasking, truths: [Vector], edit rng: random.Rng) {
+// The teams take turns to report on their targets and move on, until nobody is sent anywhere.
+// `on_bearing` sees a target whenever it has one more bearing.
+fn search_until_done(
+  edit tasking: Tasking,
+  teams: Int,
+  truths: [Vector],
+  edit rng: random.Rng,
+  on_bearing: fn(Target),
+) {
   for turn in 0..120 {
-    team = "team {turn % 3}"
+    team = "team {turn % teams}"
     if tasking.assignments.get(team) is some(Assignment { point, target })
         and tasking.targets[target].status() is :open {
       bearing = field.noisy_bearing(tasking.points[point], truths[target], edit rng)
+      is_new = not tasking.targets[target].bearings.has(tasking.points[point])
       tasking.accept_bearing(team, point, target, bearing)
+      if is_new { on_bearing(tasking.targets[target]) }
     }
 
     tasking.release(team)
@@ -105,7 +114,7 @@ test "teams that go where they're sent close their targets, and those are where 
     for number in 0..150 { tasking.add_point(number, field.any_place(edit rng)) }
     for number in 0..3 { tasking.add_target(number, search_at(0, 0, 5000), 150) }
     truths = List.filled_by(3, _ => field.hidden_target(edit rng))
-    search_until_done(edit tasking, truths, edit rng)
+    search_until_done(edit tasking, 3, truths, edit rng, _ => {})
 
     for number, target in tasking.targets {
       if target.status() is :open { continue }
@@ -121,4 +130,55 @@ test "teams that go where they're sent close their targets, and those are where 
   expect closed >= 290
   expect bearings <= 8 * closed
   expect within_goal * 100 >= closed * 95
+}
+
+// How many ellipses were seen, and how many of them held their target.
+data Tally { seen: Int = 0, held: Int = 0 }
+
+fn Tally.count(edit self, target: Target, truth: Vector) {
+  @seen += 1
+  if field.holds(target.fix.position, target.fix.error_ellipse().axes(), truth) { @held += 1 }
+}
+
+fn Tally.percent(self) -> F64 { 100.0 * F64(@held) / F64(@seen) }
+
+// `by_bearings` is for the ellipses after one, two, three, four, and five or more bearings.
+data Coverage {
+  by_bearings: [Tally; 5] = [Tally {}; 5],
+  at_closing: Tally = Tally {},
+  worst_closing_miss: F64 = 0.0,
+}
+
+// Runs searches for one target each. README.md's figures come from 2,000 of them.
+fn measure_coverage(searches: Int, points: Int, teams: Int) -> Coverage {
+  var rng = random.new(4), coverage = Coverage {}
+  for _ in 0..searches {
+    var tasking = Tasking()
+    for number in 0..points { tasking.add_point(number, field.any_place(edit rng)) }
+    tasking.add_target(0, search_at(0, 0, 5000), 200)
+    truth = field.hidden_target(edit rng)
+    search_until_done(edit tasking, teams, [truth], edit rng, target => {
+      coverage.by_bearings[min(target.bearings.size, 5) - 1].count(target, truth)
+    })
+
+    target = tasking.targets[0]
+    if target.status() is :closed {
+      coverage.at_closing.count(target, truth)
+      miss = (target.fix.position - truth).length()
+      coverage.worst_closing_miss = max(coverage.worst_closing_miss, miss)
+    }
+  }
+
+  coverage
+}
+
+test "in whole searches, the ellipse holds the target 9 times in 10 or better, at every stage" {
+  set_time_limit(120s)
+  coverage = measure_coverage(400, points: each(60, 400), teams: each(1, 3))
+  for tally in coverage.by_bearings { expect tally.percent() >= 90.0 }
+  expect coverage.at_closing.percent() >= 90.0 and coverage.worst_closing_miss <= 400.0
+
+  // Ellipses that were simply too large would close fewer targets, and take more bearings to.
+  expect coverage.at_closing.seen >= 390
+  expect coverage.by_bearings.sum(tally => tally.seen) <= 8 * 400
 }
