@@ -18,6 +18,13 @@ pub fn Ellipse.circle(radius: F64) -> Ellipse {
   Ellipse { east_east: weight, east_north: 0.0, north_north: weight }
 }
 
+// The ellipse of a position that's at one of these offsets, each with its chance.
+pub fn Ellipse.of_scatter(offsets: [(Vector, F64)]) -> Ellipse {
+  var covariance = Covariance { east_east: 0.0, east_north: 0.0, north_north: 0.0 }
+  for (offset, chance) in offsets { covariance.add(offset, chance) }
+  covariance.ellipse()
+}
+
 // Adds a measurement of the position along the unit vector `direction`, with a variance in m².
 pub fn Ellipse.narrowed(self, direction: Vector, variance: F64) -> Ellipse {
   Ellipse {
@@ -35,6 +42,21 @@ pub fn Ellipse.inflated(self, factor: F64) -> Ellipse {
     north_north: @north_north / factor,
   }
 }
+
+// Stretches the ellipse along the other's major axis, until it reaches at least as far that way.
+pub fn Ellipse.as_long_as(self, other: Ellipse) -> Ellipse {
+  angle = other.axes().direction.to_radians()
+  along = Vector { east: angle.sin(), north: angle.cos() }
+  shortfall = other.variance_along(along) - @variance_along(along)
+  if shortfall <= 0.0 { return self }
+
+  var covariance = @covariance()
+  covariance.add(along, shortfall)
+  covariance.ellipse()
+}
+
+// The position's variance along a unit vector, in m².
+pub fn Ellipse.variance_along(self, direction: Vector) -> F64 { @solve(direction).dot(direction) }
 
 // Multiplies an offset by the inverse of the covariance.
 pub fn Ellipse.weigh(self, offset: Vector) -> Vector {
@@ -56,8 +78,7 @@ pub fn Ellipse.solve(self, weighted: Vector) -> Vector {
 // rounded so that mirror images tie, however their floats were rounded.
 pub fn Ellipse.size(self) -> Millimeters {
   meters = deviations_for_95_percent * ((@east_east + @north_north) / @determinant()).sqrt()
-  (meters * 1000.0).round().to_int()
-    else panic("an ellipse is a circle that was narrowed or inflated")
+  (meters * 1000.0).round().to_int() else panic("an ellipse has a length and a width")
 }
 
 // The semi-axes are in meters, and the major one's direction is in degrees from north, below 180.
@@ -75,3 +96,33 @@ pub fn Ellipse.axes(self) -> Axes {
 }
 
 fn Ellipse.determinant(self) -> F64 { @east_east * @north_north - @east_north * @east_north }
+
+fn Ellipse.covariance(self) -> Covariance {
+  Covariance {
+    east_east: @north_north / @determinant(),
+    east_north: -@east_north / @determinant(),
+    north_north: @east_east / @determinant(),
+  }
+}
+
+// The entries of a covariance matrix, in m².
+data Covariance { east_east: F64, east_north: F64, north_north: F64 }
+
+fn Covariance.add(edit self, offset: Vector, weight: F64) {
+  @east_east += offset.east * offset.east * weight
+  @east_north += offset.east * offset.north * weight
+  @north_north += offset.north * offset.north * weight
+}
+
+fn Covariance.ellipse(self) -> Ellipse {
+  // A line or a point has no inverse, so each axis gets a millimeter and a millionth of the size.
+  blur = 1e-6 + 1e-12 * (@east_east + @north_north)
+  east_east = @east_east + blur
+  north_north = @north_north + blur
+  determinant = east_east * north_north - @east_north * @east_north
+  Ellipse {
+    east_east: north_north / determinant,
+    east_north: -@east_north / determinant,
+    north_north: east_east / determinant,
+  }
+}
