@@ -283,10 +283,10 @@ test "a team is sent across its first bearing, and the target closes on the seco
     load([hiker, "POINT 1 0 -900", "POINT 2 0 950", "POINT 3 -1000 0"])
     expect send_out("ann") == "GO 1 0 -900 1"
     expect send("ann", "BEARING 1 1 0")
-      == "OK 1 open at 0 0 size 5002 goal 200 axes 5000 118 toward 0 bearings 1"
+      == "OK 1 open at 0 2078 size 3595 goal 200 axes 3569 425 toward 0 bearings 1"
     expect send("ann", "NEXT") == "GO 3 -1000 0 1"
     expect send("ann", "BEARING 3 1 900")
-      == "OK 1 closed at 0 0 size 176 goal 200 axes 130 118 toward 0 bearings 2"
+      == "OK 1 closed at 2 3 size 178 goal 200 axes 132 119 toward 62 bearings 2"
     expect send("ann", "BEARING 3 1 1000") == "ERR closed"
 
     // Nobody is sent anywhere until there's another target.
@@ -307,7 +307,7 @@ test "two points at one place don't count as two views of a target" {
 
 test "a team may report on any open target, and is next sent for the worst" {
   with_server(() => {
-    load([hiker, "TARGET 2 0 0 3000 30 200", "POINT 1 0 -900", "POINT 2 -1000 0"])
+    load([hiker, "TARGET 2 0 0 2000 30 200", "POINT 1 0 -900", "POINT 2 -1000 0"])
     expect send_out("ann") == "GO 1 0 -900 1"
     expect send("ann", "BEARING 1 1 0").starts_with("OK 1 open")
     expect send("ann", "NEXT") == "GO 2 -1000 0 1"

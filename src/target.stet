@@ -30,8 +30,15 @@ pub fn Target.status(self) -> Status {
 pub fn Target.record(edit self, from: Place, bearing: Bearing) {
   @bearings[from] = bearing
   sightings = @bearings.map((place, taken) => Sighting { from: place, bearing: taken })
-  @fix = triangulation.triangulate(@search, sightings)
-  @size = @fix.error_ellipse().size()
+  @set_fix(triangulation.triangulate(@search, sightings))
+
+  // Closing is final, so it mustn't rest on which way the teams face.
+  if @status() is :closed { @set_fix(@fix.with_measured_range(@search, sightings)) }
+}
+
+fn Target.set_fix(edit self, fix: Fix) {
+  @fix = fix
+  @size = fix.error_ellipse().size()
 }
 
 // The size that the ellipse is expected to have after a bearing from this place.

@@ -1,5 +1,9 @@
-// Finds a target's most likely position from its bearings, by weighted least squares.
+// Finds where a target is from its bearings. Weighted least squares gives the position that fits
+// them best, and a survey of the ground from there gives the fix and its ellipse.
+part survey
+
 import bytes { Bytes }
+import math { pi, tau }
 import ./ellipse { Ellipse, Millimeters }
 import ./geometry { Bearing, Place, Vector, heading, radians }
 
@@ -44,11 +48,22 @@ pub fn triangulate(search: Search, sightings: [Sighting]) -> Fix {
 
   // Each bearing adds 1 to the expected cost.
   expected_cost = F64(max(sightings.size, 1))
-  Fix {
-    position: best.position,
-    ellipse: best.ellipse,
-    misfit: max(best.cost / expected_cost, 1.0),
+  misfit = max(best.cost / expected_cost, 1.0)
+
+  // The best fit isn't the fix. It's often at a team's feet, where any bearing fits, when nearly
+  // all of the ground that fits is far ahead.
+  (position, ellipse) = survey(search, sightings, best, misfit) catch _ {
+    // Only a great many bearings that contradict each other take that long, and they say nothing.
+    (best.position, Ellipse.circle(F64(search.radius)).inflated(misfit))
   }
+
+  Fix { position, ellipse: ellipse.inflated(1.0 / misfit), misfit }
+}
+
+// Bearings shorten an ellipse just by ruling out the ground behind each team, but only their
+// crossing measures the range. This stretches the ellipse to the length that the crossing leaves.
+pub fn Fix.with_measured_range(self, search: Search, sightings: [Sighting]) -> Fix {
+  Fix { ..self, ellipse: @ellipse.as_long_as(try_position(search, sightings, @position).ellipse) }
 }
 
 // How well a position fits. `cost` is the sum of the squared errors in standard deviations, and
@@ -81,8 +96,12 @@ fn Search.line_of_sight(self, from: Place, to: Vector) -> LineOfSight {
 
   // From on top of the target, one direction is as likely as another.
   along = if range > 0.0 { offset / range } else { heading(0) }
-  variance = (range * radians(@bearing_error)).powi(2) + stance_error * stance_error
+  variance = @variance_across(range * range)
   LineOfSight { along, across: along.turned_right(), range, variance }
+}
+
+fn Search.variance_across(self, range_squared: F64) -> F64 {
+  range_squared * radians(@bearing_error).powi(2) + stance_error * stance_error
 }
 
 fn try_position(search: Search, sightings: [Sighting], position: Vector) -> Trial {

@@ -19,11 +19,14 @@ test "with no bearings, the fix is the search circle" {
 
 test "two bearings at right angles give their crossing, and axes in proportion to their ranges" {
   fix = triangulate(valley, [sighting(600, -200, 0), sighting(-1400, 800, 900)])
-  expect fix.is_within(3.0, 600.0, 800.0)
 
-  // By hand, 2.448 × √((range × 3°)² + 10²) is 257.5 m from 2 km, and 130.5 m from 1 km.
+  // There's more ground just beyond the crossing than just before it, since the wedges widen.
+  expect fix.is_within(3.0, 601.0, 809.0)
+
+  // By hand, 2.448 × √((range × 3°)² + 10²) is 257.5 m from 2 km, and 131.6 m from 1,009 m.
+  // The wedges' widening adds about a meter to the second.
   axes = fix.error_ellipse().axes()
-  expect axes.major.is_near(257.5, 1.0) and axes.minor.is_near(130.5, 1.0)
+  expect axes.major.is_near(257.5, 1.0) and axes.minor.is_near(132.6, 1.0)
 }
 
 test "bearings either side of north agree" {
@@ -32,11 +35,14 @@ test "bearings either side of north agree" {
     sighting(0, -1000, 1),
     sighting(900, 0, 2700),
   ])
-  expect fix.is_within(0.1, 0.0, 0.0)
+  due_north = triangulate(valley, List.filled(2, sighting(0, -1000, 0)) + [sighting(900, 0, 2700)])
+  expect fix.is_within(0.1, due_north.position.east, due_north.position.north)
+  expect fix.is_within(3.0, 0.0, 0.0)
 }
 
 test "bearings along one line leave the range as unknown as it was" {
-  fix = triangulate(valley, [sighting(0, -1000, 0), sighting(0, -2000, 0), sighting(0, 900, 1800)])
+  sightings = [sighting(0, -1000, 0), sighting(0, -2000, 0), sighting(0, 900, 1800)]
+  fix = triangulate(valley, sightings).with_measured_range(valley, sightings)
   expect fix.error_ellipse().axes().major.is_near(5000.0, 0.01)
 }
 
@@ -52,10 +58,17 @@ test "a target is found when the search's center is behind the teams" {
 }
 
 test "a prediction comes true if the bearing points at the fix" {
-  first = [sighting(0, -1000, 0)]
-  next = each(sighting(2000, 0, 2700), sighting(-700, -700, 450), sighting(0, 3000, 1800))
+  crossed = [sighting(0, -1000, 0), sighting(1000, 0, 2700)]
+  (first, next) = each(
+    (crossed[..1], sighting(2000, 0, 3154)),
+    (crossed[..], sighting(2000, 0, 2700)),
+    (crossed[..], sighting(-700, -700, 450)),
+    (crossed[..], sighting(0, 3000, 1800)),
+  )
+
   predicted = triangulate(valley, first).size_after_bearing(valley, next.from)
-  expect predicted == triangulate(valley, first + [next]).error_ellipse().size()
+  actual = triangulate(valley, first + [next]).error_ellipse().size()
+  expect (predicted - actual).abs() <= actual / 100
 }
 
 test "whatever the bearings are, there's a fix, and no prediction is worse than it" (
@@ -63,20 +76,23 @@ test "whatever the bearings are, there's a fix, and no prediction is worse than 
   sightings: List<Sighting>,
   from: Place,
 ) {
-  fix = triangulate(search, sightings)
-  expect fix.position.length() < 1e12 and fix.error_ellipse().axes().major < 1e12
-  expect 0 <= fix.size_after_bearing(search, from) <= fix.error_ellipse().size()
+  surveyed = triangulate(search, sightings)
+  for fix in [surveyed, surveyed.with_measured_range(search, sightings)] {
+    expect fix.position.length() < 1e12 and fix.error_ellipse().axes().major < 1e12
+    expect 0 <= fix.size_after_bearing(search, from) <= fix.error_ellipse().size()
+  }
 }
 
 test "the thinnest ellipse that the limits allow keeps its length" {
   search = Search { ..valley, radius: 100_000, bearing_error: 1 }
-  fix = triangulate(search, List.filled(10_000, sighting(-1, -1, 450)))
+  sightings = List.filled(10_000, sighting(-1, -1, 450))
+  fix = triangulate(search, sightings).with_measured_range(search, sightings)
   expect fix.error_ellipse().axes().major.is_near(100_000.0, 1000.0)
 }
 
-test "the target is inside its ellipse about 19 times in 20, or 9 in 10 from two bearings" {
+test "the target is inside its ellipse about 19 times in 20" {
   var rng = random.new(1), inside = 0
-  count = each(2, 3, 8)
+  count = each(1, 2, 3, 8)
   for _ in 0..1000 {
     truth = field.hidden_target(edit rng)
     sightings = List.filled_by(count, _ => {
@@ -89,7 +105,5 @@ test "the target is inside its ellipse about 19 times in 20, or 9 in 10 from two
     if fix.error_ellipse().weigh(miss).dot(miss) <= 5.991 { inside += 1 }  // χ² at 95%
   }
 
-  // An ellipse takes each bearing's range from the fix. Two bearings at a shallow angle can cross
-  // much nearer to a team than the target is, and then it's too small.
-  expect if count == 2 { 900 <= inside <= 980 } else { 930 <= inside <= 980 }
+  expect 930 <= inside <= 980
 }
