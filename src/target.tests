@@ -55,3 +55,60 @@ test "honest bearings never close a target far from where it is, however close t
 
   expect worst_miss <= 400.0
 }
+
+// ## Bearings that leave the range unknown
+
+test "one bearing never closes a target whose goal is less than its radius" (
+  search: Search,
+  from: Place,
+  bearing: Bearing,
+) {
+  goal = Radius.of(search.radius - 1) else return
+  var target = Target(search, goal)
+  target.record(from, bearing)
+  expect target.status() is :open
+}
+
+type Offset = Int where -5000 <= it <= 5000
+
+fn expect_open_along_line(teams: [(Offset, Bool)]) {
+  var target = Target(valley, 200)
+  for (north, faces_north) in teams {
+    target.record(Place { east: 0, north }, if faces_north { 0 } else { 1800 })
+    expect target.status() is :open
+  }
+}
+
+test "bearings along one line never close a target, whichever way the teams face" (
+  teams: List<(Offset, Bool)>,
+) {
+  expect_open_along_line(teams)
+}
+
+test "bearings along one line don't close a target, even from a huddle that faces both ways" {
+  expect_open_along_line([
+    (16, false),
+    (30, true),
+    (21, true),
+    (0, false),
+    (18, false),
+    (24, true),
+    (3, true),
+    (1, true),
+    (4652, false),
+    (17, false),
+    (29, true),
+    (7, false),
+    (2, false),
+    (15, false),
+  ])
+}
+
+test "two teams that face each other close a target between them only with a bearing across" {
+  var target = Target(valley, 200)
+  target.record(Place { east: 0, north: -50 }, 0)
+  target.record(Place { east: 0, north: 50 }, 1800)
+  expect target.status() is :open
+  target.record(Place { east: -100, north: 0 }, 900)
+  expect target.status() is :closed and target.fix.position.length() < 5.0
+}

@@ -63,7 +63,14 @@ pub fn triangulate(search: Search, sightings: [Sighting]) -> Fix {
 // Bearings shorten an ellipse just by ruling out the ground behind each team, but only their
 // crossing measures the range. This stretches the ellipse to the length that the crossing leaves.
 pub fn Fix.with_measured_range(self, search: Search, sightings: [Sighting]) -> Fix {
-  Fix { ..self, ellipse: @ellipse.as_long_as(try_position(search, sightings, @position).ellipse) }
+  var measured = Ellipse.circle(F64(search.radius))
+  for sighting in sightings {
+    // The direction is the one reported. Lines of sight to a fix among the teams cross anyhow.
+    across = heading(sighting.bearing).turned_right()
+    measured = measured.narrowed(across, search.line_of_sight(sighting.from, @position).variance)
+  }
+
+  Fix { ..self, ellipse: @ellipse.as_long_as(measured) }
 }
 
 // How well a position fits. `cost` is the sum of the squared errors in standard deviations, and
