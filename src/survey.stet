@@ -16,7 +16,7 @@ const min_patches_per_half_ring = 8.0
 // billionth, since even a slight chance of being kilometers away lengthens an ellipse.
 const negligible = 21.0
 
-// A survey gives up after this much work, which takes about a third of a second. Weighing a patch
+// A survey gives up after this much work, which takes about a fifth of a second. Weighing a patch
 // is one unit for each bearing and `work_per_patch` more, which bounds the patches' memory too.
 const max_work = 20_000_000
 const work_per_patch = 1_000

@@ -107,3 +107,76 @@ test "the target is inside its ellipse about 19 times in 20" {
 
   expect 930 <= inside <= 980
 }
+
+// ## The survey
+
+// A slow model, which weighs every square of a grid that's 400 squares across. Returns the mean of
+// the places where the target may be, and the size of their ellipse in meters.
+fn modeled_fix(sightings: [Sighting], reach: F64) -> (Vector, F64) {
+  var total = 0.0, sum = Vector { east: 0.0, north: 0.0 }, sum_of_squares = 0.0
+  for square in 0..400 * 400 {
+    place = (Vector { east: F64(square % 400), north: F64(square / 400) } - 199.5) * (reach / 200.0)
+    var weight = (-(place.length() / 2042.7).powi(2) / 2.0).exp()
+    for taken in sightings {
+      offset = place - taken.from.vector()
+      degrees = offset.east.atan2(offset.north).to_degrees() - F64(taken.bearing) / 10.0
+      miss = (degrees + 180.0).floor_mod(360.0) - 180.0
+      deviation = 3.0.hypot((10.0 / offset.length()).to_degrees())
+      weight *= (-(miss / deviation).powi(2) / 2.0).exp() / deviation
+    }
+
+    total += weight
+    sum = sum + place * weight
+    sum_of_squares += place.dot(place) * weight
+  }
+
+  mean = sum / total
+  (mean, 2.4477 * (sum_of_squares / total - mean.dot(mean)).sqrt())
+}
+
+test "a survey agrees with a plain grid" {
+  (sightings, reach): (List<Sighting>, F64) = each(
+    ([sighting(0, -900, 900)], 10_000.0),
+    ([sighting(84, -120, 728), sighting(108, -106, 692)], 10_000.0),
+    ([sighting(-100, 0, 50), sighting(100, 0, 3550)], 10_000.0),
+    ([sighting(600, -200, 0), sighting(-1400, 800, 900), sighting(1600, 1800, 2260)], 1500.0),
+    ([sighting(0, -100, 0), sighting(-100, 0, 900)], 200.0),
+  )
+
+  fix = triangulate(valley, sightings)
+  (position, size) = modeled_fix(sightings, reach)
+  expect fix.is_within(size / 100.0, position.east, position.north)
+  expect (F64(fix.error_ellipse().size()) / 1000.0).is_near(size, size / 100.0)
+}
+
+// The ground between them ends sharply at the far team, somewhere between two rings.
+test "a survey between teams that face each other agrees with the grid to 2%" {
+  sightings = [sighting(0, -1000, 0), sighting(0, each(600, 700, 900), 1800)]
+  (_, size) = modeled_fix(sightings, 1500.0)
+  surveyed = triangulate(valley, sightings).error_ellipse().size()
+  expect (F64(surveyed) / 1000.0).is_near(size, size / 50.0)
+}
+
+test "points that are mirror images about the bearings tie" {
+  sightings: List<Sighting> = each(
+    [sighting(0, -900, 0)],
+    [sighting(0, -900, 1800)],
+    [sighting(-1000, 0, 450), sighting(1000, 0, 3150)],
+    [sighting(-100, 0, 50), sighting(100, 0, 3550)],
+  )
+
+  fix = triangulate(valley, sightings)
+  (east, north) = (each(300, 2000), each(-3000, 0, 1500))
+  expect fix.size_after_bearing(valley, Place { east, north })
+    == fix.size_after_bearing(valley, Place { east: -east, north })
+}
+
+test "ten thousand random bearings, which are too much to survey, leave a large ellipse" {
+  var rng = random.new(1)
+  sightings = List.filled_by(10_000, _ => {
+    Sighting { from: field.any_place(edit rng), bearing: rng.below(3600) }
+  })
+
+  fix = triangulate(valley, sightings)
+  expect fix.error_ellipse().axes().minor.is_near(5000.0 * fix.misfit.sqrt(), 1.0)
+}
