@@ -77,8 +77,13 @@ pub fn Ellipse.solve(self, weighted: Vector) -> Vector {
 // The measure by which ellipses are compared, which is √(major² + minor²) of the semi-axes. It's
 // rounded so that mirror images tie, however their floats were rounded.
 pub fn Ellipse.size(self) -> Millimeters {
+  @checked_size() else panic("an ellipse has a length and a width")
+}
+
+// The same, for code that mustn't panic. It's none only if a bug has broken the ellipse.
+pub fn Ellipse.checked_size(self) -> Millimeters? {
   meters = deviations_for_95_percent * ((@east_east + @north_north) / @determinant()).sqrt()
-  (meters * 1000.0).round().to_int() else panic("an ellipse has a length and a width")
+  (meters * 1000.0).round().to_int()
 }
 
 // The semi-axes are in meters, and the major one's direction is in degrees from north, below 180.

@@ -11,7 +11,7 @@ import ./tasking { TargetNumber, Tasking }
 import ./triangulation { Radius, Search }
 
 pub type State { tasking: Tasking = Tasking(), sessions: Sessions = Sessions() }
-pub State is Bytes
+pub State is Bytes { is_saved = true }
 
 fn State.new() -> State { State {} }
 

@@ -37,7 +37,7 @@ type Survey {
   misfit: F64,
   patches: List<Patch> = [],
   heaviest: F64 = -F64.infinity(),
-  work: Int = 0,
+  patches_left: Size,  // The survey can afford to weigh this many more.
 }
 
 // Returns the mean of the places where the target may be, and their ellipse. `best` is the position
@@ -47,7 +47,8 @@ fn survey(search: Search, sightings: [Sighting], best: Trial, misfit: F64) -> (V
   pole = rays.min_by(ray => (ray.from - best.position).length())
     else return (best.position, best.ellipse)
 
-  var ground = Survey { search, sightings, rays, pole, misfit }
+  patches_left = max_work / (rays.size + work_per_patch)
+  var ground = Survey { search, sightings, rays, pole, misfit, patches_left }
   ground.weigh_rings(best)
   ground.mean_and_ellipse()
 }
@@ -131,9 +132,9 @@ fn Survey.log_likelihood(self, position: Vector) -> F64 {
 
 fn Survey.is_negligible(self, log_weight: F64) -> Bool { log_weight < @heaviest - negligible }
 
-fn Survey.count_work(edit self, patches: Int) {
-  @work += patches * (@rays.size + work_per_patch)
-  if @work > max_work { fail TooMuchWork {} }
+fn Survey.count_work(edit self, patches: Size) {
+  if patches > @patches_left { fail TooMuchWork {} }
+  @patches_left -= patches
 }
 
 fn Survey.mean_and_ellipse(self) -> (Vector, Ellipse) {

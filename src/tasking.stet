@@ -28,7 +28,7 @@ pub type Tasking {
     }
   }
 
-pub Tasking is Bytes
+pub Tasking is Bytes { is_saved = true }
 
 pub fn Tasking.new() -> Tasking { Tasking {} }
 

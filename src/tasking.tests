@@ -1,3 +1,4 @@
+import codec
 import random
 import ./field
 import ./geometry { Vector }
@@ -51,6 +52,35 @@ test "there's room for 10,000 points and 1,000 targets" {
   for number in 0..1_000 { tasking.add_target(number, search_at(0, 0, 100), 10) }
   expect tasking.add_point(10_000, Place { east: 0, north: 0 }) fails :full
   expect tasking.add_target(1_000, search_at(0, 0, 100), 10) fails :full
+}
+
+// ## Old data
+
+// The first release saved this. Target 1 has closed, 2 has one bearing, and 3 has none.
+const first_release_tasking = [
+  "g1PbVugX/GQBgutJb3I4dxhUAoLrSW9yOGkYbGRDYW5ugj90KLoBAUNib2KCP3QougIBZgGFnDAZfpqoI9f8+oNJMEXd",
+  "V/jiAAAAAAAA8D+C60lvcuJLKFm30E5bwOLozvIoFB5dQIMn8A35mvviWEWL0ojbkT/i+TbNNrRAYj/iYNO+MegMPD8Y",
+  "yIMIQQlBiu6C60lvcgAAGYgTGB5kgutJb3I4dxhUGdgCgutJb3I4aRhsGbQCGZ/XAoWcMBl+mqgj1/z6g0kwRd1X+OIA",
+  "AAAAAADwP4LrSW9y4k+wIP///13A4kRcDgMEAFVAgyfwDfma++JYgm16AHuEP+IuMphkO5GQPuJu00mtzc/hvhjIgwhB",
+  "CUGK7oLrSW9yAAAZiBMYHmKC60lvcjh3GFQZhAMafEtMA4WcMBl+mqgj1/z6g0kwRd1X+OIAAAAAAADwP4LrSW9y4gAA",
+  "AAAAAAAA4gAAAAAAAAAAgyfwDfma++LNgASXTRWQPuLNgASXTRWQPuIAAAAAAAAAABjIgwhBCUGK7oLrSW9yAAAZiBMY",
+  "HmAaXOVr",
+]
+
+test "the first release's tasking opens as it was, but with new fixes for its open targets" {
+  saved = codec.from_base64(first_release_tasking.join("")) else panic("it's base64")
+  tasking = bytes.try_decode<Tasking>(saved) else panic("it doesn't open")
+  expect tasking.assignments["ann"].point == 1 and tasking.assignments["bob"].point == 2
+
+  closed = tasking.targets[1]
+  expect closed.status() is :closed and closed.size == 55_199
+  expect closed.bearings.values() == [728, 692]
+
+  var fresh = Target(search_at(0, 0, 5000), 200)
+  expect tasking.targets[3] == fresh
+  fresh.record(tasking.points[1], 900)
+  expect tasking.targets[2] == fresh
+  expect bytes.try_decode<Tasking>(bytes.encode(tasking)) == tasking
 }
 
 // ## Whole searches
