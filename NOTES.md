@@ -1,5 +1,8 @@
 # Notes
 
+## Open questions about the spec
+- **Does the search circle count as knowing the range?** We say yes, as rule 5 does for a target that starts closed. So if a target's goal is larger than its radius, one bearing can close it. With any smaller goal, it takes bearings that cross.
+
 ## Rules that must always hold
 1. Teams are served in the order they became idle.
 2. No point is given to two teams at once.
@@ -8,6 +11,9 @@
 5. A target closes once its ellipse is small enough, and not before.
 6. A team that disconnects or gives up returns its point to the pool.
 7. Nothing that the server has confirmed is lost in a restart.
+8. A target doesn't close while its bearings leave its range unknown.
+9. When teams go where they're sent, with honest errors, the ellipse holds the target about 9 times in 10 or better, however few bearings it has.
+10. A report takes under a second.
 
 ## Other rules
 - A point's "predicted worst ellipse" is the one that the worst open target would have after a bearing from that point.
@@ -18,6 +24,9 @@
 - A point returns to the pool when its team moves on, too, so it can be visited again. It's predicted to do nothing for a target that already has a bearing from that place.
 - Of open targets whose ellipses are the same size, the one with the lowest number is the worst.
 - A team keeps its point when its target closes or is removed, until it asks for another, gives up or disconnects.
+- An ellipse that would close its target is first stretched to the length that the crossing of its bearings leaves. So teams that only face each other along one line don't close a target between them.
+- If thousands of bearings contradict each other too much to work through in time, the ellipse is the search circle, enlarged by their disagreement and centered on the best fit.
+- An open target from the first release closes on loading, if its new ellipse meets its goal.
 - A closed target takes no more bearings, and never reopens. One whose search circle already meets its goal starts closed.
 - A team that connects again goes to the back of the line when it asks.
 - While the disk is full, teams can't sign in, and those in line keep their places.

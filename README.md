@@ -30,11 +30,11 @@ On another connection, a team finds it:
     > NEXT
     GO 1 0 -900 1
     > BEARING 1 1 0
-    OK 1 open at 0 0 size 5002 goal 200 axes 5000 118 toward 0 bearings 1
+    OK 1 open at 0 2078 size 3595 goal 200 axes 3569 425 toward 0 bearings 1
     > NEXT
     GO 3 -1000 0 1
     > BEARING 3 1 900
-    OK 1 closed at 0 0 size 176 goal 200 axes 130 118 toward 0 bearings 2
+    OK 1 closed at 2 3 size 178 goal 200 axes 132 119 toward 62 bearings 2
 
 ## The protocol
 A request is a line of up to 1,024 bytes, and every number is whole. Places are meters east and north on a flat grid such as UTM, up to 10,000,000 either way. Angles are tenths of a degree, clockwise from the grid's north. The coordinator numbers the points and targets, from 0 up, and there's room for 10,000 points and 1,000 targets.
@@ -51,11 +51,34 @@ A request is a line of up to 1,024 bytes, and every number is whole. Places are 
 | Team | `GIVEUP` | Returns the team's point, without joining the line. |
 | Anyone | `POINTS`, `TARGETS` | Replies `OK n` and n lines. A point's line is `point east north free` or `point east north held team`. |
 
-A target's line has its position, its size and goal, the semi-axes of its 95% ellipse, the major axis's direction and its number of bearings. The size is √(major² + minor²). The ellipse counts the search circle and 10 m of error in where a team stands, and it grows when the bearings disagree.
+A target's line has its position, its size and goal, the semi-axes of its 95% ellipse, the major axis's direction and its number of bearings. The size is √(major² + minor²).
 
 A request that's refused gets `ERR word`, and changes nothing. src/refusal.stet explains each word but `down`, which means that the request may or may not have been saved. It's safe to send that request again. The server closes the connection after a failed sign-in and after `ERR replaced`. It also does after `BYE draining` (it's stopping), `BYE idle`, `BYE full` and `BYE too_long`.
 
 A team that disconnects returns its point, and a link that goes dead counts as that after two or three minutes. After the server restarts, a team has ten minutes to sign in and keep its point.
+
+To move to a new build, stop the old one with SIGTERM first, since a build won't run the log that another left in a crash. A tasking from the first release opens with new ellipses for its open targets, and that release can't read it afterward. Its closed targets stay closed, and one that closed on almost parallel bearings may be kilometers off. To search for it again, remove it and add it.
+
+## How far to trust an ellipse
+The position is the average of all the places where the target may be, each counted by how well it fits the search circle and the bearings, and the ellipse is their spread. That allows 10 m of error in where a team stands, and the ellipse grows when the bearings disagree. One bearing, or several that are almost parallel, gives a long ellipse ahead of the teams, and the position is then only its middle.
+
+This is how often in 100 the ellipse held the target, in 2,000 simulated searches for each row. They used `TARGET 1 0 0 5000 30 200`, points at random in a square 10 km across, teams that went where they were sent, and honest errors of 3°. The target was normally distributed, and in its circle 19 times in 20.
+
+| Points | Teams | After 1 bearing | 2 | 3 | 4 | 5 or more | On closing | Worst miss on closing |
+|-|-|-|-|-|-|-|-|-|
+| 60 | 1 | 94 | 96 | 97 | 98 | 99 | 97 | 240 m |
+| 60 | 3 | 94 | 96 | 96 | 97 | 98 | 97 | 246 m |
+| 150 | 1 | 93 | 97 | 97 | 98 | 99 | 97 | 220 m |
+| 150 | 3 | 94 | 95 | 96 | 97 | 98 | 97 | 192 m |
+| 400 | 1 | 93 | 96 | 97 | 99 | 100 | 97 | 194 m |
+| 400 | 3 | 93 | 95 | 96 | 96 | 98 | 97 | 266 m |
+
+To measure a row again, run `stet eval src/tasking.stet 'measure_coverage(2000, 60, 1)'`.
+
+An ellipse can't be trusted when:
+- **The target is outside its search circle, and no bearings cross well yet.** Until they do, the range comes from the circle. With targets anywhere in the square, the first ellipse held about 78 in 100, and with targets 6 km from the center, almost none. Both held about 97 or more on closing. If in doubt, give a larger radius.
+- **The bearings are worse than `error` says.** With twice the error, as few as 65 in 100 held along the way, and about 75 on closing. Errors that bearings share, such as a compass that's off, aren't allowed for at all.
+- **A bearing is wild,** such as a reflection, or one read off the wrong end of the antenna. That usually leaves a large ellipse, which may be in the wrong place, until the bearing is replaced. But one that happens to cross the others can close the target there.
 
 ## What's proved
 - No point is given to two teams at once.
@@ -63,4 +86,4 @@ A team that disconnects returns its point, and a link that goes dead counts as t
 - A bearing is recorded exactly when it's from the team that's now sent to that point, and its target is open. One that's refused changes nothing. Only 0 to 3599 is read as a bearing.
 - Recording that a team gave up or disconnected frees its point, and leaves the other teams' points alone. A connection that has been replaced can't change anything. Noticing a disconnect is only tested.
 
-The rest is only tested. That includes the order of the line, when a target closes, signing in, that each request is passed to the right rule, the wording of replies, and that confirmed changes survive crashes and disk faults. In simulated searches, a target is inside its ellipse about 19 times in 20, or 9 in 10 when it has only two bearings.
+The rest is only tested. That includes the order of the line, when a target closes, signing in, that each request is passed to the right rule, the wording of replies, and that confirmed changes survive crashes and disk faults. So is how often an ellipse holds its target.
