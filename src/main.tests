@@ -238,6 +238,90 @@ test "a shutdown doesn't wait for the teams in line" {
   })
 }
 
+// ## The line, against a plain list
+
+type Team = ann | bob | cat | dan
+
+type Action = next(Team) | give_up(Team) | hang_up(Team) | add_point | remove_point | power_cut
+type Actions = List<Action> where it.size <= 24
+
+// Point n is further from the hiker than point n - 1, so the best free point is the lowest.
+data Model { line: List<Team> = [], holders: List<Team?> = [] }
+
+fn Model.release(edit self, team: Team) {
+  if @holders.find(team) is some(point) { @holders[point] = none }
+}
+
+fn place_of(point: Int) -> Text { "0 {1000 * (point + 1)}" }
+
+fn orders_for(point: Int) -> Text { "GO {point} {place_of(point)} 1" }
+
+fn expect_agreement(actions: [Action]) {
+  with_server(() => {
+    var model = Model {}
+    load([hiker])
+    for team in Team.all { expect connect_team(team.name) == "OK" }
+
+    for action in actions {
+      var heard = List.filled(Team.all.size, Text(""))
+      match action {
+        // A team in line isn't answered until its turn.
+        :next(team) | :give_up(team) if model.line.has(team) => {}
+        :next(team) => {
+          heard[Int(team)] = send(team.name, "NEXT")
+          model.release(team)
+          model.line.push(team)
+        }
+        :give_up(team) => {
+          expect send(team.name, "GIVEUP") == "OK"
+          model.release(team)
+        }
+        :hang_up(team) => {
+          hang_up(team.name)
+          wait(1s)
+          expect connect_team(team.name) == "OK"
+          model.release(team)
+          model.line.retain(other => other != team)
+        }
+        :add_point => {
+          load(["POINT {model.holders.size} {place_of(model.holders.size)}"])
+          model.holders.push(none)
+        }
+        :remove_point => if model.holders.pop() is not none {
+          load(["REMOVE POINT {model.holders.size}"])
+        }
+        :power_cut => {
+          power_loss()
+          start([])
+          connect_base()
+          model.line.clear()
+          for team in Team.all {
+            expect connect_team(team.name) == (model.holders.find(team).map(orders_for) else "OK")
+          }
+        }
+      }
+
+      var expected = List.filled(Team.all.size, Text(""))
+      while not model.line.is_empty() and model.holders.find(none) is some(point) {
+        team = model.line.remove(0)
+        model.holders[point] = team
+        expected[Int(team)] = orders_for(point)
+      }
+
+      for team in Team.all { heard[Int(team)] += receive(team.name) }
+      expect heard == expected
+    }
+  })
+}
+
+test "whatever teams and the coordinator do, the line agrees with a plain list" (actions: Actions) {
+  set_time_limit(120s)
+
+  // Random actions seldom make a line, so there's one to begin with.
+  line: List<Action> = [:next(:cat), :next(:ann), :next(:dan), :next(:bob), :add_point]
+  expect_agreement(line + actions)
+}
+
 // ## Bearings
 
 // Signs a team in, has it ask for a point, and returns the reply.
