@@ -34,13 +34,38 @@ pub fn Tasking.new() -> Tasking { Tasking {} }
 
 // ## Loading
 
+spec fn Tasking.has_same_points_but(self, before: Tasking, number: PointNumber) -> Bool {
+  every other: PointNumber {
+    other == number or @points.get(other) == before.points.get(other)
+  }
+}
+
+spec fn Tasking.differs_only_in_target(self, before: Tasking, number: TargetNumber) -> Bool {
+  identical(@points, before.points)
+    and identical(@assignments, before.assignments)
+    and every other: TargetNumber {
+      other == number or identical(@targets.get(other), before.targets.get(other))
+    }
+}
+
 pub fn Tasking.add_point(edit self, number: PointNumber, place: Place) {
+  claim succeeds == (not (old @points).has(number) and old @points.size < 10_000)
+  claim if succeeds { @points.get(number) == place and @is_free(number) }
+  claim if fails { identical(self, old self) }
+  claim @has_same_points_but(old self, number)
+  claim identical(@targets, old @targets) and identical(@assignments, old @assignments)
+
   if @points.has(number) { fail Refusal.exists }
   if @points.size >= max_points { fail Refusal.full }
   @points[number] = place
 }
 
 pub fn Tasking.add_target(edit self, number: TargetNumber, search: Search, goal: Radius) {
+  claim succeeds == (not (old @targets).has(number) and old @targets.size < 1_000)
+  claim if succeeds { identical(@targets[number], Target(search, goal)) }
+  claim if fails { identical(self, old self) }
+  claim @differs_only_in_target(old self, number)
+
   if @targets.has(number) { fail Refusal.exists }
   if @targets.size >= max_targets { fail Refusal.full }
   @targets[number] = Target(search, goal)
@@ -48,6 +73,15 @@ pub fn Tasking.add_target(edit self, number: TargetNumber, search: Search, goal:
 
 // A team that was sent there is left without a point. Bearings from there still count.
 pub fn Tasking.remove_point(edit self, number: PointNumber) {
+  claim succeeds == (old @points).has(number)
+  claim not @points.has(number)
+  claim if fails { identical(self, old self) }
+  claim @has_same_points_but(old self, number) and identical(@targets, old @targets)
+  claim every team: Text {
+    held = (old @assignments).get(team)
+    if held?.point == number { not @assignments.has(team) } else { @assignments.get(team) == held }
+  }
+
   if not @points.has(number) { fail Refusal.missing }
   @assignments.retain((_, assignment) => assignment.point != number)
   @points.swap_remove(number)
@@ -55,6 +89,11 @@ pub fn Tasking.remove_point(edit self, number: PointNumber) {
 
 // Teams that were sent for it keep their points, where they may hear other targets.
 pub fn Tasking.remove_target(edit self, number: TargetNumber) {
+  claim succeeds == (old @targets).has(number)
+  claim not @targets.has(number)
+  claim if fails { identical(self, old self) }
+  claim @differs_only_in_target(old self, number)
+
   if not @targets.has(number) { fail Refusal.missing }
   @targets.swap_remove(number)
 }
@@ -178,11 +217,15 @@ pub fn Tasking.accept_bearing(
   claim succeeds == (is_sent_there and is_open)
   claim if succeeds { @targets[target].bearings.get(@points[point]) == bearing }
   claim if fails { identical(self, old self) }
-  claim every other: TargetNumber {
-    other == target or identical(@targets.get(other), (old @targets).get(other))
-  }
+  claim @differs_only_in_target(old self, target)
 
-  claim identical(self, Tasking { ..old self, targets: @targets })
+  // The target keeps its bearings from every other place.
+  claim if succeeds {
+    every other: Place {
+      other == @points[point]
+        or @targets[target].bearings.get(other) == (old @targets)[target].bearings.get(other)
+    }
+  }
 
   if @assignments.get(team)?.point != point { fail Refusal.not_yours }
   edit heard = @targets.get(target) else fail Refusal.missing
