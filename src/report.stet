@@ -1,4 +1,5 @@
 // Words the replies that describe the tasking.
+import ./target { Target }
 import ./tasking { Assignment, TargetNumber, Tasking }
 
 pub fn orders(tasking: Tasking, assignment: Assignment) -> Text {
@@ -24,13 +25,19 @@ pub fn target(tasking: Tasking, number: TargetNumber) -> Text {
   position = found.fix.position
   axes = found.fix.error_ellipse().axes()
 
-  // The size is rounded up, so that it shows as within the goal exactly when it is.
   [
     "{number} {found.status().name} at {whole(position.east)} {whole(position.north)}",
-    "size {found.size.ceil_div(1000)} goal {found.goal}",
+    "size {shown_size(found)} goal {found.goal}",
     "axes {whole(axes.major)} {whole(axes.minor)} toward {whole(axes.direction * 10.0) % 1800}",
     "bearings {found.bearings.size}",
   ].join(" ")
+}
+
+// In meters. It's rounded up, so that it shows as within the goal exactly when it is.
+fn shown_size(found: Target) -> Int {
+  claim (result <= found.goal) == found.is_within_goal()
+
+  found.size.ceil_div(1000)
 }
 
 fn whole(value: F64) -> Int { value.round().to_int() else panic("a fix is finite") }

@@ -11,7 +11,35 @@ pub type Target {
   pub readonly goal: Radius,  // The target closes once its size is at most this many meters.
   pub readonly bearings: Map<Place, Bearing> = Map(),
   pub readonly fix: Fix,
-  pub readonly size: Millimeters,  // This is the size of the fix's error ellipse.
+  pub readonly size: Millimeters,
+}
+  // The size is that of the fix's error ellipse, so no target has a broken one.
+  claim @fix.error_ellipse().checked_size() == @size
+
+  // A closed target never changes, and so never reopens.
+  claim every method {
+    if (old self).is_within_goal() { identical(self, old self) }
+  }
+
+  // The fix is never out of date, and the goal never moves.
+  claim every method { identical(self, old self) or @is_fixed_by_its_bearings() }
+  claim every method { @search == old @search and @goal == old @goal }
+
+pub spec fn Target.is_within_goal(self) -> Bool { is_within(@fix, @goal) }
+
+spec fn is_within(fix: Fix, meters: Int) -> Bool {
+  fix.error_ellipse().checked_size() is some(millimeters) and millimeters <= meters * 1000
+}
+
+// The fix is triangulated from every bearing. If that would meet the goal, it's stretched to the
+// length that their crossing leaves.
+pub spec fn Target.is_fixed_by_its_bearings(self) -> Bool {
+  surveyed = triangulation.triangulate(@search, @sightings())
+  if is_within(surveyed, @goal) {
+    identical(@fix, surveyed.with_measured_range(@search, @sightings()))
+  } else {
+    identical(@fix, surveyed)
+  }
 }
 
 pub Target is Bytes {
@@ -20,6 +48,10 @@ pub Target is Bytes {
 
   // A closed target never reopens, so only an open one gets a new fix.
   fn upgrade(take old: TargetV1) -> Target {
+    claim result.search == old.search and result.goal == old.goal
+    claim identical(result.bearings, old.bearings)
+    claim if old.size <= old.goal * 1000 { identical(result.fix, old.fix) }
+
     TargetV1 { search, goal, bearings, fix, size } = take old
     target = Target { search, goal, bearings, fix, size }
     if target.status() is :closed { return target }
@@ -31,22 +63,28 @@ pub Target is Bytes {
 }
 
 // A target as it was saved when its fix was just the position that fitted best.
-data TargetV1 {
+type TargetV1 {
   search: Search,
   goal: Radius,
   bearings: Map<Place, Bearing> = Map(),
   fix: Fix,
   size: Millimeters,
 }
+  claim @fix.error_ellipse().checked_size() == @size
 
 pub TargetV1 is Bytes
 
 pub fn Target.new(search: Search, goal: Radius) -> Target {
+  claim result.search == search and result.goal == goal and result.bearings.is_empty()
+  claim identical(result.fix, triangulation.triangulate(search, []))
+
   fix = triangulation.triangulate(search, [])
   Target { search, goal, fix, size: fix.error_ellipse().size() }
 }
 
 pub fn Target.status(self) -> Status {
+  claim (result is :closed) == @is_within_goal()
+
   if @meets_goal(@size) { :closed } else { :open }
 }
 
@@ -55,6 +93,14 @@ fn Target.meets_goal(self, size: Millimeters) -> Bool { size <= @goal * 1000 }
 // Bearings from one place share their errors, such as a reflection from a cliff, so a second one
 // replaces the first. That also lets a team correct a slip, or safely repeat a report.
 pub fn Target.record(edit self, from: Place, bearing: Bearing) {
+  proved require not @is_within_goal()
+  claim @bearings.get(from) == bearing
+  claim every other: Place {
+    other == from or @bearings.get(other) == (old @bearings).get(other)
+  }
+
+  claim @is_fixed_by_its_bearings()
+
   @bearings[from] = bearing
   (fix, size) = @located() else panic("an ellipse has a length and a width")
   @fix = fix
@@ -63,7 +109,7 @@ pub fn Target.record(edit self, from: Place, bearing: Bearing) {
 
 // The fix that the bearings give, and its size.
 fn Target.located(self) -> (Fix, Millimeters)? {
-  sightings = @bearings.map((place, taken) => Sighting { from: place, bearing: taken })
+  sightings = @sightings()
   var fix = triangulation.triangulate(@search, sightings)
 
   // Closing is final, so it mustn't rest on which way the teams face.
@@ -72,6 +118,13 @@ fn Target.located(self) -> (Fix, Millimeters)? {
   }
 
   (fix, try fix.error_ellipse().checked_size())
+}
+
+fn Target.sightings(self) -> List<Sighting> {
+  claim result.size == @bearings.size
+  claim every from, bearing in @bearings { result.has(Sighting { from, bearing }) }
+
+  @bearings.map((from, bearing) => Sighting { from, bearing })
 }
 
 // The size that the ellipse is expected to have after a bearing from this place.

@@ -56,6 +56,17 @@ test "honest bearings never close a target far from where it is, however close t
   expect worst_miss <= 400.0
 }
 
+// ## Old data
+
+test "an open target from the first release closes on loading, if its new ellipse meets its goal" {
+  goal = each(186, 187)
+  Target { fix, size, .. } = Target(valley, goal)
+  bearings = Map<Place, Bearing>.of_pairs([(south, 0), (west, 900)])
+  saved = bytes.encode(TargetV1 { search: valley, goal, bearings, fix, size })
+  loaded = bytes.try_decode<Target>(saved) else panic("it doesn't open")
+  expect (loaded.status() is :closed) == (goal == 187)
+}
+
 // ## Bearings that leave the range unknown
 
 test "one bearing never closes a target whose goal is less than its radius" (

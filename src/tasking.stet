@@ -28,6 +28,13 @@ pub type Tasking {
     }
   }
 
+  // A closed target stays just as it is, until it's removed.
+  claim every method {
+    every number, before in old @targets {
+      if before.is_within_goal() and @targets.get(number) is some(now) { identical(now, before) }
+    }
+  }
+
 pub Tasking is Bytes { is_saved = true }
 
 pub fn Tasking.new() -> Tasking { Tasking {} }
@@ -109,15 +116,15 @@ spec fn Tasking.has_free_point(self) -> Bool {
 }
 
 spec fn Tasking.has_open_target(self) -> Bool {
-  any _, target in @targets { target.status() is :open }
+  any _, target in @targets { not target.is_within_goal() }
 }
 
 // It's open, and every other open target has a smaller ellipse, or the same and a higher number.
 spec fn Tasking.is_worst(self, number: TargetNumber) -> Bool {
   @targets.get(number) is some(worst)
-    and worst.status() is :open
+    and not worst.is_within_goal()
     and every other_number, other in @targets {
-      if other.status() is :open {
+      if not other.is_within_goal() {
         other.size < worst.size or (other.size == worst.size and number <= other_number)
       }
     }
@@ -212,10 +219,11 @@ pub fn Tasking.accept_bearing(
   bearing: Bearing,
 ) {
   spec is_sent_there = (old @assignments).get(team) is some(held) and held.point == point
-  spec is_open = (old @targets).get(target) is some(found) and found.status() is :open
+  spec is_open = (old @targets).get(target) is some(found) and not found.is_within_goal()
 
   claim succeeds == (is_sent_there and is_open)
   claim if succeeds { @targets[target].bearings.get(@points[point]) == bearing }
+  claim if succeeds { @targets[target].is_fixed_by_its_bearings() }
   claim if fails { identical(self, old self) }
   claim @differs_only_in_target(old self, target)
 
