@@ -3,10 +3,12 @@
 import bytes { Bytes }
 import error
 import server/state_machine
+import ./ellipse { Ellipse }
 import ./geometry { Bearing, Place, PointNumber }
 import ./refusal { Refusal }
 import ./report
 import ./sessions { Session, Sessions }
+import ./target { Target }
 import ./tasking { TargetNumber, Tasking }
 import ./triangulation { Radius, Search }
 
@@ -62,6 +64,11 @@ pub fn list_sessions() -> List<Session> {
 }
 
 fn apply(edit state: State, command: Command) -> Text {
+  // A panic here would end the server. Only an ellipse that has no finite size or position can
+  // cause one, and target.tests searches for those.
+  claim never panics except [Ellipse.size, Target.record, report.whole]
+  claim terminates
+
   match command {
     :add_point(number, place) => {
       state.tasking.add_point(number, place)

@@ -56,6 +56,46 @@ test "honest bearings never close a target far from where it is, however close t
   expect worst_miss <= 400.0
 }
 
+// ## Extreme inputs
+
+// It has up to this many digits, and a short number is as likely as a long one.
+fn any_magnitude(digits: Int, edit rng: random.Rng) -> Int {
+  rng.below(10.pow(rng.below(digits + 1)))
+}
+
+fn any_place(digits: Int, edit rng: random.Rng) -> Place {
+  Place {
+    east: any_magnitude(digits, edit rng) - any_magnitude(digits, edit rng),
+    north: any_magnitude(digits, edit rng) - any_magnitude(digits, edit rng),
+  }
+}
+
+// These are the engine's only possible panics. Bearings along the grid are often exactly parallel.
+test "no search or bearing breaks an ellipse or a prediction, at any scale" (seed: u32) {
+  var rng = random.new(seed)
+  for _ in 0..10 {
+    search = Search {
+      center: any_place(7, edit rng),
+      radius: [1, 100_000, 1 + any_magnitude(5, edit rng)][rng.below(3)],
+      bearing_error: [1, 30, 450][rng.below(3)],
+    }
+
+    var target = Target(search, 1 + any_magnitude(5, edit rng))
+    digits = rng.below(8)
+    for _ in 0..6 {
+      if target.status() is :closed { break }
+      target.record(
+        any_place(digits, edit rng),
+        [rng.below(3600), rng.below(8) * 450][rng.below(2)],
+      )
+      axes = target.fix.error_ellipse().axes()
+      expect target.fix.position.length() < 1e12 and axes.major < 1e12 and axes.minor < 1e12
+      expect 0.0 <= axes.direction <= 180.0
+      expect 0 <= target.predicted_size(any_place(digits, edit rng)) <= target.size
+    }
+  }
+}
+
 // ## Old data
 
 test "an open target from the first release closes on loading, if its new ellipse meets its goal" {

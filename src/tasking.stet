@@ -134,9 +134,11 @@ spec fn Tasking.is_worst(self, number: TargetNumber) -> Bool {
 // number.
 spec fn Tasking.is_best(self, point: PointNumber, target: Target) -> Bool {
   @is_free(point) and every other, place in @points {
-    size = target.predicted_size(@points[point])
-    other_size = target.predicted_size(place)
-    if @is_free(other) { size < other_size or (size == other_size and point <= other) }
+    if @is_free(other) {
+      size = target.predicted_size(@points[point])
+      other_size = target.predicted_size(place)
+      size < other_size or (size == other_size and point <= other)
+    }
   }
 }
 
@@ -161,6 +163,11 @@ fn Tasking.free_points(self) -> List<PointNumber> {
 fn Tasking.best_point(self, target: Target) -> PointNumber? {
   claim (result is not none) == @has_free_point()
   claim if result is some(point) { @is_best(point, target) }
+
+  // A point is only chosen once every free one has a prediction, so that claim leaves none out.
+  claim every point, place in @points {
+    if @is_free(point) { target.predicted_size(place) returns _ }
+  }
 
   @free_points().min_by(point => (target.predicted_size(@points[point]), point))
 }
