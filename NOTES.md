@@ -2,6 +2,7 @@
 
 ## Open questions about the spec
 - **Does the search circle count as knowing the range?** We say yes, as rule 5 does for a target that starts closed. So if a target's goal is larger than its radius, one bearing can close it. With any smaller goal, it takes bearings that cross.
+- **Should a prediction allow for everywhere that the target may be?** The spec doesn't say how to predict. We suppose that the target is at its position so far, which is quick, but often far too hopeful for a second bearing (README.md has figures). Averaging over the ellipse would change where teams are sent.
 
 ## Rules that must always hold
 1. Teams are served in the order they became idle.

@@ -80,6 +80,21 @@ An ellipse can't be trusted when:
 - **The bearings are worse than `error` says.** With twice the error, as few as 65 in 100 held along the way, and about 75 on closing. Errors that bearings share, such as a compass that's off, aren't allowed for at all.
 - **A bearing is wild,** such as a reflection, or one read off the wrong end of the antenna. That usually leaves a large ellipse, which may be in the wrong place, until the bearing is replaced. But one that happens to cross the others can close the target there.
 
+## How far to trust a prediction
+A point is chosen by the size that's predicted for it, which supposes that the target is exactly at its position so far. That's a poor guess until bearings cross, so the chosen point may not be the one that would really have helped most. A prediction never closes a target or changes its ellipse.
+
+This is the size that a bearing really left, as a percentage of its prediction, in 2,000 searches like those above with one team. Each entry has the median, and the range that held 9 in 10.
+
+| Points | 1st bearing | 2nd | 3rd | Later |
+|-|-|-|-|-|
+| 60 | 66 (61 to 72) | 118 (76 to 846) | 98 (69 to 155) | 98 (86 to 112) |
+| 150 | 66 (62 to 69) | 136 (81 to 963) | 99 (69 to 199) | 96 (82 to 120) |
+| 400 | 65 (63 to 68) | 162 (83 to 1,032) | 102 (76 to 292) | 95 (79 to 144) |
+
+To measure a row again, run `stet eval src/tasking.stet 'measure_predictions(2000, 60)'`.
+
+So a second bearing can leave ten times what was predicted, since the team is sent close to the middle of a long ellipse, and the target may be at either end. Even one that points straight at the position can be well off. After a bearing of 0 from `0 -1000`, one from `-700 -700` is predicted to leave 1,935 m and leaves 2,204 m, and one from `0 3000` is predicted to leave 3,604 m and leaves 1,991 m. In the cases tested where two bearings already cross well, such a bearing comes within 1% of its prediction.
+
 ## What's proved
 - No point is given to two teams at once.
 - The team whose turn it is gets a point exactly when one is free and a target is open. It's sent for the open target with the largest ellipse. No other free point has a smaller predicted ellipse for that target, and a tie goes to the lowest point number. Working out the ellipses and the predictions is only tested.

@@ -212,3 +212,47 @@ test "in whole searches, the ellipse holds the target 9 times in 10 or better, a
   expect coverage.at_closing.seen >= 390
   expect coverage.by_bearings.sum(tally => tally.seen) <= 8 * 400
 }
+
+// ## How far to trust a prediction
+
+// The size that a bearing left, in percent of its prediction. 9 in 10 are from `low` to `high`.
+data Spread { low: Int, median: Int, high: Int }
+
+fn Spread.of(percents: [Int]) -> Spread {
+  sorted = percents.sorted()
+  Spread {
+    low: sorted[sorted.size / 20],
+    median: sorted[sorted.size / 2],
+    high: sorted[sorted.size * 19 / 20],
+  }
+}
+
+// Runs searches by one team, and returns the spread for a target's first bearing, its second, its
+// third and its later ones. README.md's figures come from 2,000 searches.
+fn measure_predictions(searches: Int, points: Int) -> List<Spread> {
+  var rng = random.new(5), percents = List.filled(4, List<Int>())
+  for _ in 0..searches {
+    var tasking = Tasking()
+    for number in 0..points { tasking.add_point(number, field.any_place(edit rng)) }
+    tasking.add_target(0, search_at(0, 0, 5000), 200)
+    truth = field.hidden_target(edit rng)
+
+    var before = copy tasking.targets[0]
+    search_until_done(edit tasking, 1, [truth], edit rng, after => {
+      from = after.bearings.keys().last() else panic("it has a new bearing")
+      percents[min(before.bearings.size, 3)].push(100 * after.size / before.predicted_size(from))
+      before = after
+    })
+  }
+
+  percents.map(Spread.of)
+}
+
+test "in whole searches, predictions are about as good as README.md says" {
+  set_time_limit(120s)
+  [first, second, third, later] = measure_predictions(400, 150) else panic("there are four")
+  expect 60 <= first.low and first.high <= 72
+  expect 75 <= second.low and 120 <= second.median <= 150 and second.high <= 1100
+  expect 62 <= third.low and 95 <= third.median <= 105 and third.high <= 230
+  expect 78 <= later.low and 92 <= later.median <= 100 and later.high <= 130
+}

@@ -71,6 +71,27 @@ test "a prediction comes true if the bearing points at the fix" {
   expect (predicted - actual).abs() <= actual / 100
 }
 
+// A prediction takes the target to be at the fix, which after one bearing is only the middle of a
+// long wedge. So it misses that a second wedge is wider further out, and that a team which faces
+// the first rules out the ground behind it. The fix is at 14.4° from -700 -700.
+test "after one bearing, a prediction from near its line is off by a known amount" {
+  (next, reach, predicted_meters, actual_meters) = each(
+    (sighting(-700, -700, 144), 10_000.0, 1935.0, 2204.0),
+    (sighting(-700, -700, 148), 10_000.0, 1935.0, 2164.0),
+    (sighting(0, 3000, 1800), 4000.0, 3604.0, 1991.0),
+  )
+
+  first = sighting(0, -1000, 0)
+  predicted = triangulate(valley, [first]).size_after_bearing(valley, next.from)
+  actual = triangulate(valley, [first, next]).error_ellipse().size()
+  expect (F64(predicted) / 1000.0).is_near(predicted_meters, 0.5)
+  expect (F64(actual) / 1000.0).is_near(actual_meters, 0.5)
+
+  // It's the prediction that's off, and not the ellipse.
+  (_, modeled) = modeled_fix([first, next], reach)
+  expect modeled.is_near(actual_meters, actual_meters / 100.0)
+}
+
 test "whatever the bearings are, there's a fix, and no prediction is worse than it" (
   search: Search,
   sightings: List<Sighting>,
