@@ -63,7 +63,75 @@ pub fn list_sessions() -> List<Session> {
   list
 }
 
+// Whether a command is to be carried out, and not refused.
+spec fn State.allows(self, command: Command) -> Bool {
+  match command {
+    :add_point(number, _) => not @tasking.points.has(number) and @tasking.points.size < 10_000
+    :add_target(number, _, _) => not @tasking.targets.has(number) and @tasking.targets.size < 1_000
+    :remove_point(number) => @tasking.points.has(number)
+    :remove_target(number) => @tasking.targets.has(number)
+    :sign_in(_) => true
+    :team(session, _) if @sessions.id_of(session.team) != session.id => false
+    :team(_, :assign) => @tasking.has_open_target() and @tasking.has_free_point()
+    :team(session, :bearing(point, target, _)) => @tasking.may_report(session.team, point, target)
+    :team(_, :release | :disconnect) => true
+  }
+}
+
+// All that a command does to the tasking. A team's command acts under its session's name alone.
+spec fn is_carried_out(command: Command, before: Tasking, after: Tasking) -> Bool {
+  match command {
+    :add_point(number, place) =>
+      after.points.get(number) == place and after.differs_only_in_point(before, number)
+    :add_target(number, search, goal) => after.targets.get(number) is some(added)
+      and added.is_new(search, goal)
+      and after.differs_only_in_target(before, number)
+    :remove_point(number) =>
+      not after.points.has(number) and after.differs_only_in_point(before, number)
+    :remove_target(number) =>
+      not after.targets.has(number) and after.differs_only_in_target(before, number)
+    :sign_in(_) => identical(after, before)
+    :team(session, :assign) => after.assignments.get(session.team) is some(chosen)
+      and before.is_right_choice(chosen)
+      and after.differs_only_for(before, session.team)
+    :team(session, :release | :disconnect) =>
+      not after.assignments.has(session.team) and after.differs_only_for(before, session.team)
+    :team(_, :bearing(point, target, bearing)) => after.has_recorded(before, point, target, bearing)
+  }
+}
+
+// A team that has a point has a session, whose end will return it.
+spec fn State.strands_no_point(self) -> Bool {
+  every team, _ in @tasking.assignments { @sessions.id_of(team) is not none }
+}
+
 fn apply(edit state: State, command: Command) -> Text {
+  claim succeeds == (old state).allows(command)
+  claim if succeeds { is_carried_out(command, old state.tasking, state.tasking) }
+  claim if fails { identical(state, old state) }
+  claim if (old state).strands_no_point() { state.strands_no_point() }
+
+  // Only a team's own sign-in or disconnect changes which connection speaks for it.
+  claim if succeeds {
+    every team: Text {
+      id = state.sessions.id_of(team)
+      match command {
+        :sign_in(session) if session.team == team => id == session.id
+        :team(session, :disconnect) if session.team == team => id is none
+        else => id == (old state.sessions).id_of(team)
+      }
+    }
+  }
+
+  // A team is told the point that it has, when it's sent out and when it signs in again.
+  claim if succeeds and command is :sign_in(session) | :team(session, :assign) {
+    if state.tasking.assignments.get(session.team) is some(held) {
+      result == report.orders(state.tasking, held)
+    } else {
+      result == "OK"
+    }
+  }
+
   // A panic here would end the server. Only an ellipse that has no finite size or position can
   // cause one, and target.tests searches for those.
   claim never panics except [Ellipse.size, Target.record, report.whole]

@@ -12,6 +12,8 @@ pub Sessions is Bytes
 
 pub fn Sessions.new() -> Sessions { Sessions {} }
 
+pub spec fn Sessions.id_of(self, team: Str) -> Int? { @latest.get(team) }
+
 pub fn Sessions.begin(edit self, session: Session) { @latest[session.team] = session.id }
 
 pub fn Sessions.is_latest(self, session: Session) -> Bool {
@@ -20,4 +22,10 @@ pub fn Sessions.is_latest(self, session: Session) -> Bool {
 
 pub fn Sessions.end(edit self, team: Str) { @latest.swap_remove(team) }
 
-pub fn Sessions.list(self) -> List<Session> { @latest.map((team, id) => Session { team, id }) }
+pub fn Sessions.list(self) -> List<Session> {
+  claim every team, id in @latest {
+    result.any(session => session.team == team and session.id == id)
+  }
+
+  @latest.map((team, id) => Session { team, id })
+}

@@ -33,7 +33,7 @@ spec fn is_within(fix: Fix, meters: Int) -> Bool {
 
 // The fix is triangulated from every bearing. If that would meet the goal, it's stretched to the
 // length that their crossing leaves.
-pub spec fn Target.is_fixed_by_its_bearings(self) -> Bool {
+spec fn Target.is_fixed_by_its_bearings(self) -> Bool {
   surveyed = triangulation.triangulate(@search, @sightings())
   if is_within(surveyed, @goal) {
     identical(@fix, surveyed.with_measured_range(@search, @sightings()))
@@ -74,9 +74,16 @@ type TargetV1 {
 
 pub TargetV1 is Bytes
 
+// It has no bearings, so its fix comes from the search circle alone.
+pub spec fn Target.is_new(self, search: Search, goal: Radius) -> Bool {
+  @search == search
+    and @goal == goal
+    and @bearings.is_empty()
+    and identical(@fix, triangulation.triangulate(search, []))
+}
+
 pub fn Target.new(search: Search, goal: Radius) -> Target {
-  claim result.search == search and result.goal == goal and result.bearings.is_empty()
-  claim identical(result.fix, triangulation.triangulate(search, []))
+  claim result.is_new(search, goal)
 
   fix = triangulation.triangulate(search, [])
   Target { search, goal, fix, size: fix.error_ellipse().size() }
@@ -90,16 +97,22 @@ pub fn Target.status(self) -> Status {
 
 fn Target.meets_goal(self, size: Millimeters) -> Bool { size <= @goal * 1000 }
 
+// It has the bearing, and a fix that counts it. It keeps its bearings from every other place.
+pub spec fn Target.has_recorded(self, before: Target, from: Place, bearing: Bearing) -> Bool {
+  @bearings.get(from) == bearing
+    and @is_fixed_by_its_bearings()
+    and @search == before.search
+    and @goal == before.goal
+    and every other: Place {
+      other == from or @bearings.get(other) == before.bearings.get(other)
+    }
+}
+
 // Bearings from one place share their errors, such as a reflection from a cliff, so a second one
 // replaces the first. That also lets a team correct a slip, or safely repeat a report.
 pub fn Target.record(edit self, from: Place, bearing: Bearing) {
   proved require not @is_within_goal()
-  claim @bearings.get(from) == bearing
-  claim every other: Place {
-    other == from or @bearings.get(other) == (old @bearings).get(other)
-  }
-
-  claim @is_fixed_by_its_bearings()
+  claim @has_recorded(old self, from, bearing)
 
   @bearings[from] = bearing
   (fix, size) = @located() else panic("an ellipse has a length and a width")

@@ -41,13 +41,21 @@ pub fn Tasking.new() -> Tasking { Tasking {} }
 
 // ## Loading
 
-spec fn Tasking.has_same_points_but(self, before: Tasking, number: PointNumber) -> Bool {
-  every other: PointNumber {
+// Nothing else has changed, except that any team which had this point no longer does.
+pub spec fn Tasking.differs_only_in_point(self, before: Tasking, number: PointNumber) -> Bool {
+  keeps_points = every other: PointNumber {
     other == number or @points.get(other) == before.points.get(other)
   }
+
+  keeps_teams = every team: Text {
+    held = before.assignments.get(team)
+    if held?.point == number { not @assignments.has(team) } else { @assignments.get(team) == held }
+  }
+
+  keeps_points and keeps_teams and identical(@targets, before.targets)
 }
 
-spec fn Tasking.differs_only_in_target(self, before: Tasking, number: TargetNumber) -> Bool {
+pub spec fn Tasking.differs_only_in_target(self, before: Tasking, number: TargetNumber) -> Bool {
   identical(@points, before.points)
     and identical(@assignments, before.assignments)
     and every other: TargetNumber {
@@ -59,8 +67,7 @@ pub fn Tasking.add_point(edit self, number: PointNumber, place: Place) {
   claim succeeds == (not (old @points).has(number) and old @points.size < 10_000)
   claim if succeeds { @points.get(number) == place and @is_free(number) }
   claim if fails { identical(self, old self) }
-  claim @has_same_points_but(old self, number)
-  claim identical(@targets, old @targets) and identical(@assignments, old @assignments)
+  claim if succeeds { @differs_only_in_point(old self, number) }
 
   if @points.has(number) { fail Refusal.exists }
   if @points.size >= max_points { fail Refusal.full }
@@ -69,7 +76,7 @@ pub fn Tasking.add_point(edit self, number: PointNumber, place: Place) {
 
 pub fn Tasking.add_target(edit self, number: TargetNumber, search: Search, goal: Radius) {
   claim succeeds == (not (old @targets).has(number) and old @targets.size < 1_000)
-  claim if succeeds { identical(@targets[number], Target(search, goal)) }
+  claim if succeeds { @targets[number].is_new(search, goal) }
   claim if fails { identical(self, old self) }
   claim @differs_only_in_target(old self, number)
 
@@ -83,11 +90,7 @@ pub fn Tasking.remove_point(edit self, number: PointNumber) {
   claim succeeds == (old @points).has(number)
   claim not @points.has(number)
   claim if fails { identical(self, old self) }
-  claim @has_same_points_but(old self, number) and identical(@targets, old @targets)
-  claim every team: Text {
-    held = (old @assignments).get(team)
-    if held?.point == number { not @assignments.has(team) } else { @assignments.get(team) == held }
-  }
+  claim @differs_only_in_point(old self, number)
 
   if not @points.has(number) { fail Refusal.missing }
   @assignments.retain((_, assignment) => assignment.point != number)
@@ -111,11 +114,11 @@ spec fn Tasking.is_free(self, point: PointNumber) -> Bool {
   @points.has(point) and every _, assignment in @assignments { assignment.point != point }
 }
 
-spec fn Tasking.has_free_point(self) -> Bool {
+pub spec fn Tasking.has_free_point(self) -> Bool {
   any point, _ in @points { @is_free(point) }
 }
 
-spec fn Tasking.has_open_target(self) -> Bool {
+pub spec fn Tasking.has_open_target(self) -> Bool {
   any _, target in @targets { not target.is_within_goal() }
 }
 
@@ -140,6 +143,10 @@ spec fn Tasking.is_best(self, point: PointNumber, target: Target) -> Bool {
       size < other_size or (size == other_size and point <= other)
     }
   }
+}
+
+pub spec fn Tasking.is_right_choice(self, chosen: Assignment) -> Bool {
+  @is_worst(chosen.target) and @is_best(chosen.point, @targets[chosen.target])
 }
 
 fn Tasking.worst_target(self) -> TargetNumber? {
@@ -181,7 +188,7 @@ pub fn Tasking.has_work(self) -> Bool {
 
 // ## Sending teams out
 
-spec fn Tasking.differs_only_for(self, before: Tasking, team: Str) -> Bool {
+pub spec fn Tasking.differs_only_for(self, before: Tasking, team: Str) -> Bool {
   identical(@points, before.points) and identical(@targets, before.targets) and every other: Text {
     other == team or @assignments.get(other) == before.assignments.get(other)
   }
@@ -191,9 +198,7 @@ spec fn Tasking.differs_only_for(self, before: Tasking, team: Str) -> Bool {
 pub fn Tasking.assign(edit self, team: Str) -> Assignment? {
   claim (result is not none) == (old @has_open_target() and old @has_free_point())
   claim if result is some(chosen) {
-    (old self).is_worst(chosen.target)
-      and (old self).is_best(chosen.point, (old @targets)[chosen.target])
-      and @assignments.get(team) == chosen
+    (old self).is_right_choice(chosen) and @assignments.get(team) == chosen
   }
 
   claim if result is none { identical(self, old self) }
@@ -216,6 +221,27 @@ pub fn Tasking.release(edit self, team: Str) {
 
 // ## Bearings
 
+// The team is the one that's now sent to that point, and the target is open.
+pub spec fn Tasking.may_report(self, team: Str, point: PointNumber, target: TargetNumber) -> Bool {
+  is_sent_there = @assignments.get(team) is some(held) and held.point == point
+  is_sent_there and @targets.get(target) is some(found) and not found.is_within_goal()
+}
+
+// The target has a bearing from that point, and nothing else has changed.
+pub spec fn Tasking.has_recorded(
+  self,
+  before: Tasking,
+  point: PointNumber,
+  target: TargetNumber,
+  bearing: Bearing,
+) -> Bool {
+  @differs_only_in_target(before, target)
+    and @points.get(point) is some(from)
+    and before.targets.get(target) is some(was)
+    and @targets.get(target) is some(now)
+    and now.has_recorded(was, from, bearing)
+}
+
 // A team may take a bearing on any open target that it can hear, and not only on the one that it
 // was sent for.
 pub fn Tasking.accept_bearing(
@@ -225,22 +251,9 @@ pub fn Tasking.accept_bearing(
   target: TargetNumber,
   bearing: Bearing,
 ) {
-  spec is_sent_there = (old @assignments).get(team) is some(held) and held.point == point
-  spec is_open = (old @targets).get(target) is some(found) and not found.is_within_goal()
-
-  claim succeeds == (is_sent_there and is_open)
-  claim if succeeds { @targets[target].bearings.get(@points[point]) == bearing }
-  claim if succeeds { @targets[target].is_fixed_by_its_bearings() }
+  claim succeeds == (old self).may_report(team, point, target)
+  claim if succeeds { @has_recorded(old self, point, target, bearing) }
   claim if fails { identical(self, old self) }
-  claim @differs_only_in_target(old self, target)
-
-  // The target keeps its bearings from every other place.
-  claim if succeeds {
-    every other: Place {
-      other == @points[point]
-        or @targets[target].bearings.get(other) == (old @targets)[target].bearings.get(other)
-    }
-  }
 
   if @assignments.get(team)?.point != point { fail Refusal.not_yours }
   edit heard = @targets.get(target) else fail Refusal.missing
