@@ -53,6 +53,9 @@ fn end_departed() {
 
 // Returns false if it should be tried again.
 fn try_to_end(session: Session) -> Bool {
+  claim before engine.execute(command) { command == :team(session, :disconnect) }
+  claim engine.execute called
+
   _ = engine.execute(:team(session, :disconnect)) catch e {
     return match e {
       Refusal(_) => true  // The team has signed in again, and its point goes with the new session.

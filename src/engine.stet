@@ -45,7 +45,14 @@ fn may_grow(command: Command) -> Bool {
   command is :add_point(_, _) | :add_target(_, _, _) | :team(_, :bearing(_, _, _))
 }
 
-pub fn execute(command: Command) -> Text { state_machine.execute(Engine, command) }
+pub fn execute(command: Command) -> Text {
+  claim before state_machine.execute<State, Command>(_, logged) { logged == command }
+  claim if succeeds {
+    state_machine.execute<State, Command, Query, Text> returned result
+  }
+
+  state_machine.execute(Engine, command)
+}
 
 pub fn list_points() -> Text { listing(:points) }
 

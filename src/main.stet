@@ -14,6 +14,10 @@ import ./line { Line }
 import ./sign_in { Tokens }
 import ./talk
 
+// A command only comes from a connection, or from the end of one.
+claim never uses engine.execute except [talk.handle_connection, departures.try_to_end]
+claim never uses state_machine.call_all except [engine.execute, state_machine.look_up]
+
 data Options is cli.Cli {
   listen: net.Address,  // where clients connect
   data: cli.File?,      // the folder that holds the tasking (data by default)

@@ -29,7 +29,41 @@ pub fn parse_greeting(line: [u8]) -> Greeting {
   }
 }
 
+spec fn is_number_up_to(word: [u8], most: Int) -> Bool {
+  parsed_int(word) is some(number) and 0 <= number <= most
+}
+
+spec fn is_bearing_request(words: [[u8]]) -> Bool {
+  words.size == 4
+    and words[0] == "BEARING"
+    and is_number_up_to(words[1], Int.max_value())
+    and is_number_up_to(words[2], Int.max_value())
+    and is_number_up_to(words[3], 3599)
+}
+
 pub fn parse(line: [u8]) -> Request {
+  spec words = line.word_list()
+
+  // A team's requests are read exactly as they're written, and no other line is taken for one.
+  claim if is_utf8(line) {
+    (succeeds and result is :next) == (words.size == 1 and words[0] == "NEXT")
+  }
+
+  claim if is_utf8(line) {
+    (succeeds and result is :give_up) == (words.size == 1 and words[0] == "GIVEUP")
+  }
+
+  claim if is_utf8(line) {
+    (succeeds and result is :bearing(_, _, _)) == is_bearing_request(words)
+  }
+
+  claim if succeeds and result is :bearing(point, target, bearing) {
+    words.size == 4
+      and parsed_int(words[1]) == point
+      and parsed_int(words[2]) == target
+      and parsed_int(words[3]) == bearing
+  }
+
   text = line.utf8() else fail Refusal.unknown
   match text.words().list() {
     ["POINT", point, east, north] => :add_point(parse_point(point), parse_place(east, north))

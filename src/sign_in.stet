@@ -16,6 +16,14 @@ pub fn Tokens.from_env() -> Tokens {
 
 // Returns the name of the token's owner.
 pub fn Tokens.verify(self, socket: net.Conn, greeting: Greeting) -> Text {
+  claim before auth_throttle.verify_token_text(_, _, known) {
+    identical(known, if greeting.role is :team { @teams } else { @coordinators })
+  }
+
+  claim if succeeds {
+    auth_throttle.verify_token_text(token: greeting.token) returned :valid(result)
+  }
+
   tokens = match greeting.role {
     :coordinator => @coordinators
     :team => @teams

@@ -4,7 +4,7 @@ import net
 import tasks
 import server/listener
 import ./departures { Presence }
-import ./engine
+import ./engine { Command }
 import ./line
 import ./protocol { Request }
 import ./refusal { Refusal }
@@ -22,6 +22,17 @@ pub const options: listener.Options = listener.Options {
 }
 
 pub fn handle_connection(edit connection: listener.Connection, tokens: Tokens) {
+  // A connection signs in once, and each of its commands is under that token's role and name.
+  claim Tokens.verify.calls.size <= 1
+  claim before engine.execute(command) {
+    any Tokens.verify(_, _, greeting) returned name {
+      match command {
+        :sign_in(session) | :team(session, _) => greeting.role is :team and session.team == name
+        else => greeting.role is :coordinator
+      }
+    }
+  }
+
   connection.mark_idle()
   first_line = connection.read_line(max_line_size)
   greeting = protocol.parse_greeting(first_line) catch e {
@@ -56,6 +67,16 @@ fn serve_team(edit connection: listener.Connection, team: Str) {
 type Caller = coordinator | team(Session)
 
 fn serve_requests(edit connection: listener.Connection, caller: Caller) {
+  // What's carried out is the line that was just read.
+  claim before respond(_, asking, request) {
+    asking == caller
+      and last protocol.parse(parsed) returned request
+      and last listener.Connection.read_line returned read
+      and parsed == read
+  }
+
+  claim after protocol.parse returned request { respond(request: request) called }
+
   // A team may walk for hours between requests. TCP keepalive finds a connection that's dead.
   connection.idle_timeout = forever
   loop {
@@ -77,7 +98,43 @@ fn serve_requests(edit connection: listener.Connection, caller: Caller) {
   }
 }
 
+// The command whose answer is the reply to a request. It's none if the request is only for a
+// listing, or isn't for this caller's role.
+spec fn command_for(caller: Caller, request: Request) -> Command? {
+  match (caller, request) {
+    (:coordinator, :add_point(number, place)) => :add_point(number, place)
+    (:coordinator, :add_target(number, search, goal)) => :add_target(number, search, goal)
+    (:coordinator, :remove_point(number)) => :remove_point(number)
+    (:coordinator, :remove_target(number)) => :remove_target(number)
+    (:team(session), :next) => :team(session, :assign)
+    (:team(session), :bearing(point, target, bearing)) =>
+      :team(session, :bearing(point, target, bearing))
+    (:team(session), :give_up) => :team(session, :release)
+    else => none
+  }
+}
+
 fn respond(edit connection: listener.Connection, caller: Caller, request: Request) -> Text {
+  // A request runs only its own command, except that NEXT first returns the team's point.
+  claim before engine.execute(command) {
+    command == command_for(caller, request)
+      or (request is :next and caller is :team(session) and command == :team(session, :release))
+  }
+
+  claim before line.wait_for_point(_, session) {
+    engine.execute(:team(session, :release)) returned _
+  }
+
+  // Each reaches the engine, or for NEXT the line, and it's the engine's answer that's returned.
+  claim if request is not :next and command_for(caller, request) is some(command) {
+    engine.execute(command) called and if succeeds { engine.execute(command) returned result }
+  }
+
+  claim if request is :next and caller is :team(session) {
+    engine.execute(:team(session, :release)) called
+      and if succeeds { line.wait_for_point(session: session) returned result }
+  }
+
   match (caller, request) {
     (_, :list_points) => engine.list_points()
     (_, :list_targets) => engine.list_targets()
