@@ -14,8 +14,10 @@ import ./line { Line }
 import ./sign_in { Tokens }
 import ./talk
 
-// A command only comes from a connection, or from the end of one.
+// A command only comes from a connection, or from the end of one, and by way of a function whose
+// claims say which commands it may run.
 claim never uses engine.execute except [talk.handle_connection, departures.try_to_end]
+claim never uses engine.execute except [talk.begin_session, talk.respond, departures.try_to_end]
 claim never uses state_machine.call_all except [engine.execute, state_machine.look_up]
 
 data Options is cli.Cli {

@@ -227,6 +227,29 @@ test "teams whose requests share one slow sync line up in the order that they as
   })
 }
 
+test "a team whose NEXT can't be saved is told so, and doesn't hold up the line" {
+  with_server(() => {
+    load([hiker])
+    for team in ["ann", "bob"] { expect connect_team(team) == "OK" }
+    set_disk_fault(:full)
+    expect write_bytes("ann", "NEXT\n", 30s).bytes() == "ERR down\n"
+
+    set_disk_fault(:ok)
+    wait(10s)
+    load(["POINT 1 0 3000"])
+    expect send("bob", "NEXT") == "GO 1 0 3000 1"
+  })
+}
+
+test "as each team leaves the front of the line, the next is served at once" {
+  with_server(() => {
+    load(["POINT 1 0 1000", "POINT 2 0 2000", "POINT 3 0 3000", "POINT 4 0 4000"])
+    line_up(["ann", "bob", "cat", "dan"])
+    _ = write_bytes("base", "{hiker}\n", 10ms)
+    expect write_bytes("dan", "", 10ms).bytes() == "GO 4 0 4000 1\n"
+  })
+}
+
 test "a shutdown doesn't wait for the teams in line" {
   with_server(() => {
     line_up(["ann"])

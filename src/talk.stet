@@ -55,13 +55,19 @@ pub fn handle_connection(edit connection: listener.Connection, tokens: Tokens) {
 fn serve_team(edit connection: listener.Connection, team: Str) {
   // This comes first, since a sign-in that fails may still have been saved.
   presence = Presence(team)
-  reply = engine.execute(:sign_in(presence.session)) catch e {
+  reply = begin_session(presence.session) catch e {
     Log.line("can't sign a team in: {e}")
     return connection.send("ERR down\n")
   }
 
   connection.send("{reply}\n")
   serve_requests(edit connection, :team(presence.session))
+}
+
+fn begin_session(session: Session) -> Text {
+  claim before engine.execute(command) { command == :sign_in(session) }
+
+  engine.execute(:sign_in(session))
 }
 
 type Caller = coordinator | team(Session)
@@ -121,8 +127,9 @@ fn respond(edit connection: listener.Connection, caller: Caller, request: Reques
       or (request is :next and caller is :team(session) and command == :team(session, :release))
   }
 
-  claim before line.wait_for_point(_, session) {
-    engine.execute(:team(session, :release)) returned _
+  // There's no way to a point but through the line.
+  claim before engine.execute(command) {
+    if command is :team(_, :assign) { line.has_turn() }
   }
 
   // Each reaches the engine, or for NEXT the line, and it's the engine's answer that's returned.
@@ -131,7 +138,7 @@ fn respond(edit connection: listener.Connection, caller: Caller, request: Reques
   }
 
   claim if request is :next and caller is :team(session) {
-    engine.execute(:team(session, :release)) called
+    line.wait_for_point(session: session) called
       and if succeeds { line.wait_for_point(session: session) returned result }
   }
 
@@ -143,10 +150,7 @@ fn respond(edit connection: listener.Connection, caller: Caller, request: Reques
       engine.execute(:add_target(number, search, goal))
     (:coordinator, :remove_point(number)) => engine.execute(:remove_point(number))
     (:coordinator, :remove_target(number)) => engine.execute(:remove_target(number))
-    (:team(session), :next) => {
-      _ = engine.execute(:team(session, :release))
-      line.wait_for_point(edit connection, session)
-    }
+    (:team(session), :next) => line.wait_for_point(edit connection, session)
     (:team(session), :bearing(point, target, bearing)) =>
       engine.execute(:team(session, :bearing(point, target, bearing)))
     (:team(session), :give_up) => engine.execute(:team(session, :release))
