@@ -698,3 +698,54 @@ test "whatever fails, a confirmed bearing is kept, and a point is never two team
     if orders == go { expect bob == go }
   })
 }
+
+test "whatever fails, the coordinator's confirmed changes are kept" {
+  with_server(() => {
+    load([hiker, "POINT 1 0 3000"])
+    requests = ["POINT 2 5 5", "REMOVE POINT 1", "TARGET 2 0 0 1000 30 50", "REMOVE TARGET 1"]
+    replies = simulate(() => requests.map(request => send("base", request)))
+
+    wait(10s)
+    connect_base()
+    (points, targets) = (send("base", "POINTS"), send("base", "TARGETS"))
+    is_done = [
+      points.contains("\n2 5 5 free"),
+      not points.contains("\n1 "),
+      targets.contains("\n2 open"),
+      not targets.contains("\n1 "),
+    ]
+
+    for i, reply in replies { expect is_done[i] or not reply.starts_with("OK") }
+  })
+}
+
+test "whatever fails, a team isn't passed while it's still waiting" {
+  with_server(() => {
+    load([hiker])
+    line_up(["ann", "bob"])
+    _ = simulate(() => send("base", "POINT 1 0 3000"))
+
+    wait(30s)
+    ann = write_bytes("ann", "", 1s)
+
+    // A fault can end Ann's wait, or cut her connection, which returns any point that she was
+    // given.
+    if receive("bob").starts_with("GO") { expect ann.bytes() == "ERR down\n" or ann.is_closed() }
+  })
+}
+
+test "while the disk is full, a team can't sign in, and its earlier connection keeps its point" {
+  with_server(() => {
+    send_ann_out_before_bob()
+    set_disk_fault(:full)
+    reply = write_bytes("ann-again", "TEAM {token_of("ann")}\n", 30s)
+    expect reply.bytes() == "ERR down\n" and reply.is_closed()
+
+    set_disk_fault(:ok)
+    wait(20s)
+    expect receive("bob") == ""
+    expect send("ann", "BEARING 1 1 1800").ends_with("bearings 1")
+    expect send("ann", "GIVEUP") == "OK"
+    expect receive("bob") == "GO 1 0 3000 1"
+  })
+}
