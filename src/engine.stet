@@ -15,7 +15,11 @@ import ./triangulation { Radius, Search }
 pub type State { tasking: Tasking = Tasking(), sessions: Sessions = Sessions() }
 pub State is Bytes { is_saved = true }
 
-fn State.new() -> State { State {} }
+fn State.new() -> State {
+  claim result.strands_no_point()
+
+  State {}
+}
 
 pub type Command =
   | add_point(PointNumber, Place)
