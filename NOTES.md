@@ -29,5 +29,6 @@
 - If thousands of bearings contradict each other too much to work through in time, the ellipse is the search circle, enlarged by their disagreement and centered on the best fit.
 - An open target from the first release closes on loading, if its new ellipse meets its goal.
 - A closed target takes no more bearings, and never reopens. One whose search circle already meets its goal starts closed.
+- A team is idle from when the server reads its `NEXT`, or if it's slow to take its earlier replies, from when those have been sent.
 - A team that connects again goes to the back of the line when it asks.
 - While the disk is full, teams can't sign in, and those in line keep their places.

@@ -96,9 +96,29 @@ To measure a row again, run `stet eval src/tasking.stet 'measure_predictions(200
 So a second bearing can leave ten times what was predicted, since the team is sent close to the middle of a long ellipse, and the target may be at either end. Even one that points straight at the position can be well off. After a bearing of 0 from `0 -1000`, one from `-700 -700` is predicted to leave 1,935 m and leaves 2,204 m, and one from `0 3000` is predicted to leave 3,604 m and leaves 1,991 m. In the cases tested where two bearings already cross well, such a bearing comes within 1% of its prediction.
 
 ## What's proved
-- No point is given to two teams at once.
-- The team whose turn it is gets a point exactly when one is free and a target is open. It's sent for the open target with the largest ellipse. No other free point has a smaller predicted ellipse for that target, and a tie goes to the lowest point number. Working out the ellipses and the predictions is only tested.
-- A bearing is recorded exactly when it's from the team that's now sent to that point, and its target is open. One that's refused changes nothing. Only 0 to 3599 is read as a bearing.
-- Recording that a team gave up or disconnected frees its point, and leaves the other teams' points alone. A connection that has been replaced can't change anything. Noticing a disconnect is only tested.
+**The line**
+- A team's `NEXT` takes one place, behind everyone who's waiting, and nobody ever moves ahead of it. The team is only sent to a point while nobody who joined before it is still in line, and only after its old point has been returned. That the first team is woken, so that the line moves, is only tested.
 
-The rest is only tested. That includes the order of the line, when a target closes, signing in, that each request is passed to the right rule, the wording of replies, and that confirmed changes survive crashes and disk faults. So is how often an ellipse holds its target.
+**Points**
+- No point is given to two teams at once.
+- The team whose turn it is gets a point exactly when one is free and a target is open. It's sent for the open target with the largest ellipse. No other free point has a smaller predicted ellipse for that target, and a tie goes to the lowest point number. A prediction starts from the target's current ellipse, and its arithmetic is only tested.
+- Recording that a team gave up or disconnected frees its point, and leaves the other teams' points alone. A team that has a point always has a connection on record, whose end will return it. Noticing that end is only tested, and so are the ten minutes after a restart.
+
+**Bearings and targets**
+- A bearing is recorded exactly when it's from the team that's now sent to that point, and its target is open. Only 0 to 3599 is read as a bearing.
+- The target keeps its bearings from every other place, its search circle and its goal, and no other target changes. Its ellipse is then worked out from all of its bearings, and stretched if it would close the target. The arithmetic of that is only tested, and so is that it leaves a target open while its range is unknown.
+- A target is closed exactly when its ellipse's size is within its goal, and the size that's shown is within the goal just then. A closed target stays as it is until it's removed, even when a tasking from the first release is opened.
+
+**Loading and removing**
+- A point or a target is added exactly when its number is unused and there's room, and removed exactly when it's there. Nothing else changes, except that a team at a removed point loses it. Reading the coordinator's lines is only tested.
+
+**Who is asking**
+- A connection signs in once, against the tokens for its role. A team's connection acts only under the name that its token was given for, and only a coordinator's can load or remove. Matching a token to a name is only tested, and so is that a valid one is let in.
+- Once a team has signed in, its `NEXT`, `GIVEUP` and `BEARING` lines are read as they're written, and each is passed to its own rule with those numbers. Wording and sending the reply are only tested.
+- A change that the rules refuse leaves everything as it was, and a connection that has been replaced can't change anything.
+
+**Checked at run time**
+- Each ellipse and prediction is checked to have a finite size, and each position that's shown to be finite. One that didn't would stop the server, so no team is sent on a broken ellipse. It's proved that carrying out a change always ends, and can't panic in any other way. That no input breaks an ellipse is only tested.
+- When a saved tasking is loaded, it's checked that each held point exists and has one team, and that each target's size is its ellipse's.
+
+The proofs suppose that memory doesn't run out, and that `server/state_machine` runs each command that it's given, one at a time. Anything else is only tested. That includes the listings, that confirmed changes survive crashes and disk faults, how often an ellipse holds its target, and how close a prediction comes. So is that a report takes under a second, up to 10,000 bearings on a target, by slow/many_bearings.py.
