@@ -703,7 +703,10 @@ test "whatever fails, the coordinator's confirmed changes are kept" {
   with_server(() => {
     load([hiker, "POINT 1 0 3000"])
     requests = ["POINT 2 5 5", "REMOVE POINT 1", "TARGET 2 0 0 1000 30 50", "REMOVE TARGET 1"]
-    replies = simulate(() => requests.map(request => send("base", request)))
+    received = simulate(() => requests.map(request => send("base", request)))
+
+    // On a slow disk, a reply may only arrive after the next request has been sent.
+    replies = received.filter(text => not text.is_empty()).join("\n").lines()
 
     wait(10s)
     connect_base()
@@ -715,7 +718,9 @@ test "whatever fails, the coordinator's confirmed changes are kept" {
       not targets.contains("\n1 "),
     ]
 
-    for i, reply in replies { expect is_done[i] or not reply.starts_with("OK") }
+    for i, reply in replies {
+      if reply.starts_with("OK") { expect is_done[i] }
+    }
   })
 }
 
