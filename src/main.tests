@@ -1,4 +1,5 @@
 // These tests run the real main on a simulated network, disk and clock.
+import sim
 import tasks
 import server/scenarios {
   checkpoint, close, kill, power_loss, send_sigterm, set_disk_fault, start, wait, write_bytes,
@@ -681,13 +682,19 @@ test "the first team keeps its place while the disk has no room for its assignme
 test "whatever fails, a confirmed bearing is kept, and a point is never two teams'" {
   with_server(() => {
     send_ann_out_before_bob()
-    (bearing, give_up, orders) = simulate(() => {
-      (send("ann", "BEARING 1 1 1800"), send("ann", "GIVEUP"), receive("bob"))
+    may_cut = each(true, false)
+    left_out: List<sim.FaultKind> = if may_cut { [] } else { [:outage] }
+    (bearing, give_up, orders) = simulate(except: left_out, () => {
+      (send("ann", "BEARING 1 1 1800"), send("ann", "GIVEUP"), write_bytes("bob", "", 1s))
     })
 
     wait(10s)
     connect_base()
     if bearing.starts_with("OK") { expect send("base", "TARGETS").ends_with("bearings 1") }
+
+    // An outage can reset a connection. That's a disconnect, which returns its point, as a crash
+    // doesn't.
+    has_bob_left = may_cut and (orders.is_closed() or write_bytes("bob", "", 1s).is_closed())
 
     // Each team connects again, without hanging up first, to ask where it stands.
     ann = send("ann-again", "TEAM {token_of("ann")}")
@@ -695,7 +702,7 @@ test "whatever fails, a confirmed bearing is kept, and a point is never two team
     go = "GO 1 0 3000 1"
     expect (ann == go and bob == "OK") or (ann == "OK" and (bob == go or bob == "OK"))
     if give_up == "OK" { expect ann == "OK" }
-    if orders == go { expect bob == go }
+    if orders.bytes().starts_with(go) and not has_bob_left { expect bob == go }
   })
 }
 
