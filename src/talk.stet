@@ -1,6 +1,7 @@
 // Handles one connection: it reads each line, carries it out, and sends the reply.
 import error
 import net
+import sockets { Sockets }
 import tasks
 import server/listener
 import ./departures { Presence }
@@ -30,6 +31,16 @@ pub fn handle_connection(edit connection: listener.Connection, tokens: Tokens) {
         :sign_in(session) | :team(session, _) => greeting.role is :team and session.team == name
         else => greeting.role is :coordinator
       }
+    }
+  }
+
+  // No team can get or keep a point on a link that may go unanswered for over three minutes.
+  claim before engine.execute(command) {
+    if command is :sign_in(_) | :team(_, _) {
+      last Sockets.set_option(link, :user_timeout, limit) returned _
+        and link == old connection.socket
+        and limit is :time(silence)
+        and 2m <= silence <= 3m
     }
   }
 
