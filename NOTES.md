@@ -10,7 +10,7 @@
 3. A team is sent to the free point that most shrinks the worst open target's ellipse, and a tie goes to the lowest point number.
 4. A bearing counts only if it's from the team that's now sent to that point, and is from 0 to 3599 tenths of a degree.
 5. A target closes once its ellipse is small enough, and not before.
-6. A team that disconnects or gives up returns its point to the pool.
+6. A team that disconnects or gives up returns its point to the pool, and a dead link keeps one for about three minutes at most.
 7. Nothing that the server has confirmed is lost in a restart.
 8. A target doesn't close while its bearings leave its range unknown.
 9. When teams go where they're sent, with honest errors, the ellipse holds the target about 9 times in 10 or better, however few bearings it has.
@@ -30,5 +30,6 @@
 - An open target from the first release closes on loading, if its new ellipse meets its goal.
 - A closed target takes no more bearings, and never reopens. One whose search circle already meets its goal starts closed.
 - A team is idle from when the server reads its `NEXT`, or if it's slow to take its earlier replies, from when those have been sent.
+- A team whose laptop stops taking a long reply, such as a listing, for three minutes counts as a dead link.
 - A team that connects again goes to the back of the line when it asks.
 - While the disk is full, teams can't sign in, and those in line keep their places.

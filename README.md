@@ -55,7 +55,7 @@ A target's line has its position, its size and goal, the semi-axes of its 95% el
 
 A request that's refused gets `ERR word`, and changes nothing. src/refusal.stet explains each word but `down`, which means that the request may or may not have been saved. It's safe to send that request again. The server closes the connection after a failed sign-in and after `ERR replaced`. It also does after `BYE draining` (it's stopping), `BYE idle`, `BYE full` and `BYE too_long`.
 
-A team that disconnects returns its point, and a link that goes dead counts as that after two or three minutes. After the server restarts, a team has ten minutes to sign in and keep its point.
+A team that disconnects returns its point, and a link that goes dead counts as that after two or three minutes. If the team is sent to a point meanwhile, that time counts from its `GO`. After the server restarts, a team has ten minutes to sign in and keep its point.
 
 To move to a new build, stop the old one with SIGTERM first, since a build won't run the log that another left in a crash. A tasking from the first release opens with new ellipses for its open targets, and that release can't read it afterward. Its closed targets stay closed, and one that closed on almost parallel bearings may be kilometers off. To search for it again, remove it and add it.
 
@@ -102,7 +102,7 @@ So a second bearing can leave ten times what was predicted, since the team is se
 **Points**
 - No point is given to two teams at once.
 - The team whose turn it is gets a point exactly when one is free and a target is open. It's sent for the open target with the largest ellipse. No other free point has a smaller predicted ellipse for that target, and a tie goes to the lowest point number. A prediction starts from the target's current ellipse, and its arithmetic is only tested.
-- Recording that a team gave up or disconnected frees its point, and leaves the other teams' points alone. A team that has a point always has a connection on record, whose end will return it. Noticing that end is only tested, and so are the ten minutes after a restart.
+- Recording that a team gave up or disconnected frees its point, and leaves the other teams' points alone. A team that has a point always has a connection on record, whose end will return it. Before a team can do anything, the system is asked to drop its link after three minutes without an answer. That it does is only tested, by slow/dead_links.py, and so are noticing any other end and the ten minutes after a restart.
 
 **Bearings and targets**
 - A bearing is recorded exactly when it's from the team that's now sent to that point, and its target is open. Only 0 to 3599 is read as a bearing.

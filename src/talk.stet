@@ -13,6 +13,7 @@ import ./sessions { Session }
 import ./sign_in { Tokens }
 
 const max_line_size = 1_024
+const max_unanswered_time = 3m
 
 pub const options: listener.Options = listener.Options {
   files_per_connection: 0,
@@ -64,7 +65,9 @@ pub fn handle_connection(edit connection: listener.Connection, tokens: Tokens) {
 }
 
 fn serve_team(edit connection: listener.Connection, team: Str) {
-  // This comes first, since a sign-in that fails may still have been saved.
+  drop_when_dead(connection.socket)
+
+  // This comes before the sign-in, since one that fails may still have been saved.
   presence = Presence(team)
   reply = begin_session(presence.session) catch e {
     Log.line("can't sign a team in: {e}")
@@ -73,6 +76,14 @@ fn serve_team(edit connection: listener.Connection, team: Str) {
 
   connection.send("{reply}\n")
   serve_requests(edit connection, :team(presence.session))
+}
+
+// Keepalive only checks a link that has nothing to deliver. Without a limit, the system would go on
+// resending a reply for a quarter of an hour.
+fn drop_when_dead(socket: net.Conn) {
+  if Sockets.set_option(socket, :user_timeout, :time(max_unanswered_time)) is :failed(reason) {
+    Log.line("can't limit how long a dead link keeps its point: {reason}")
+  }
 }
 
 fn begin_session(session: Session) -> Text {
@@ -94,7 +105,7 @@ fn serve_requests(edit connection: listener.Connection, caller: Caller) {
 
   claim after protocol.parse returned request { respond(request: request) called }
 
-  // A team may walk for hours between requests. TCP keepalive finds a connection that's dead.
+  // A team may walk for hours between requests, and it's the system that finds a dead link.
   connection.idle_timeout = forever
   loop {
     connection.mark_idle()  // A shutdown doesn't wait for a connection that is between requests.
