@@ -29,6 +29,15 @@ test "teams get the best points first, with a tie going to the lowest number" {
   expect tasking.assign("dan")?.point == 7
 }
 
+// Both points are 535 m from the center.
+test "a tie goes to the lowest number in the largest search circle too" {
+  var tasking = Tasking()
+  tasking.add_target(1, search_at(0, 0, 100_000), 200)
+  tasking.add_point(1, Place { east: 0, north: 535 })
+  tasking.add_point(2, Place { east: 321, north: 428 })
+  expect tasking.assign("ann")?.point == 1
+}
+
 test "the point is chosen for the target with the largest ellipse, and then the lowest number" {
   var tasking = valley()
   tasking.add_target(9, search_at(0, 0, 6000), 200)
