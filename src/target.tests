@@ -70,17 +70,27 @@ fn any_place(digits: Int, edit rng: random.Rng) -> Place {
   }
 }
 
+// It's none if that's off the map.
+fn moved(from: Place, east: Int, north: Int) -> Place? {
+  Place {
+    east: try geometry.Coordinate.of(from.east + east),
+    north: try geometry.Coordinate.of(from.north + north),
+  }
+}
+
+fn any_search(edit rng: random.Rng) -> Search {
+  Search {
+    center: any_place(7, edit rng),
+    radius: [1, 100_000, 1 + any_magnitude(5, edit rng)][rng.below(3)],
+    bearing_error: [1, 30, 450][rng.below(3)],
+  }
+}
+
 // These are the engine's only possible panics. Bearings along the grid are often exactly parallel.
 test "no search or bearing breaks an ellipse or a prediction, at any scale" (seed: u32) {
   var rng = random.new(seed)
   for _ in 0..10 {
-    search = Search {
-      center: any_place(7, edit rng),
-      radius: [1, 100_000, 1 + any_magnitude(5, edit rng)][rng.below(3)],
-      bearing_error: [1, 30, 450][rng.below(3)],
-    }
-
-    var target = Target(search, 1 + any_magnitude(5, edit rng))
+    var target = Target(any_search(edit rng), 1 + any_magnitude(5, edit rng))
     digits = rng.below(8)
     for _ in 0..6 {
       if target.status() is :closed { break }
@@ -93,6 +103,21 @@ test "no search or bearing breaks an ellipse or a prediction, at any scale" (see
       expect 0.0 <= axes.direction <= 180.0
       expect 0 <= target.predicted_size(any_place(digits, edit rng)) <= target.size
     }
+  }
+}
+
+// A circle looks the same from every side.
+test "places equally far from a new target's center tie, at any scale" (seed: u32) {
+  var rng = random.new(seed)
+  search = any_search(edit rng)
+  target = Target(search, 1)
+  for _ in 0..200 {
+    // The squares of these two offsets' lengths are both (a² + b²)(c² + d²).
+    (Place { east: a, north: b }, Place { east: c, north: d }) =
+      (any_place(3, edit rng), any_place(3, edit rng))
+    one = moved(search.center, a * c - b * d, a * d + b * c) else continue
+    other = moved(search.center, a * c + b * d, a * d - b * c) else continue
+    expect target.predicted_size(one) == target.predicted_size(other)
   }
 }
 
