@@ -81,8 +81,22 @@ pub fn Ellipse.size(self) -> Millimeters {
 }
 
 // The same, for code that mustn't panic. It's none only if a bug has broken the ellipse.
-pub fn Ellipse.checked_size(self) -> Millimeters? {
-  meters = deviations_for_95_percent * ((@east_east + @north_north) / @determinant()).sqrt()
+pub fn Ellipse.checked_size(self) -> Millimeters? { size_from(@trace(), @determinant()) }
+
+// The size of `narrowed(direction, variance)`, for comparing one measurement with another. That
+// ellipse can be so thin that its determinant loses digits, more in some directions than in others.
+// This adds to the determinant that's already known, and for a circle the direction drops out.
+pub fn Ellipse.size_if_narrowed(self, direction: Vector, variance: F64) -> Millimeters {
+  Vector { east, north } = direction
+  weight_across = (@trace() + (@east_east - @north_north) * (north * north - east * east)) / 2.0
+    - 2.0 * @east_north * (east * north)
+
+  size_from(@trace() + 1.0 / variance, @determinant() + weight_across / variance)
+    else panic("an ellipse has a length and a width")
+}
+
+fn size_from(trace: F64, determinant: F64) -> Millimeters? {
+  meters = deviations_for_95_percent * (trace / determinant).sqrt()
   (meters * 1000.0).round().to_int()
 }
 
@@ -99,6 +113,8 @@ pub fn Ellipse.axes(self) -> Axes {
     direction: ((-@east_north).atan2(half_difference) / 2.0).to_degrees().floor_mod(180.0),
   }
 }
+
+fn Ellipse.trace(self) -> F64 { @east_east + @north_north }
 
 fn Ellipse.determinant(self) -> F64 { @east_east * @north_north - @east_north * @east_north }
 

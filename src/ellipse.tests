@@ -15,6 +15,15 @@ test "a measurement shortens only the axis that it's along" {
   expect ellipse.size() == 1_118_034
 }
 
+test "a measurement leaves the size that it was expected to" (
+  first: geometry.Bearing,
+  second: geometry.Bearing,
+) {
+  ellipse = Ellipse.circle(5000.0).narrowed(heading(first), 2500.0)
+  expected = ellipse.size_if_narrowed(heading(second), 900.0)
+  expect (ellipse.narrowed(heading(second), 900.0).size() - expected).abs() <= 1
+}
+
 test "solve undoes weigh" (bearing: geometry.Bearing, place: geometry.Place) {
   ellipse = Ellipse.circle(1000.0).narrowed(heading(bearing), 100.0)
   expect (ellipse.solve(ellipse.weigh(place.vector())) - place.vector()).length() < 1e-3

@@ -145,7 +145,7 @@ fn apply(edit state: State, command: Command) -> Text {
 
   // A panic here would end the server. Only an ellipse that has no finite size or position can
   // cause one, and target.tests searches for those.
-  claim never panics except [Ellipse.size, Target.record, report.whole]
+  claim never panics except [Ellipse.size, Ellipse.size_if_narrowed, Target.record, report.whole]
   claim terminates
 
   match command {

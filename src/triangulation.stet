@@ -37,7 +37,7 @@ pub fn Fix.error_ellipse(self) -> Ellipse { @ellipse.inflated(@misfit) }
 // The size that the ellipse would have after one more bearing, which pointed straight at the fix.
 pub fn Fix.size_after_bearing(self, search: Search, from: Place) -> Millimeters {
   sight = search.line_of_sight(from, @position)
-  @ellipse.narrowed(sight.across, sight.variance).inflated(@misfit).size()
+  @error_ellipse().size_if_narrowed(sight.across, sight.variance * @misfit)
 }
 
 pub fn triangulate(search: Search, sightings: [Sighting]) -> Fix {
