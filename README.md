@@ -46,7 +46,7 @@ A request is a line of up to 1,024 bytes, and every number is whole. Places are 
 | Coordinator | `POINT point east north` | Adds an observation point. |
 | Coordinator | `TARGET target east north radius error goal` | Adds a target that's thought to be within `radius` of that place. `error` is the standard deviation of its bearings (1 to 450). It closes once its size is at most `goal`. `radius` and `goal` are from 1 to 100,000 m. |
 | Coordinator | `REMOVE POINT point`, `REMOVE TARGET target` | Takes one away, and frees its number. A team at a removed point loses it, and isn't told. Bearings from there still count. |
-| Team | `NEXT` | Returns the team's point, and waits in line. The reply is `GO point east north target`, whenever its turn comes. To leave the line, disconnect. |
+| Team | `NEXT` | Returns the team's point, and waits in line. The reply is `GO point east north target`, whenever its turn comes. Lines sent meanwhile are carried out after that, so a second `NEXT` returns the new point at once. To leave the line, disconnect. |
 | Team | `BEARING point target angle` | Reports a bearing from 0 to 3599, on any open target. It replaces an earlier one on that target from the same place. |
 | Team | `GIVEUP` | Returns the team's point, without joining the line. |
 | Anyone | `POINTS`, `TARGETS` | Replies `OK n` and n lines. A point's line is `point east north free` or `point east north held team`. |
@@ -78,7 +78,7 @@ To measure a row again, run `stet eval src/tasking.stet 'measure_coverage(2000, 
 An ellipse can't be trusted when:
 - **The target is outside its search circle, and no bearings cross well yet.** Until they do, the range comes from the circle. With targets anywhere in the square, the first ellipse held about 78 in 100, and with targets 6 km from the center, almost none. Both held about 97 or more on closing. If in doubt, give a larger radius.
 - **The bearings are worse than `error` says.** With twice the error, as few as 65 in 100 held along the way, and about 75 on closing. Errors that bearings share, such as a compass that's off, aren't allowed for at all.
-- **A bearing is wild,** such as a reflection, or one read off the wrong end of the antenna. That usually leaves a large ellipse, which may be in the wrong place, until the bearing is replaced. But one that happens to cross the others can close the target there.
+- **A bearing is wild,** such as a reflection, or one read off the wrong end of the antenna. That usually leaves a large ellipse, which may be in the wrong place, until the bearing is replaced. But one that happens to cross the others can close the target there, at once or after more bearings.
 
 ## How far to trust a prediction
 A point is chosen by the size that's predicted for it, which supposes that the target is exactly at its position so far. That's a poor guess until bearings cross, so the chosen point may not be the one that would really have helped most. A prediction never closes a target or changes its ellipse.
@@ -100,8 +100,8 @@ So a second bearing can leave ten times what was predicted, since the team is se
 - A team's `NEXT` takes one place, behind everyone who's waiting, and nobody ever moves ahead of it. The team is only sent to a point while nobody who joined before it is still in line, and only after its old point has been returned. That the first team is woken, so that the line moves, is only tested.
 
 **Points**
-- No point is given to two teams at once.
-- The team whose turn it is gets a point exactly when one is free and a target is open. It's sent for the open target with the largest ellipse. No other free point has a smaller predicted ellipse for that target, and a tie goes to the lowest point number. A prediction starts from the target's current ellipse, and its arithmetic is only tested.
+- No point is given to two teams at once. A team whose point has been taken back may still be on its way there.
+- The team whose turn it is gets a point exactly when one is free and a target is open. It's sent for the open target with the largest ellipse. No other free point has a smaller predicted ellipse for that target, and a tie goes to the lowest point number. A prediction starts from the target's current ellipse. Its arithmetic is only tested, and so is that points equally far from a new target tie.
 - Recording that a team gave up or disconnected frees its point, and leaves the other teams' points alone. A team that has a point always has a connection on record, whose end will return it. Before a team can do anything, the system is asked to drop its link after three minutes without an answer. That it does is only tested, by slow/dead_links.py, and so are noticing any other end and the ten minutes after a restart.
 
 **Bearings and targets**
@@ -113,7 +113,7 @@ So a second bearing can leave ten times what was predicted, since the team is se
 - A point or a target is added exactly when its number is unused and there's room, and removed exactly when it's there. Nothing else changes, except that a team at a removed point loses it. Reading the coordinator's lines is only tested.
 
 **Who is asking**
-- A connection signs in once, against the tokens for its role. A team's connection acts only under the name that its token was given for, and only a coordinator's can load or remove. Matching a token to a name is only tested, and so is that a valid one is let in.
+- A connection signs in once, against the tokens for its role. A team's connection acts only under the name that its token was given for, and only a coordinator's can load or remove. Reading each role's tokens and matching one to a name are only tested, and so is that a valid one is let in.
 - Once a team has signed in, its `NEXT`, `GIVEUP` and `BEARING` lines are read as they're written, and each is passed to its own rule with those numbers. Wording and sending the reply are only tested.
 - A change that the rules refuse leaves everything as it was, and a connection that has been replaced can't change anything.
 

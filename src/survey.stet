@@ -55,7 +55,8 @@ fn survey(search: Search, sightings: [Sighting], best: Trial, misfit: F64) -> (V
 
 // Ring n has a radius of stance_error × sinh((n + ½) × growth), so rings are evenly spaced at the
 // team's feet, and in proportion to their range beyond. Even steps along a smooth curve make the
-// sums so exact that points which are mirror images still tie.
+// sums almost exact. Where the ground that fits ends sharply, as at another team's feet, they can
+// be off by a few percent, and points that are mirror images then don't tie.
 fn Survey.weigh_rings(edit self, best: Trial) {
   offset = best.position - @pole.from
   start_angle = @pole.ahead.angle_to(offset)
