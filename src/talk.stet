@@ -35,7 +35,7 @@ pub fn handle_connection(edit connection: listener.Connection, tokens: Tokens) {
     }
   }
 
-  // No team can get or keep a point on a link that may go unanswered for over three minutes.
+  // Before a team does anything, the system has been asked to drop its link if that goes dead.
   claim before engine.execute(command) {
     if command is :sign_in(_) | :team(_, _) {
       last Sockets.set_option(link, :user_timeout, limit) returned _
