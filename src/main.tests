@@ -531,6 +531,84 @@ test "a removed point's number can be used again, and no longer belongs to its o
   })
 }
 
+// ## Taking a bearing back
+
+const one_bearing = "1 open at 0 2078 size 3595 goal 200 axes 3569 425 toward 0 bearings 1"
+const two_bearings = "1 closed at 2 3 size 178 goal 200 axes 132 119 toward 62 bearings 2"
+
+// The beacon is at 0 2500, but a reflection closes the target at the origin. Ann stays at point 3.
+fn close_on_a_reflection() {
+  load([hiker, "POINT 1 0 -900", "POINT 3 -1000 0"])
+  expect send_out("ann") == "GO 1 0 -900 1"
+  expect send("ann", "BEARING 1 1 0") == "OK {one_bearing}"
+  expect send("ann", "NEXT") == "GO 3 -1000 0 1"
+  expect send("ann", "BEARING 3 1 900") == "OK {two_bearings}"
+}
+
+test "removing a wrong bearing reopens its target, and the team can correct it" {
+  with_server(() => {
+    close_on_a_reflection()
+    for asker in ["ann", "base"] {
+      expect send(asker, "BEARINGS 1") == "OK 2\n-1000 0 900\n0 -900 0"
+    }
+
+    expect send("base", "REMOVE BEARING 1 -1000 0") == "OK {one_bearing}"
+    corrected = send("ann", "BEARING 3 1 218")
+    expect corrected.starts_with("OK 1 open at 40 2681 size 1590 ")
+    expect corrected.ends_with("bearings 2")
+  })
+}
+
+test "a waiting team is sent for a reopened target, and the bearing stays gone after a restart" {
+  with_server(() => {
+    close_on_a_reflection()
+    expect send("ann", "GIVEUP") == "OK"
+    line_up(["bob"])
+    load(["REMOVE BEARING 1 -1000 0"])
+    expect write_bytes("bob", "", 10ms).bytes() == "GO 3 -1000 0 1\n"
+
+    restart()
+    expect send("base", "TARGETS") == "OK 1\n{one_bearing}"
+    expect send("base", "BEARINGS 1") == "OK 1\n0 -900 0"
+    expect send("base", "REMOVE BEARING 1 0 -900")
+      == "OK 1 open at 0 0 size 7072 goal 200 axes 5000 5000 toward 0 bearings 0"
+    expect send("base", "BEARINGS 1") == "OK 0"
+  })
+}
+
+test "removing a wrong bearing can close its target, even once its point is gone" {
+  with_server(() => {
+    load([hiker])
+    _ = report_from("1000 0", 900)
+    _ = report_from("0 -900", 0)
+    spoiled = report_from("-1000 0", 900)
+    expect spoiled.status == "open" and spoiled.size > 10_000.0
+    expect send("base", "REMOVE BEARING 1 1000 0") == "OK {two_bearings}"
+    expect send("base", "REMOVE BEARING 1 1000 0") == "ERR missing"
+  })
+}
+
+test "a target stays closed if its other bearings are enough, and a refused removal does nothing" {
+  with_server(() => {
+    load([hiker])
+    _ = report_from("0 -900", 0)
+    _ = report_from("0 950", 1800)
+    closed = report_from("-1000 0", 900)
+    expect closed.status == "closed" and closed.size == 157.0
+    expect send("base", "REMOVE BEARING 1 0 950") == "OK {two_bearings}"
+
+    for request in ["BEARINGS 2", "REMOVE BEARING 2 0 -900", "REMOVE BEARING 1 0 -901"] {
+      expect send("base", request) == "ERR missing"
+    }
+
+    for request in ["BEARINGS", "REMOVE BEARING 1 0"] { expect send("base", request) == "ERR args" }
+    expect send("base", "REMOVE BEARING 1 0 10000001") == "ERR range"
+    expect send("ann", "REMOVE BEARING 1 0 -900") == "ERR role"
+    expect send("base", "TARGETS") == "OK 1\n{two_bearings}"
+    expect send("base", "BEARINGS 1") == "OK 2\n-1000 0 900\n0 -900 0"
+  })
+}
+
 // ## Disconnecting
 
 // Ann holds the only point, and Bob waits for it.
