@@ -38,6 +38,27 @@ test "a corrected bearing leaves no trace of the wrong one" {
   expect corrected == plain
 }
 
+// The goal is too small to meet, so that every bearing is taken.
+fn target_after(sightings: [Sighting]) -> Target {
+  var target = Target(valley, 1)
+  for sighting in sightings { target.record(sighting.from, sighting.bearing) }
+  target
+}
+
+test "the order that its bearings came in leaves no trace on a target" (seed: u32) {
+  var rng = random.new(seed)
+  var bearings = Map<Place, Bearing>()
+  for _ in 0..2 + rng.below(4) { bearings[field.any_place(edit rng)] = rng.below(3600) }
+  sightings = bearings.map((from, bearing) => Sighting { from, bearing })
+  expect target_after(sightings) == target_after(sightings.reversed())
+}
+
+test "two bearings that are mirror images give the same position, whichever came first" {
+  right = Sighting { from: Place { east: 1200, north: 700 }, bearing: 600 }
+  left = Sighting { from: Place { east: -1200, north: 700 }, bearing: 3000 }
+  expect target_after([right, left]).fix.position == target_after([left, right]).fix.position
+}
+
 test "honest bearings never close a target far from where it is, however close the teams stand" {
   spread = each(30, 300, 3000)
   var rng = random.new(3), worst_miss = 0.0
