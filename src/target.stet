@@ -133,11 +133,22 @@ fn Target.located(self) -> (Fix, Millimeters)? {
   (fix, try fix.error_ellipse().checked_size())
 }
 
+// By east and then north. A fix depends a little on the order of its sightings, so that mustn't be
+// the order that they came in.
 fn Target.sightings(self) -> List<Sighting> {
   claim result.size == @bearings.size
   claim every from, bearing in @bearings { result.has(Sighting { from, bearing }) }
+  claim every later in 0..result.size {
+    every earlier in 0..later { comes_before(result[earlier].from, result[later].from) }
+  }
 
-  @bearings.map((from, bearing) => Sighting { from, bearing })
+  @bearings
+    .map((from, bearing) => Sighting { from, bearing })
+    .sorted_by(sighting => (sighting.from.east, sighting.from.north))
+}
+
+spec fn comes_before(one: Place, other: Place) -> Bool {
+  one.east < other.east or (one.east == other.east and one.north < other.north)
 }
 
 // The size that the ellipse is expected to have after a bearing from this place.
