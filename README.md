@@ -46,10 +46,12 @@ A request is a line of up to 1,024 bytes, and every number is whole. Places are 
 | Coordinator | `POINT point east north` | Adds an observation point. |
 | Coordinator | `TARGET target east north radius error goal` | Adds a target that's thought to be within `radius` of that place. `error` is the standard deviation of its bearings (1 to 450). It closes once its size is at most `goal`. `radius` and `goal` are from 1 to 100,000 m. |
 | Coordinator | `REMOVE POINT point`, `REMOVE TARGET target` | Takes one away, and frees its number. A team at a removed point loses it, and isn't told. Bearings from there still count. |
+| Coordinator | `REMOVE BEARING target east north` | Takes away the target's bearing from that place, even if the point is gone, and replies `OK` and the target's line. The target is worked out afresh from the bearings that remain, so it may close or reopen. No team loses its point. |
 | Team | `NEXT` | Returns the team's point, and waits in line. The reply is `GO point east north target`, whenever its turn comes. Lines sent meanwhile are carried out after that, so a second `NEXT` returns the new point at once. To leave the line, disconnect. |
 | Team | `BEARING point target angle` | Reports a bearing from 0 to 3599, on any open target. It replaces an earlier one on that target from the same place. |
 | Team | `GIVEUP` | Returns the team's point, without joining the line. |
 | Anyone | `POINTS`, `TARGETS` | Replies `OK n` and n lines. A point's line is `point east north free` or `point east north held team`. |
+| Anyone | `BEARINGS target` | Replies `OK n` and n lines of `east north angle`, by east and then north, lowest first. The target may be open or closed. |
 
 A target's line has its position, its size and goal, the semi-axes of its 95% ellipse, the major axis's direction and its number of bearings. The size is √(major² + minor²).
 
@@ -57,7 +59,7 @@ A request that's refused gets `ERR word`, and changes nothing. src/refusal.stet 
 
 A team that disconnects returns its point, and a link that goes dead counts as that after two or three minutes. If the team is sent to a point meanwhile, that time counts from its `GO`. After the server restarts, a team has ten minutes to sign in and keep its point.
 
-To move to a new build, stop the old one with SIGTERM first, since a build won't run the log that another left in a crash. A tasking from the first release opens with new ellipses for its open targets, and that release can't read it afterward. Its closed targets stay closed, and one that closed on almost parallel bearings may be kilometers off. To search for it again, remove it and add it.
+To move to a new build, stop the old one with SIGTERM first, since a build won't run the log that another left in a crash. A tasking from the first release opens with new ellipses for its open targets, and that release can't read it afterward. Its closed targets stay closed, and one that closed on almost parallel bearings may be kilometers off. To search for it again, remove one of its bearings, or remove it and add it.
 
 ## How far to trust an ellipse
 The position is the average of all the places where the target may be, each counted by how well it fits the search circle and the bearings, and the ellipse is their spread. That allows 10 m of error in where a team stands, and the ellipse grows when the bearings disagree. One bearing, or several that are almost parallel, gives a long ellipse ahead of the teams, and the position is then only its middle.
@@ -78,7 +80,7 @@ To measure a row again, run `stet eval src/tasking.stet 'measure_coverage(2000, 
 An ellipse can't be trusted when:
 - **The target is outside its search circle, and no bearings cross well yet.** Until they do, the range comes from the circle. With targets anywhere in the square, the first ellipse held about 78 in 100, and with targets 6 km from the center, almost none. Both held about 97 or more on closing. If in doubt, give a larger radius.
 - **The bearings are worse than `error` says.** With twice the error, as few as 65 in 100 held along the way, and about 75 on closing. Errors that bearings share, such as a compass that's off, aren't allowed for at all.
-- **A bearing is wild,** such as a reflection, or one read off the wrong end of the antenna. That usually leaves a large ellipse, which may be in the wrong place, until the bearing is replaced. But one that happens to cross the others can close the target there, at once or after more bearings.
+- **A bearing is wild,** such as a reflection, or one read off the wrong end of the antenna. That usually leaves a large ellipse, which may be in the wrong place, until the bearing is replaced or removed. But one that happens to cross the others can close the target there, at once or after more bearings. The server can't tell which bearing is wrong, so it's for the coordinator to find it with `BEARINGS`, and remove it.
 
 ## How far to trust a prediction
 A point is chosen by the size that's predicted for it, which supposes that the target is exactly at its position so far. That's a poor guess until bearings cross, so the chosen point may not be the one that would really have helped most. A prediction never closes a target or changes its ellipse.
@@ -106,8 +108,9 @@ So a second bearing can leave ten times what was predicted, since the team is se
 
 **Bearings and targets**
 - A bearing is recorded exactly when it's from the team that's now sent to that point, and its target is open. Only 0 to 3599 is read as a bearing.
-- The target keeps its bearings from every other place, its search circle and its goal, and no other target changes. Its ellipse is then worked out from all of its bearings, and stretched if it would close the target. The arithmetic of that is only tested, and so is that it leaves a target open while its range is unknown.
-- A target is closed exactly when its ellipse's size is within its goal, and the size that's shown is within the goal just then. A closed target stays as it is until it's removed, even when a tasking from the first release is opened.
+- A bearing is removed exactly when the target has one from that place.
+- Either way, the target keeps its bearings from every other place, its search circle and its goal, and no other target, point or team's assignment changes. Its ellipse is then worked out from just the bearings that it has, in order of place, and stretched if it would close the target. The arithmetic of that is only tested. So is that it leaves a target open while its range is unknown, and that one with no bearings left is as it was added.
+- A target is closed exactly when its ellipse's size is within its goal, and the size that's shown is within the goal just then. A closed target stays as it is until it or one of its bearings is removed, even when a tasking from the first release is opened.
 
 **Loading and removing**
 - A point or a target is added exactly when its number is unused and there's room, and removed exactly when it's there. Nothing else changes, except that a team at a removed point loses it. Reading the coordinator's lines is only tested.

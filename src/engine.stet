@@ -26,14 +26,15 @@ pub type Command =
   | add_target(TargetNumber, Search, goal: Radius)
   | remove_point(PointNumber)
   | remove_target(TargetNumber)
+  | remove_bearing(TargetNumber, from: Place)
   | sign_in(Session)
   | team(Session, TeamCommand)
 
 pub type TeamCommand = assign | release | bearing(PointNumber, TargetNumber, Bearing) | disconnect
 pub Command is Bytes
 
-type Query = points | targets | has_work | sessions
-type QueryResult = listing(Text) | has_work(Bool) | sessions(List<Session>)
+type Query = points | targets | bearings(TargetNumber) | has_work | sessions
+type QueryResult = listing(Text) | missing | has_work(Bool) | sessions(List<Session>)
 
 // A command is answered with the text of its reply.
 pub shared port Engine = state_machine.Machine<State, Command, Query, Text, Refusal, QueryResult>
@@ -62,6 +63,11 @@ pub fn list_points() -> Text { listing(:points) }
 
 pub fn list_targets() -> Text { listing(:targets) }
 
+pub fn list_bearings(target: TargetNumber) -> Text {
+  :listing(text) = state_machine.look_up(Engine, :bearings(target)) else fail Refusal.missing
+  text
+}
+
 fn listing(query: Query) -> Text {
   :listing(text) = state_machine.look_up(Engine, query) else panic("a listing was asked for")
   text
@@ -81,6 +87,7 @@ spec fn State.allows(self, command: Command) -> Bool {
     :add_target(number, _, _) => not @tasking.targets.has(number) and @tasking.targets.size < 1_000
     :remove_point(number) => @tasking.points.has(number)
     :remove_target(number) => @tasking.targets.has(number)
+    :remove_bearing(target, from) => @tasking.has_bearing(target, from)
     :sign_in(_) => true
     :team(session, _) if @sessions.id_of(session.team) != session.id => false
     :team(_, :assign) => @tasking.has_open_target() and @tasking.has_free_point()
@@ -101,6 +108,7 @@ spec fn is_carried_out(command: Command, before: Tasking, after: Tasking) -> Boo
       not after.points.has(number) and after.differs_only_in_point(before, number)
     :remove_target(number) =>
       not after.targets.has(number) and after.differs_only_in_target(before, number)
+    :remove_bearing(target, from) => after.has_removed(before, target, from)
     :sign_in(_) => identical(after, before)
     :team(session, :assign) => after.assignments.get(session.team) is some(chosen)
       and before.is_right_choice(chosen)
@@ -145,7 +153,13 @@ fn apply(edit state: State, command: Command) -> Text {
 
   // A panic here would end the server. Only an ellipse that has no finite size or position can
   // cause one, and target.tests searches for those.
-  claim never panics except [Ellipse.size, Ellipse.size_if_narrowed, Target.record, report.whole]
+  claim never panics except [
+    Ellipse.size,
+    Ellipse.size_if_narrowed,
+    Target.record,
+    Target.remove_bearing,
+    report.whole,
+  ]
   claim terminates
 
   match command {
@@ -164,6 +178,10 @@ fn apply(edit state: State, command: Command) -> Text {
     :remove_target(number) => {
       state.tasking.remove_target(number)
       "OK"
+    }
+    :remove_bearing(target, from) => {
+      state.tasking.remove_bearing(target, from)
+      "OK {report.target(state.tasking, target)}"
     }
     :sign_in(session) => {
       state.sessions.begin(session)
@@ -209,6 +227,10 @@ fn answer(state: State, query: Query) -> QueryResult {
   match query {
     :points => :listing(report.points(state.tasking))
     :targets => :listing(report.targets(state.tasking))
+    :bearings(number) => {
+      found = state.tasking.targets.get(number) else return :missing
+      :listing(report.bearings(found))
+    }
     :has_work => :has_work(state.tasking.has_work())
     :sessions => :sessions(state.sessions.list())
   }

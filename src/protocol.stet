@@ -9,11 +9,13 @@ pub type Request =
   | add_target(TargetNumber, Search, goal: Radius)
   | remove_point(PointNumber)
   | remove_target(TargetNumber)
+  | remove_bearing(TargetNumber, from: Place)
   | next
   | bearing(PointNumber, TargetNumber, Bearing)
   | give_up
   | list_points
   | list_targets
+  | list_bearings(TargetNumber)
 
 pub type Role = coordinator | team
 
@@ -78,14 +80,17 @@ pub fn parse(line: [u8]) -> Request {
     }
     ["REMOVE", "POINT", point] => :remove_point(parse_point(point))
     ["REMOVE", "TARGET", target] => :remove_target(parse_target(target))
+    ["REMOVE", "BEARING", target, east, north] =>
+      :remove_bearing(parse_target(target), parse_place(east, north))
     ["NEXT"] => :next
     ["BEARING", point, target, tenths] =>
       :bearing(parse_point(point), parse_target(target), parse_bearing(tenths))
     ["GIVEUP"] => :give_up
     ["POINTS"] => :list_points
     ["TARGETS"] => :list_targets
-    ["POINT" | "TARGET" | "REMOVE" | "NEXT" | "BEARING" | "GIVEUP" | "POINTS" | "TARGETS", ..] =>
-      fail Refusal.args
+    ["BEARINGS", target] => :list_bearings(parse_target(target))
+    ["POINT" | "TARGET" | "REMOVE" | "NEXT" | "BEARING" | "GIVEUP", ..] => fail Refusal.args
+    ["POINTS" | "TARGETS" | "BEARINGS", ..] => fail Refusal.args
     else => fail Refusal.unknown
   }
 }

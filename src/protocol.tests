@@ -5,6 +5,7 @@ test "the coordinator's numbers each land in their own field" {
   expect parse("TARGET 1 20 -300 4000 50 600") == :add_target(1, search, 600)
   expect parse("REMOVE POINT 7") == :remove_point(7)
   expect parse("REMOVE TARGET 7") == :remove_target(7)
+  expect parse("REMOVE BEARING 7 20 -300") == :remove_bearing(7, place)
 }
 
 test "a number that's out of its range is refused" {

@@ -20,6 +20,10 @@ pub fn targets(tasking: Tasking) -> Text {
   listing(tasking.targets.keys().sorted().map(number => target(tasking, number)))
 }
 
+pub fn bearings(found: Target) -> Text {
+  listing(found.sightings().map(it => "{it.from.east} {it.from.north} {it.bearing}"))
+}
+
 pub fn target(tasking: Tasking, number: TargetNumber) -> Text {
   found = tasking.targets[number]
   position = found.fix.position

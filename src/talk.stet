@@ -134,6 +134,7 @@ spec fn command_for(caller: Caller, request: Request) -> Command? {
     (:coordinator, :add_target(number, search, goal)) => :add_target(number, search, goal)
     (:coordinator, :remove_point(number)) => :remove_point(number)
     (:coordinator, :remove_target(number)) => :remove_target(number)
+    (:coordinator, :remove_bearing(target, from)) => :remove_bearing(target, from)
     (:team(session), :next) => :team(session, :assign)
     (:team(session), :bearing(point, target, bearing)) =>
       :team(session, :bearing(point, target, bearing))
@@ -167,11 +168,13 @@ fn respond(edit connection: listener.Connection, caller: Caller, request: Reques
   match (caller, request) {
     (_, :list_points) => engine.list_points()
     (_, :list_targets) => engine.list_targets()
+    (_, :list_bearings(target)) => engine.list_bearings(target)
     (:coordinator, :add_point(number, place)) => engine.execute(:add_point(number, place))
     (:coordinator, :add_target(number, search, goal)) =>
       engine.execute(:add_target(number, search, goal))
     (:coordinator, :remove_point(number)) => engine.execute(:remove_point(number))
     (:coordinator, :remove_target(number)) => engine.execute(:remove_target(number))
+    (:coordinator, :remove_bearing(target, from)) => engine.execute(:remove_bearing(target, from))
     (:team(session), :next) => line.wait_for_point(edit connection, session)
     (:team(session), :bearing(point, target, bearing)) =>
       engine.execute(:team(session, :bearing(point, target, bearing)))

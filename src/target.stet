@@ -16,8 +16,8 @@ pub type Target {
   // The size is that of the fix's error ellipse, so no target has a broken one.
   claim @fix.error_ellipse().checked_size() == @size
 
-  // A closed target never changes, and so never reopens.
-  claim every method {
+  // A closed target never changes, unless one of its bearings is removed.
+  claim every method except [remove_bearing] {
     if (old self).is_within_goal() { identical(self, old self) }
   }
 
@@ -46,7 +46,7 @@ pub Target is Bytes {
   is_saved = true
   version = 2
 
-  // A closed target never reopens, so only an open one gets a new fix.
+  // Loading doesn't reopen a closed target, so only an open one gets a new fix.
   fn upgrade(take old: TargetV1) -> Target {
     claim result.search == old.search and result.goal == old.goal
     claim identical(result.bearings, old.bearings)
@@ -97,8 +97,9 @@ pub fn Target.status(self) -> Status {
 
 fn Target.meets_goal(self, size: Millimeters) -> Bool { size <= @goal * 1000 }
 
-// It has the bearing, and a fix that counts it. It keeps its bearings from every other place.
-pub spec fn Target.has_recorded(self, before: Target, from: Place, bearing: Bearing) -> Bool {
+// It has this bearing from that place, or none, and keeps its bearings from every other place. Its
+// fix counts just those.
+pub spec fn Target.has_recorded(self, before: Target, from: Place, bearing: Bearing?) -> Bool {
   @bearings.get(from) == bearing
     and @is_fixed_by_its_bearings()
     and @search == before.search
@@ -120,12 +121,22 @@ pub fn Target.record(edit self, from: Place, bearing: Bearing) {
   @size = size
 }
 
+// The target is worked out afresh, so it may close or reopen.
+pub fn Target.remove_bearing(edit self, from: Place) {
+  claim @has_recorded(old self, from, none)
+
+  @bearings.swap_remove(from)
+  (fix, size) = @located() else panic("an ellipse has a length and a width")
+  @fix = fix
+  @size = size
+}
+
 // The fix that the bearings give, and its size.
 fn Target.located(self) -> (Fix, Millimeters)? {
   sightings = @sightings()
   var fix = triangulation.triangulate(@search, sightings)
 
-  // Closing is final, so it mustn't rest on which way the teams face.
+  // Closing ends the search, so it mustn't rest on which way the teams face.
   if @meets_goal(try fix.error_ellipse().checked_size()) {
     fix = fix.with_measured_range(@search, sightings)
   }
@@ -135,7 +146,7 @@ fn Target.located(self) -> (Fix, Millimeters)? {
 
 // By east and then north. A fix depends a little on the order of its sightings, so that mustn't be
 // the order that they came in.
-fn Target.sightings(self) -> List<Sighting> {
+pub fn Target.sightings(self) -> List<Sighting> {
   claim result.size == @bearings.size
   claim every from, bearing in @bearings { result.has(Sighting { from, bearing }) }
   claim every later in 0..result.size {

@@ -127,6 +127,29 @@ test "no search or bearing breaks an ellipse or a prediction, at any scale" (see
   }
 }
 
+test "removing bearings in any order breaks no ellipse, and leaves the target as it was added" (
+  seed: u32,
+) {
+  var rng = random.new(seed)
+  for _ in 0..5 {
+    added = Target(any_search(edit rng), 1 + any_magnitude(5, edit rng))
+    var target = copy added
+    digits = rng.below(8)
+    while target.bearings.size < 5 and target.status() is :open and rng.below(10) > 0 {
+      target.record(any_place(digits, edit rng), rng.below(3600))
+    }
+
+    var places = target.bearings.keys()
+    rng.shuffle(edit places)
+    for from in places {
+      target.remove_bearing(from)
+      expect target.fix.position.length() < 1e12 and target.fix.error_ellipse().axes().major < 1e12
+    }
+
+    expect target == added
+  }
+}
+
 // A circle looks the same from every side.
 test "places equally far from a new target's center tie, at any scale" (seed: u32) {
   var rng = random.new(seed)
@@ -208,4 +231,6 @@ test "two teams that face each other close a target between them only with a bea
   expect target.status() is :open
   target.record(Place { east: -100, north: 0 }, 900)
   expect target.status() is :closed and target.fix.position.length() < 5.0
+  target.remove_bearing(Place { east: -100, north: 0 })
+  expect target.status() is :open
 }

@@ -28,8 +28,8 @@ pub type Tasking {
     }
   }
 
-  // A closed target stays just as it is, until it's removed.
-  claim every method {
+  // A closed target stays just as it is, until it or one of its bearings is removed.
+  claim every method except [remove_bearing] {
     every number, before in old @targets {
       if before.is_within_goal() and @targets.get(number) is some(now) { identical(now, before) }
     }
@@ -259,4 +259,27 @@ pub fn Tasking.accept_bearing(
   edit heard = @targets.get(target) else fail Refusal.missing
   if heard.status() is not :open { fail Refusal.closed }
   heard.record(@points[point], bearing)
+}
+
+pub spec fn Tasking.has_bearing(self, target: TargetNumber, from: Place) -> Bool {
+  @targets.get(target) is some(found) and found.bearings.has(from)
+}
+
+// The target has lost its bearing from that place, and nothing else has changed.
+pub spec fn Tasking.has_removed(self, before: Tasking, target: TargetNumber, from: Place) -> Bool {
+  @differs_only_in_target(before, target)
+    and before.targets.get(target) is some(was)
+    and @targets.get(target) is some(now)
+    and now.has_recorded(was, from, none)
+}
+
+// The target may be closed, and the point may be gone.
+pub fn Tasking.remove_bearing(edit self, target: TargetNumber, from: Place) {
+  claim succeeds == (old self).has_bearing(target, from)
+  claim if succeeds { @has_removed(old self, target, from) }
+  claim if fails { identical(self, old self) }
+
+  edit found = @targets.get(target) else fail Refusal.missing
+  if not found.bearings.has(from) { fail Refusal.missing }
+  found.remove_bearing(from)
 }

@@ -92,6 +92,16 @@ test "the first release's tasking opens as it was, but with new fixes for its op
   expect bytes.try_decode<Tasking>(bytes.encode(tasking)) == tasking
 }
 
+test "a target that the first release closed is worked out afresh when a bearing is removed" {
+  saved = codec.from_base64(first_release_tasking.join("")) else panic("it's base64")
+  var tasking = bytes.try_decode<Tasking>(saved) else panic("it doesn't open")
+  tasking.remove_bearing(1, Place { east: 108, north: -106 })
+
+  var fresh = Target(search_at(0, 0, 5000), 200)
+  fresh.record(Place { east: 84, north: -120 }, 728)
+  expect tasking.targets[1] == fresh and fresh.status() is :open
+}
+
 // ## Whole searches
 
 // A model of the prediction, in meters, for a bearing error of 3°. It works from the axes that
