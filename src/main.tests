@@ -265,6 +265,52 @@ test "a shutdown doesn't wait for the teams in line" {
   })
 }
 
+// ## Asking again
+
+const go_south = "GO 1 0 -900 1"
+
+// Ann and then Bob wait for a point, and Ann types these lines meanwhile.
+fn type_while_waiting(lines: Str) {
+  load([hiker])
+  line_up(["ann", "bob"])
+  expect send("ann", lines) == ""
+}
+
+test "a NEXT that's typed while waiting gets the same GO in its turn, and a later one is new" {
+  with_server(() => {
+    type_while_waiting("TARGETS\nNEXT")
+    targets = send("base", "TARGETS")
+    wait(3h)
+    load(["POINT 1 0 -900"])
+    expect receive("ann") == "{go_south}\n{targets}\n{go_south}"
+    expect receive("bob") == ""
+    expect send("base", "POINTS") == "OK 1\n1 0 -900 held ann"
+
+    expect send("ann", "NEXT") == ""
+    expect receive("bob") == go_south
+  })
+}
+
+test "a NEXT is a new request once the team has given its point up or reported from it" {
+  with_server(() => {
+    (request, reply) = each(("GIVEUP", "OK"), ("BEARING 1 1 0", "OK {one_bearing}"))
+    type_while_waiting("{request}\nNEXT")
+    load(["POINT 1 0 -900"])
+    expect receive("ann") == "{go_south}\n{reply}"
+    expect receive("bob") == go_south
+  })
+}
+
+test "a NEXT is still a repeat after a bearing that was refused" {
+  with_server(() => {
+    (request, reply) = each(("BEARING 1 1 3600", "ERR range"), ("BEARING 1 2 0", "ERR missing"))
+    type_while_waiting("{request}\nNEXT")
+    load(["POINT 1 0 -900"])
+    expect receive("ann") == "{go_south}\n{reply}\n{go_south}"
+    expect receive("bob") == ""
+  })
+}
+
 // ## The line, against a plain list
 
 type Team = ann | bob | cat | dan
