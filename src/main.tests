@@ -311,18 +311,104 @@ test "a NEXT is still a repeat after a bearing that was refused" {
   })
 }
 
+// The slow disk draws out each stage: saving the point, saving its assignment, and Ann's next line.
+test "whenever a team asks again, it keeps its point unless it had been sent its GO by then" {
+  with_server(() => {
+    type_while_waiting("BEARING 1 2 0")
+    set_disk_fault(:slow(2s))
+    _ = write_bytes("base", "POINT 1 0 -900\n", 10ms)
+    heard = write_bytes("ann", "", 500ms + 1s * each(0..8)).bytes()
+    _ = write_bytes("ann", "NEXT\n", 1ms)
+
+    wait(1m)
+    expect receive("bob") == if heard.is_empty() { "" } else { go_south }
+  })
+}
+
+test "a team that asks twice at once keeps its point, even if it didn't have to wait" {
+  with_server(() => {
+    load([hiker, "POINT 1 0 -900"])
+    for team in ["ann", "bob"] { expect connect_team(team) == "OK" }
+    set_disk_fault(:slow(2s))
+    _ = write_bytes("ann", "NEXT\nNEXT\n", 10ms)
+    _ = write_bytes("bob", "NEXT\n", 10ms)
+
+    wait(1m)
+    expect receive("ann") == "{go_south}\n{go_south}"
+    expect receive("bob") == ""
+  })
+}
+
 // ## The line, against a plain list
 
 type Team = ann | bob | cat | dan
 
-type Action = next(Team) | give_up(Team) | hang_up(Team) | add_point | remove_point | power_cut
+// Bearings are on a small second target, so that they don't change where teams are sent.
+table Typed | line: Str {
+  next      | "NEXT"
+  give_up   | "GIVEUP"
+  bearing   | "BEARING 0 2 1800"
+}
+
+type Action = types(Team, Typed) | hang_up(Team) | add_point | remove_point | power_cut
 type Actions = List<Action> where it.size <= 24
 
-// Point n is further from the hiker than point n - 1, so the best free point is the lowest.
-data Model { line: List<Team> = [], holders: List<Team?> = [] }
+// Point n is further from the hiker than point n - 1, so the best free point is the lowest. Each
+// team has the lines that it's still to be answered for, and the replies that it should hear.
+data Model {
+  line: List<Team> = [],
+  holders: List<Team?> = [],
+  unanswered: List<List<Typed>> = List.filled(Team.all.size, List<Typed>()),
+  replies: List<List<Text>> = List.filled(Team.all.size, List<Text>()),
+}
 
 fn Model.release(edit self, team: Team) {
   if @holders.find(team) is some(point) { @holders[point] = none }
+}
+
+fn Model.leave(edit self, team: Team) {
+  @line.retain(other => other != team)
+  @unanswered[Int(team)].clear()
+}
+
+// Answers the team's lines, until there are no more or it has to wait.
+fn Model.answer(edit self, team: Team, were_typed_before_go: Bool) {
+  var may_repeat = were_typed_before_go
+  while not @line.has(team) and not @unanswered[Int(team)].is_empty() {
+    held = @holders.find(team)
+    match @unanswered[Int(team)].remove(0) {
+      :next if may_repeat and held is some(point) => @replies[Int(team)].push(orders_for(point))
+      :next => {
+        @release(team)
+        @line.push(team)
+      }
+      :give_up => {
+        @release(team)
+        @replies[Int(team)].push("OK")
+      }
+      :bearing if held == 0 => {
+        may_repeat = false
+        @replies[Int(team)].push("OK 2")
+      }
+      :bearing => @replies[Int(team)].push("ERR not_yours")
+    }
+  }
+}
+
+fn Model.send_teams(edit self) {
+  while not @line.is_empty() and @holders.find(none) is some(point) {
+    team = @line.remove(0)
+    @holders[point] = team
+    @replies[Int(team)].push(orders_for(point))
+    @answer(team, were_typed_before_go: true)
+  }
+}
+
+// If two waiting teams had each typed more than repeats, they could race to join the line again.
+fn Model.could_race(self, team: Team, typed: Typed) -> Bool {
+  @line.has(team) and typed is not :next and Team.all.any(other => {
+    other != team and @unanswered[Int(other)].any(earlier => earlier is not :next)
+  })
 }
 
 fn place_of(point: Int) -> Text { "0 {1000 * (point + 1)}" }
@@ -332,29 +418,24 @@ fn orders_for(point: Int) -> Text { "GO {point} {place_of(point)} 1" }
 fn expect_agreement(actions: [Action]) {
   with_server(() => {
     var model = Model {}
-    load([hiker])
+    load([hiker, "TARGET 2 0 0 100 30 1"])
     for team in Team.all { expect connect_team(team.name) == "OK" }
 
     for action in actions {
       var heard = List.filled(Team.all.size, Text(""))
       match action {
-        // A team in line isn't answered until its turn.
-        :next(team) | :give_up(team) if model.line.has(team) => {}
-        :next(team) => {
-          heard[Int(team)] = send(team.name, "NEXT")
-          model.release(team)
-          model.line.push(team)
-        }
-        :give_up(team) => {
-          expect send(team.name, "GIVEUP") == "OK"
-          model.release(team)
+        :types(team, typed) if model.could_race(team, typed) => {}
+        :types(team, typed) => {
+          heard[Int(team)] = send(team.name, typed.line)
+          model.unanswered[Int(team)].push(typed)
+          model.answer(team, were_typed_before_go: false)
         }
         :hang_up(team) => {
           hang_up(team.name)
           wait(1s)
           expect connect_team(team.name) == "OK"
           model.release(team)
-          model.line.retain(other => other != team)
+          model.leave(team)
         }
         :add_point => {
           load(["POINT {model.holders.size} {place_of(model.holders.size)}"])
@@ -367,22 +448,19 @@ fn expect_agreement(actions: [Action]) {
           power_loss()
           start([])
           connect_base()
-          model.line.clear()
           for team in Team.all {
+            model.leave(team)
             expect connect_team(team.name) == (model.holders.find(team).map(orders_for) else "OK")
           }
         }
       }
 
-      var expected = List.filled(Team.all.size, Text(""))
-      while not model.line.is_empty() and model.holders.find(none) is some(point) {
-        team = model.line.remove(0)
-        model.holders[point] = team
-        expected[Int(team)] = orders_for(point)
+      model.send_teams()
+      for team in Team.all {
+        lines = heard[Int(team)].lines() + receive(team.name).lines()
+        expect lines.map(line => Text(line.cut_text(" open ").0)) == model.replies[Int(team)]
+        model.replies[Int(team)].clear()
       }
-
-      for team in Team.all { heard[Int(team)] += receive(team.name) }
-      expect heard == expected
     }
   })
 }
@@ -391,8 +469,15 @@ test "whatever teams and the coordinator do, the line agrees with a plain list" 
   set_time_limit(120s)
 
   // Random actions seldom make a line, so there's one to begin with.
-  line: List<Action> = [:next(:cat), :next(:ann), :next(:dan), :next(:bob), :add_point]
-  expect_agreement(line + actions)
+  order: List<Team> = [:cat, :ann, :dan, :bob]
+  expect_agreement(order.map(team => Action.types(team, :next)) + [:add_point] + actions)
+}
+
+test "whatever a team types while it waits, the line agrees with a plain list" {
+  set_time_limit(120s)
+  line: List<Action> = [:types(:ann, :next), :types(:bob, :next)]
+  typed = List.filled_by(3, _ => Action.types(:ann, each(Typed.all)))
+  expect_agreement(line + typed + [:add_point, :add_point, :types(:ann, :next)])
 }
 
 // ## Bearings
