@@ -3,7 +3,6 @@
 ## Open questions about the spec
 - **Does the search circle count as knowing the range?** We say yes, as rule 5 does for a target that starts closed. So if a target's goal is larger than its radius, one bearing can close it. With any smaller goal, it takes bearings that cross.
 - **Should a prediction allow for everywhere that the target may be?** The spec doesn't say how to predict. We suppose that the target is at its position so far, which is quick, but often far too hopeful for a second bearing (README.md has figures). Averaging over the ellipse would change where teams are sent.
-- **What should a second `NEXT` from a waiting team do?** Today it's carried out after the `GO`, like any line. So the team returns its point at once and goes to the back, and the next team gets the same `GO`. Since waiting is silent, a volunteer may well type it twice. It could be ignored instead.
 - **Should a team be told when its point or target is removed?** Today it isn't. If the point is added again, a second team is sent while the first is on its way. If the target's number is used for another transmitter, the team's bearing counts for that one. Such a bearing could be refused, but so would be one for a target that was only added again to reopen it.
 - **How close is a tie?** Today it's to the millimeter. After two bearings that are mirror images, the fix can lean a little to one side, so mirror-image points often don't tie: by up to 2.4% with errors of 3°. A wider tie would send teams to points that are predicted to be slightly worse.
 - **Should the ten minutes after a restart stop while the disk is full?** Today they don't, so a team that tried to sign in and got `ERR down` can lose its point.
@@ -20,6 +19,7 @@
 9. When teams go where they're sent, with honest errors, the ellipse holds the target about 9 times in 10 or better, however few bearings it has.
 10. A report takes under a second.
 11. A target's ellipse, and whether it's closed, come from just the bearings that are listed for it. A removed bearing leaves no trace, even after a restart.
+12. Asking again while it waits never costs a team its turn or its point.
 
 ## Other rules
 - A point's "predicted worst ellipse" is the one that the worst open target would have after a bearing from that point.
@@ -37,5 +37,7 @@
 - A closed target takes no more bearings, and only reopens if one is removed. One whose search circle already meets its goal starts closed.
 - A team is idle from when the server reads its `NEXT`, or if it's slow to take its earlier replies, from when those have been sent.
 - A team whose laptop stops taking a long reply, such as a listing, for three minutes counts as a dead link.
-- A team that connects again goes to the back of the line when it asks.
+- A team that connects again goes to the back of the line when it asks, since a `NEXT` only repeats one on the same connection.
+- A `NEXT` arrives when its line ends. One that arrives after the first `GO` is new, even if a repeat is still to be answered.
+- A bearing that got `ERR down` doesn't count as accepted, so a repeat behind it keeps the point for the team to report again.
 - While the disk is full, teams can't sign in, and those in line keep their places.

@@ -47,11 +47,13 @@ A request is a line of up to 1,024 bytes, and every number is whole. Places are 
 | Coordinator | `TARGET target east north radius error goal` | Adds a target that's thought to be within `radius` of that place. `error` is the standard deviation of its bearings (1 to 450). It closes once its size is at most `goal`. `radius` and `goal` are from 1 to 100,000 m. |
 | Coordinator | `REMOVE POINT point`, `REMOVE TARGET target` | Takes one away, and frees its number. A team at a removed point loses it, and isn't told. Bearings from there still count. |
 | Coordinator | `REMOVE BEARING target east north` | Takes away the target's bearing from that place, even if the point is gone, and replies `OK` and the target's line. The target is worked out afresh from the bearings that remain, so it may close or reopen. No team loses its point. |
-| Team | `NEXT` | Returns the team's point, and waits in line. The reply is `GO point east north target`, whenever its turn comes. Lines sent meanwhile are carried out after that, so a second `NEXT` returns the new point at once. To leave the line, disconnect. |
+| Team | `NEXT` | Returns the team's point, and waits in line. The reply is `GO point east north target`, whenever its turn comes. Lines sent meanwhile are carried out after that. To leave the line, disconnect. |
 | Team | `BEARING point target angle` | Reports a bearing from 0 to 3599, on any open target. It replaces an earlier one on that target from the same place. |
 | Team | `GIVEUP` | Returns the team's point, without joining the line. |
 | Anyone | `POINTS`, `TARGETS` | Replies `OK n` and n lines. A point's line is `point east north free` or `point east north held team`. |
 | Anyone | `BEARINGS target` | Replies `OK n` and n lines of `east north angle`, by east and then north, lowest first. The target may be open or closed. |
+
+A `NEXT` that reaches the server before the team's `GO` is sent is a repeat. It's answered in its turn with the same `GO` line, and the team keeps its point. But it's a new request if by then the team has had a bearing accepted there, or no longer has the point. So is any `NEXT` that arrives after the `GO` is sent, even if it was typed before the team saw that, and any that's behind more than a megabyte of unanswered lines. A new request returns the point, and another team may be sent there, so go by the last reply.
 
 A target's line has its position, its size and goal, the semi-axes of its 95% ellipse, the major axis's direction and its number of bearings. The size is √(major² + minor²).
 
@@ -100,6 +102,7 @@ So a second bearing can leave ten times what was predicted, since the team is se
 ## What's proved
 **The line**
 - A team's `NEXT` takes one place, behind everyone who's waiting, and nobody ever moves ahead of it. The team is only sent to a point while nobody who joined before it is still in line, and only after its old point has been returned. That the first team is woken, so that the line moves, is only tested.
+- A `NEXT` that's taken for a repeat changes nothing, unless the team is found to have no point. That look-up gives the `GO` line of the point that the team has. Telling which ones are repeats is only tested.
 
 **Points**
 - No point is given to two teams at once. A team whose point has been taken back may still be on its way there.

@@ -33,8 +33,8 @@ pub type Command =
 pub type TeamCommand = assign | release | bearing(PointNumber, TargetNumber, Bearing) | disconnect
 pub Command is Bytes
 
-type Query = points | targets | bearings(TargetNumber) | has_work | sessions
-type QueryResult = listing(Text) | missing | has_work(Bool) | sessions(List<Session>)
+type Query = points | targets | bearings(TargetNumber) | orders(Session) | has_work | sessions
+type QueryResult = listing(Text) | orders(Text) | missing | has_work(Bool) | sessions(List<Session>)
 
 // A command is answered with the text of its reply.
 pub shared port Engine = state_machine.Machine<State, Command, Query, Text, Refusal, QueryResult>
@@ -70,6 +70,12 @@ pub fn list_bearings(target: TargetNumber) -> Text {
 
 fn listing(query: Query) -> Text {
   :listing(text) = state_machine.look_up(Engine, query) else panic("a listing was asked for")
+  text
+}
+
+// The team's GO line. It's none if the team has no point, or this connection has been replaced.
+pub fn find_orders(session: Session) -> Text? {
+  :orders(text) = state_machine.look_up(Engine, :orders(session)) else return none
   text
 }
 
@@ -224,12 +230,25 @@ fn apply_for_team(edit state: State, session: Session, command: TeamCommand) -> 
 }
 
 fn answer(state: State, query: Query) -> QueryResult {
+  claim if query is :orders(session) and state.sessions.is_latest(session) {
+    if state.tasking.assignments.get(session.team) is some(held) {
+      result is :orders(text) and text == report.orders(state.tasking, held)
+    } else {
+      result is :missing
+    }
+  }
+
   match query {
     :points => :listing(report.points(state.tasking))
     :targets => :listing(report.targets(state.tasking))
     :bearings(number) => {
       found = state.tasking.targets.get(number) else return :missing
       :listing(report.bearings(found))
+    }
+    :orders(session) => {
+      if not state.sessions.is_latest(session) { return :missing }
+      held = state.tasking.assignments.get(session.team) else return :missing
+      :orders(report.orders(state.tasking, held))
     }
     :has_work => :has_work(state.tasking.has_work())
     :sessions => :sessions(state.sessions.list())

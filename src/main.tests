@@ -315,12 +315,13 @@ test "a NEXT is still a repeat after a bearing that was refused" {
 test "whenever a team asks again, it keeps its point unless it had been sent its GO by then" {
   with_server(() => {
     type_while_waiting("BEARING 1 2 0")
+    wait(3h)
     set_disk_fault(:slow(2s))
     _ = write_bytes("base", "POINT 1 0 -900\n", 10ms)
     heard = write_bytes("ann", "", 500ms + 1s * each(0..8)).bytes()
     _ = write_bytes("ann", "NEXT\n", 1ms)
 
-    wait(1m)
+    wait(1h)
     expect receive("bob") == if heard.is_empty() { "" } else { go_south }
   })
 }
@@ -336,6 +337,58 @@ test "a team that asks twice at once keeps its point, even if it didn't have to 
     wait(1m)
     expect receive("ann") == "{go_south}\n{go_south}"
     expect receive("bob") == ""
+  })
+}
+
+test "a NEXT isn't a repeat if by its turn the point is gone, or the connection is replaced" {
+  with_server(() => {
+    type_while_waiting("NEXT")
+    set_disk_fault(:slow(2s))
+    expect write_bytes("base", "POINT 1 0 -900\n", 3s).bytes() == "OK\n"
+
+    // This is saved after Ann's assignment, and before her next line.
+    is_removed = each(true, false)
+    if is_removed {
+      _ = send("base", "REMOVE POINT 1\nPOINT 1 0 -900")
+    } else {
+      _ = send("ann-again", "TEAM {token_of("ann")}")
+    }
+
+    wait(1m)
+    if is_removed {
+      expect receive("ann") == go_south
+      expect receive("bob") == go_south
+    } else {
+      expect receive("ann") == "{go_south}\nERR replaced"
+      expect receive("ann-again") == go_south
+    }
+  })
+}
+
+test "a team keeps its point through repeats while the disk is full" {
+  with_server(() => {
+    type_while_waiting("BEARING 1 1 0\nNEXT")
+    set_disk_fault(:slow(2s))
+    expect write_bytes("base", "POINT 1 0 -900\n", 3s).bytes() == "OK\n"
+    set_disk_fault(:full)
+    wait(1m)
+    expect receive("ann") == "{go_south}\nERR down\n{go_south}"
+
+    set_disk_fault(:ok)
+    wait(20s)
+    expect receive("bob") == ""
+  })
+}
+
+test "a NEXT that's still arriving when the GO is sent is a new request" {
+  with_server(() => {
+    type_while_waiting("NEXT\r")
+    _ = write_bytes("ann", "NE", 1s)
+    wait(3h)
+    load(["POINT 1 0 -900"])
+    expect receive("ann") == "{go_south}\n{go_south}"
+    expect send("ann", "XT") == ""
+    expect receive("bob") == go_south
   })
 }
 

@@ -9,6 +9,7 @@ import ./engine { Command }
 import ./line
 import ./protocol { Request }
 import ./refusal { Refusal }
+import ./repeats { Repeats }
 import ./sessions { Session }
 import ./sign_in { Tokens }
 
@@ -96,7 +97,7 @@ type Caller = coordinator | team(Session)
 
 fn serve_requests(edit connection: listener.Connection, caller: Caller) {
   // What's carried out is the line that was just read.
-  claim before respond(_, asking, request) {
+  claim before respond(_, _, asking, request) {
     asking == caller
       and last protocol.parse(parsed) returned request
       and last listener.Connection.read_line returned read
@@ -107,10 +108,12 @@ fn serve_requests(edit connection: listener.Connection, caller: Caller) {
 
   // A team may walk for hours between requests, and it's the system that finds a dead link.
   connection.idle_timeout = forever
+  var repeats = Repeats()
   loop {
     connection.mark_idle()  // A shutdown doesn't wait for a connection that is between requests.
     request_line = connection.read_line(max_line_size)
-    reply = respond(edit connection, caller, protocol.parse(request_line)) catch e {
+    repeats.count_line()
+    reply = respond(edit connection, edit repeats, caller, protocol.parse(request_line)) catch e {
       match e {
         listener.EndReason(reason) => fail reason
         Refusal(:replaced) => return connection.send("ERR replaced\n")
@@ -123,6 +126,9 @@ fn serve_requests(edit connection: listener.Connection, caller: Caller) {
     }
 
     connection.send("{reply}\n")
+
+    // A NEXT that arrives from now on is a new request, so a GO can't be held back for a batch.
+    if reply.starts_with("GO ") { connection.flush() }
   }
 }
 
@@ -143,7 +149,12 @@ spec fn command_for(caller: Caller, request: Request) -> Command? {
   }
 }
 
-fn respond(edit connection: listener.Connection, caller: Caller, request: Request) -> Text {
+fn respond(
+  edit connection: listener.Connection,
+  edit repeats: Repeats,
+  caller: Caller,
+  request: Request,
+) -> Text {
   // A request runs only its own command, except that NEXT first returns the team's point.
   claim before engine.execute(command) {
     command == command_for(caller, request)
@@ -160,9 +171,27 @@ fn respond(edit connection: listener.Connection, caller: Caller, request: Reques
     engine.execute(command) called and if succeeds { engine.execute(command) returned result }
   }
 
-  claim if request is :next and caller is :team(session) {
+  claim if request is :next and caller is :team(session) and not old repeats.is_line_early {
     line.wait_for_point(session: session) called
       and if succeeds { line.wait_for_point(session: session) returned result }
+  }
+
+  // A NEXT that came before the team's GO is answered with its orders, if it still has a point.
+  claim if request is :next
+      and caller is :team(session)
+      and old repeats.is_line_early
+      and succeeds {
+    engine.find_orders(session) returned some(result)
+      or line.wait_for_point(session: session) returned result
+  }
+
+  // It can't cost the team that point, or a place in line.
+  claim before line.wait_for_point(_, session) {
+    not old repeats.is_line_early or last engine.find_orders(session) returned none
+  }
+
+  claim before engine.execute {
+    request is not :next or not old repeats.is_line_early or engine.find_orders returned none
   }
 
   match (caller, request) {
@@ -175,9 +204,17 @@ fn respond(edit connection: listener.Connection, caller: Caller, request: Reques
     (:coordinator, :remove_point(number)) => engine.execute(:remove_point(number))
     (:coordinator, :remove_target(number)) => engine.execute(:remove_target(number))
     (:coordinator, :remove_bearing(target, from)) => engine.execute(:remove_bearing(target, from))
-    (:team(session), :next) => line.wait_for_point(edit connection, session)
-    (:team(session), :bearing(point, target, bearing)) =>
-      engine.execute(:team(session, :bearing(point, target, bearing)))
+    (:team(session), :next) => {
+      if repeats.is_line_early and engine.find_orders(session) is some(orders) { return orders }
+      orders = line.wait_for_point(edit connection, session)
+      repeats.begin(edit connection)
+      orders
+    }
+    (:team(session), :bearing(point, target, bearing)) => {
+      reply = engine.execute(:team(session, :bearing(point, target, bearing)))
+      repeats.end()
+      reply
+    }
     (:team(session), :give_up) => engine.execute(:team(session, :release))
     else => fail Refusal.role
   }

@@ -11,7 +11,7 @@ import socket
 import subprocess
 import time
 
-POINTS, TARGETS, TEAMS = 10_000, 1_000, 200
+POINTS, TARGETS, TEAMS, REPEATS = 10_000, 1_000, 200, 16_000
 PORT = int(os.environ["PORT"])
 rng = random.Random(1)
 
@@ -85,6 +85,9 @@ try:
     for team in teams:
         team.send("NEXT")
 
+    # This is more than the wait in line reads ahead, so some of it stays with the system.
+    teams[0].send("\n".join(["NEXT"] * REPEATS))
+
     truths = [anywhere() for _ in range(TARGETS)]
     targets = [
         f"TARGET {number} {east + 900} {north - 700} 5000 30 50"
@@ -95,6 +98,8 @@ try:
 
     orders = [team.receive() for team in teams]
     assert len({order.split()[1] for order in orders}) == TEAMS, "a point was given twice"
+    repeated = timed("answering repeats", lambda: {teams[0].receive() for _ in range(REPEATS)})
+    assert repeated == {orders[0]}, "asking again cost a team its point"
 
     def report_and_move_on():
         for i, team in enumerate(teams):
@@ -128,6 +133,12 @@ try:
     while any(" held " in line for line in base.listing("POINTS")):
         assert time.monotonic() < deadline, "a team that disconnected still has its point"
         time.sleep(0.1)
+
+    # A team that closes its sending side, as `nc -N` does, is still told where to go.
+    team = Client("TEAM", "team0")
+    team.send("NEXT")
+    team.socket.shutdown(socket.SHUT_WR)
+    assert team.receive().startswith("GO ")
 finally:
     server.kill()
     server.wait()
