@@ -702,6 +702,25 @@ test "removing a target that can't be heard frees the teams for the others" {
   })
 }
 
+test "a removed target's number is busy while its team is out, even after a restart" {
+  with_server(() => {
+    load([hiker, "POINT 1 0 -900"])
+    expect send_out("ann") == "GO 1 0 -900 1"
+    expect send("base", hiker) == "ERR exists"
+    expect send("base", "REMOVE TARGET 1") == "OK"
+    collar = "TARGET 1 20000 20000 5000 30 200"
+    expect send("base", collar) == "ERR busy"
+
+    restart()
+    expect send("base", collar) == "ERR busy"
+    load(["TARGET 2 20000 20000 5000 30 200"])
+    expect connect_team("ann") == "GO 1 0 -900 1"
+    expect send("ann", "BEARING 1 1 1800") == "ERR missing"
+    expect send("ann", "GIVEUP") == "OK"
+    load([collar])
+  })
+}
+
 test "a removed point's number can be used again, and no longer belongs to its old team" {
   with_server(() => {
     send_ann_out_before_bob()
