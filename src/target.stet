@@ -23,9 +23,13 @@ pub type Target {
 
   // The fix is never out of date, and the goal never moves.
   claim every method { identical(self, old self) or @is_fixed_by_its_bearings() }
-  claim every method { @search == old @search and @goal == old @goal }
+  claim every method { @has_same_search(old self) }
 
 pub spec fn Target.is_within_goal(self) -> Bool { is_within(@fix, @goal) }
+
+pub spec fn Target.has_same_search(self, other: Target) -> Bool {
+  @search == other.search and @goal == other.goal
+}
 
 spec fn is_within(fix: Fix, meters: Int) -> Bool {
   fix.error_ellipse().checked_size() is some(millimeters) and millimeters <= meters * 1000
@@ -102,8 +106,7 @@ fn Target.meets_goal(self, size: Millimeters) -> Bool { size <= @goal * 1000 }
 pub spec fn Target.has_recorded(self, before: Target, from: Place, bearing: Bearing?) -> Bool {
   @bearings.get(from) == bearing
     and @is_fixed_by_its_bearings()
-    and @search == before.search
-    and @goal == before.goal
+    and @has_same_search(before)
     and every other: Place {
       other == from or @bearings.get(other) == before.bearings.get(other)
     }

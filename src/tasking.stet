@@ -35,6 +35,15 @@ pub type Tasking {
     }
   }
 
+  // A number doesn't come to mean another target while a team has orders that name it.
+  claim every method {
+    every _, held in old @assignments {
+      if @targets.get(held.target) is some(now) {
+        (old @targets).get(held.target) is some(before) and now.has_same_search(before)
+      }
+    }
+  }
+
 pub Tasking is Bytes { is_saved = true }
 
 pub fn Tasking.new() -> Tasking { Tasking {} }
