@@ -3,7 +3,6 @@
 ## Open questions about the spec
 - **Does the search circle count as knowing the range?** We say yes, as rule 5 does for a target that starts closed. So if a target's goal is larger than its radius, one bearing can close it. With any smaller goal, it takes bearings that cross.
 - **Should a prediction allow for everywhere that the target may be?** The spec doesn't say how to predict. We suppose that the target is at its position so far, which is quick, but often far too hopeful for a second bearing (README.md has figures). Averaging over the ellipse would change where teams are sent.
-- **Should a team be told when its point or target is removed?** Today it isn't. If the point is added again, a second team is sent while the first is on its way. If the target's number is used for another transmitter, the team's bearing counts for that one. Such a bearing could be refused, but so would be one for a target that was only added again to reopen it.
 - **How close is a tie?** Today it's to the millimeter. After two bearings that are mirror images, the fix can lean a little to one side, so mirror-image points often don't tie: by up to 2.4% with errors of 3°. A wider tie would send teams to points that are predicted to be slightly worse.
 - **Should the ten minutes after a restart stop while the disk is full?** Today they don't, so a team that tried to sign in and got `ERR down` can lose its point.
 
@@ -20,6 +19,7 @@
 10. A report takes under a second.
 11. A target's ellipse, and whether it's closed, come from just the bearings that are listed for it. A removed bearing leaves no trace, even after a restart.
 12. Asking again while it waits never costs a team its turn or its point.
+13. A target's number isn't used again while a team is still out for the old one.
 
 ## Other rules
 - A point's "predicted worst ellipse" is the one that the worst open target would have after a bearing from that point.

@@ -45,7 +45,7 @@ A request is a line of up to 1,024 bytes, and every number is whole. Places are 
 | First line | `TEAM token` | Signs in, and replaces the team's earlier connection. If the team still has a point, the reply is its `GO` line. |
 | Coordinator | `POINT point east north` | Adds an observation point. |
 | Coordinator | `TARGET target east north radius error goal` | Adds a target that's thought to be within `radius` of that place. `error` is the standard deviation of its bearings (1 to 450). It closes once its size is at most `goal`. `radius` and `goal` are from 1 to 100,000 m. |
-| Coordinator | `REMOVE POINT point`, `REMOVE TARGET target` | Takes one away, and frees its number. A team at a removed point loses it, and isn't told. Bearings from there still count. |
+| Coordinator | `REMOVE POINT point`, `REMOVE TARGET target` | Takes one away, and frees its number, though a target's may be busy for a while. Teams aren't told. A team at a removed point loses it, and bearings from there still count. |
 | Coordinator | `REMOVE BEARING target east north` | Takes away the target's bearing from that place, even if the point is gone, and replies `OK` and the target's line. The target is worked out afresh from the bearings that remain, so it may close or reopen. No team loses its point. |
 | Team | `NEXT` | Returns the team's point, and waits in line. The reply is `GO point east north target`, whenever its turn comes. Lines sent meanwhile are carried out after that. To leave the line, disconnect. |
 | Team | `BEARING point target angle` | Reports a bearing from 0 to 3599, on any open target. It replaces an earlier one on that target from the same place. |
@@ -54,6 +54,8 @@ A request is a line of up to 1,024 bytes, and every number is whole. Places are 
 | Anyone | `BEARINGS target` | Replies `OK n` and n lines of `east north angle`, by east and then north, lowest first. The target may be open or closed. |
 
 A `NEXT` that reaches the server before the team's `GO` is sent is a repeat. It's answered in its turn with the same `GO` line, and the team keeps its point. But it's a new request if by then the team has had a bearing accepted there, or no longer has the point. So is any `NEXT` that arrives after the `GO` is sent, even if it was typed before the team saw that, and any that's behind more than a megabyte of unanswered lines. A new request returns the point, and another team may be sent there, so go by the last reply.
+
+While a team that was sent for a removed target still has that point, a `TARGET` with that number gets `ERR busy`, so that the team's bearing can't count for another transmitter. Other numbers can be used meanwhile. This doesn't cover a team that was sent for another target, which may report on any number. So it's safest to give each transmitter a number of its own.
 
 A target's line has its position, its size and goal, the semi-axes of its 95% ellipse, the major axis's direction and its number of bearings. The size is √(major² + minor²).
 
@@ -117,6 +119,7 @@ So a second bearing can leave ten times what was predicted, since the team is se
 
 **Loading and removing**
 - A point or a target is added exactly when its number is unused and there's room, and removed exactly when it's there. Nothing else changes, except that a team at a removed point loses it. Reading the coordinator's lines is only tested.
+- A removed target's number counts as used for as long as a team that was sent for it has that point.
 
 **Who is asking**
 - A connection signs in once, against the tokens for its role. A team's connection acts only under the name that its token was given for, and only a coordinator's can load or remove. Reading each role's tokens and matching one to a name are only tested, and so is that a valid one is let in.

@@ -90,7 +90,7 @@ pub fn list_sessions() -> List<Session> {
 spec fn State.allows(self, command: Command) -> Bool {
   match command {
     :add_point(number, _) => not @tasking.points.has(number) and @tasking.points.size < 10_000
-    :add_target(number, _, _) => not @tasking.targets.has(number) and @tasking.targets.size < 1_000
+    :add_target(number, _, _) => @tasking.is_unused(number) and @tasking.targets.size < 1_000
     :remove_point(number) => @tasking.points.has(number)
     :remove_target(number) => @tasking.targets.has(number)
     :remove_bearing(target, from) => @tasking.has_bearing(target, from)

@@ -8,6 +8,7 @@ pub type Refusal =
   | role       // That command is for the other role.
   | replaced   // The team has signed in on another connection since.
   | exists     // That number is already in use.
+  | busy       // A team is still out for a removed target that had that number.
   | missing    // There's no such target, point or bearing.
   | closed     // The target isn't open any more.
   | not_yours  // The team isn't the one that's now sent to that point.

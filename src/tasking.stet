@@ -83,13 +83,19 @@ pub fn Tasking.add_point(edit self, number: PointNumber, place: Place) {
   @points[number] = place
 }
 
+// No target has the number, and no team is still out for one that had it.
+pub spec fn Tasking.is_unused(self, number: TargetNumber) -> Bool {
+  not @targets.has(number) and every _, held in @assignments { held.target != number }
+}
+
 pub fn Tasking.add_target(edit self, number: TargetNumber, search: Search, goal: Radius) {
-  claim succeeds == (not (old @targets).has(number) and old @targets.size < 1_000)
+  claim succeeds == ((old self).is_unused(number) and old @targets.size < 1_000)
   claim if succeeds { @targets[number].is_new(search, goal) }
   claim if fails { identical(self, old self) }
   claim @differs_only_in_target(old self, number)
 
   if @targets.has(number) { fail Refusal.exists }
+  if @assignments.any((_, held) => held.target == number) { fail Refusal.busy }
   if @targets.size >= max_targets { fail Refusal.full }
   @targets[number] = Target(search, goal)
 }

@@ -55,6 +55,19 @@ test "nobody is sent for a closed target, however large its ellipse" {
   expect tasking.assign("ann")?.target == 2
 }
 
+test "a removed target's number is busy until the last team that was sent for it has no point" {
+  var tasking = valley()
+  for team in ["ann", "bob"] { expect tasking.assign(team)?.target == 1 }
+  tasking.remove_target(1)
+  tasking.add_target(2, search_at(0, 0, 100), 10)
+  expect tasking.assign("cat")?.target == 2
+
+  tasking.release("ann")
+  expect tasking.add_target(1, search_at(0, 0, 100), 10) fails :busy
+  tasking.remove_point(tasking.assignments["bob"].point)
+  tasking.add_target(1, search_at(0, 0, 100), 10)
+}
+
 test "there's room for 10,000 points and 1,000 targets" {
   var tasking = Tasking()
   for number in 0..10_000 { tasking.add_point(number, Place { east: number, north: 0 }) }
