@@ -1,10 +1,7 @@
 # Notes
 
 ## Open questions about the spec
-- **Does the search circle count as knowing the range?** We say yes, as rule 5 does for a target that starts closed. So if a target's goal is larger than its radius, one bearing can close it. With any smaller goal, it takes bearings that cross.
-- **Should a prediction allow for everywhere that the target may be?** The spec doesn't say how to predict. We suppose that the target is at its position so far, which is quick, but often far too hopeful for a second bearing (README.md has figures). Averaging over the ellipse would change where teams are sent.
-- **How close is a tie?** Today it's to the millimeter. After two bearings that are mirror images, the fix can lean a little to one side, so mirror-image points often don't tie: by up to 2.4% with errors of 3°. A wider tie would send teams to points that are predicted to be slightly worse.
-- **Should the ten minutes after a restart stop while the disk is full?** Today they don't, so a team that tried to sign in and got `ERR down` can lose its point.
+None.
 
 ## Rules that must always hold
 1. Teams are served in the order they became idle.
@@ -23,13 +20,15 @@
 
 ## Other rules
 - A point's "predicted worst ellipse" is the one that the worst open target would have after a bearing from that point.
-- Ellipses are compared by √(major² + minor²) of their semi-axes, to the millimeter.
+- A prediction supposes that the target is at its position so far.
+- Ellipses are compared by √(major² + minor²) of their semi-axes, and a tie is to the millimeter. So after two bearings that are mirror images, points that are mirror images often don't tie.
+- The search circle counts as knowing the range. So one bearing can close a target whose goal is larger than its radius, and with any smaller goal it takes bearings that cross.
 - A prediction counts only the bearings that have been reported, so two teams may be sent to neighboring points.
 - Teams are still sent for a worst target that can't be shrunk, even to a point that can't help, and smaller targets wait. The coordinator can add points or remove it. In the same way, a team that gives a point up and asks again is usually sent back there, until the coordinator removes the point.
-- A restart isn't a disconnect: a team has ten minutes to sign in again and keep its point. The line isn't saved, so idle teams line up in the order that they ask again.
+- A restart isn't a disconnect: a team has ten minutes to sign in again and keep its point. They run on while the disk is full. The line isn't saved, so idle teams line up in the order that they ask again.
 - A point returns to the pool when its team moves on, too, so it can be visited again. It's predicted to do nothing for a target that already has a bearing from that place.
 - Of open targets whose ellipses are the same size, the one with the lowest number is the worst.
-- A team keeps its point when its target closes or is removed, until it asks for another, gives up or disconnects.
+- Teams aren't told of removals. A team keeps its point when its target closes or is removed, until it asks for another, gives up or disconnects.
 - An ellipse that would close its target is first stretched to the length that the crossing of its bearings leaves. So teams that only face each other along one line don't close a target between them.
 - If thousands of bearings contradict each other too much to work through in time, the ellipse is the search circle, enlarged by their disagreement and centered on the best fit.
 - An open target from the first release closes on loading, if its new ellipse meets its goal.
