@@ -130,4 +130,4 @@ So a second bearing can leave ten times what was predicted, since the team is se
 - Each ellipse and prediction is checked to have a finite size, and each position that's shown to be finite. One that didn't would stop the server, so no team is sent on a broken ellipse. It's proved that carrying out a change always ends, and can't panic in any other way. That no input breaks an ellipse is only tested.
 - When a saved tasking is loaded, it's checked that each held point exists and has one team, and that each target's size is its ellipse's.
 
-The proofs suppose that memory doesn't run out, and that `server/state_machine` runs each command that it's given, one at a time. Anything else is only tested. That includes the listings, that confirmed changes survive crashes and disk faults, how often an ellipse holds its target, and how close a prediction comes. So is that a report takes under a second, up to 10,000 bearings on a target, by slow/many_bearings.py.
+The proofs suppose that memory doesn't run out, and that `server/state_machine` runs each command that it's given, one at a time. Anything else is only tested. That includes the listings, that confirmed changes survive crashes and disk faults, how often an ellipse holds its target, and how close a prediction comes. So is that a report, or a bearing's removal, takes under a second, up to 10,000 bearings on a target, by slow/many_bearings.py.

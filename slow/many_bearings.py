@@ -1,5 +1,6 @@
 #!/usr/bin/env python3
 """Checks that a report takes under a second, up to a bearing from each of 10,000 points.
+So must listing those bearings, and removing one.
 
 The bearings are random, which is the most work to survey. It takes about a quarter of an hour:
 
@@ -25,6 +26,8 @@ def connect(greeting):
         print(request, file=stream, flush=True)
         reply = stream.readline()
         assert reply.startswith(("OK", "GO")), f"{request}: {reply}"
+        if request.startswith("BEARINGS"):
+            return [tuple(map(int, stream.readline().split())) for _ in range(int(reply[3:]))]
 
     ask(greeting)
     return ask
@@ -41,16 +44,30 @@ with tempfile.TemporaryDirectory() as data:
         assert server.stdout.readline().startswith(b"listening"), "the server didn't start"
         base, ann = connect(f"COORDINATOR {base_token}"), connect(f"TEAM {ann_token}")
         base("TARGET 1 0 0 5000 30 1")
-        slowest = 0
+        slowest, bearings = 0, {}
         for _ in range(POINTS):
-            base(f"POINT 1 {rng.randrange(-5000, 5000)} {rng.randrange(-5000, 5000)}")
+            east, north = rng.randrange(-5000, 5000), rng.randrange(-5000, 5000)
+            bearings[east, north] = rng.randrange(3600)
+            base(f"POINT 1 {east} {north}")
             ann("NEXT")
             began = time.monotonic()
-            ann(f"BEARING 1 1 {rng.randrange(3600)}")
+            ann(f"BEARING 1 1 {bearings[east, north]}")
             slowest = max(slowest, time.monotonic() - began)
             base("REMOVE POINT 1")
 
         print(f"the slowest report: {slowest:.2f} s")
+        assert slowest < 1
+
+        slowest = 0
+        for east, north in rng.sample(list(bearings), 100):
+            began = time.monotonic()
+            base(f"REMOVE BEARING 1 {east} {north}")
+            listed = ann("BEARINGS 1")
+            slowest = max(slowest, time.monotonic() - began)
+            del bearings[east, north]
+            assert listed == sorted((*place, angle) for place, angle in bearings.items())
+
+        print(f"the slowest removal, with its listing: {slowest:.2f} s")
         assert slowest < 1
     finally:
         server.kill()

@@ -815,6 +815,22 @@ test "a target stays closed if its other bearings are enough, and a refused remo
   })
 }
 
+test "a correction that races with the removal is either refused or counted" {
+  with_server(() => {
+    close_on_a_reflection()
+    (removal, correction) = simulate(only: [], () => {
+      tasks.all(
+        () => send("base", "REMOVE BEARING 1 -1000 0"),
+        () => send("ann", "BEARING 3 1 218"),
+      )
+    })
+
+    expect removal == "OK {one_bearing}"
+    expect send("base", "BEARINGS 1")
+      == if correction == "ERR closed" { "OK 1\n0 -900 0" } else { "OK 2\n-1000 0 218\n0 -900 0" }
+  })
+}
+
 // Each team stands at one of these, which are in the order of a listing. An honest bearing points
 // at the origin.
 const posts = [
@@ -1091,6 +1107,19 @@ test "whatever fails, the coordinator's confirmed changes are kept" {
     for i, reply in replies {
       if reply.starts_with("OK") { expect is_done[i] }
     }
+  })
+}
+
+test "whatever fails, a confirmed removal of a bearing is kept, and none is half done" {
+  with_server(() => {
+    close_on_a_reflection()
+    reply = simulate(() => send("base", "REMOVE BEARING 1 -1000 0"))
+
+    wait(10s)
+    connect_base()
+    is_removed = send("base", "BEARINGS 1") == "OK 1\n0 -900 0"
+    expect send("base", "TARGETS") == "OK 1\n{if is_removed { one_bearing } else { two_bearings }}"
+    if reply.starts_with("OK") { expect is_removed }
   })
 }
 
