@@ -104,7 +104,7 @@ So a second bearing can leave ten times what was predicted, since the team is se
 ## What's proved
 **The line**
 - A team's `NEXT` takes one place, behind everyone who's waiting, and nobody ever moves ahead of it. The team is only sent to a point while nobody who joined before it is still in line, and only after its old point has been returned. That the first team is woken, so that the line moves, is only tested.
-- A `NEXT` that's taken for a repeat changes nothing, unless the team is found to have no point. That look-up gives the `GO` line of the point that the team has. Telling which ones are repeats is only tested.
+- While a team has its point, a `NEXT` that's taken for a repeat changes nothing, and its answer is that point's `GO` line. Telling which ones are repeats is only tested.
 
 **Points**
 - No point is given to two teams at once. A team whose point has been taken back may still be on its way there.

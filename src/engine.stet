@@ -75,6 +75,13 @@ fn listing(query: Query) -> Text {
 
 // The team's GO line. It's none if the team has no point, or this connection has been replaced.
 pub fn find_orders(session: Session) -> Text? {
+  claim before state_machine.look_up<State, Command, Query>(_, query) { query == :orders(session) }
+  claim if succeeds {
+    any state_machine.look_up<State, Command, Query, Text, Refusal, QueryResult> returned found {
+      if found is :orders(text) { result == text } else { result is none }
+    }
+  }
+
   :orders(text) = state_machine.look_up(Engine, :orders(session)) else return none
   text
 }
