@@ -6,7 +6,7 @@ None.
 ## Rules that must always hold
 1. Teams are served in the order they became idle.
 2. No point is given to two teams at once.
-3. A team is sent to the free point that most shrinks the worst open target's ellipse, and a tie goes to the lowest point number.
+3. A team is sent for the worst of the open targets that a free point can help. Of the free points that can help it, the team goes to the one that most shrinks its ellipse, and a tie goes to the lowest point number. A point *can help* an open target if it isn't blocked, and the target has neither a bearing nor a silence from its place.
 4. A bearing counts only if it's from the team that's now sent to that point, and is from 0 to 3599 tenths of a degree.
 5. A target closes once its ellipse is small enough, and not before.
 6. A team that disconnects or gives up returns its point to the pool, and a dead link keeps one for about three minutes at most.
@@ -17,16 +17,22 @@ None.
 11. A target's ellipse, and whether it's closed, come from just the bearings that are listed for it. A removed bearing leaves no trace, even after a restart.
 12. Asking again while it waits never costs a team its turn or its point.
 13. A target's number isn't used again while a team is still out for the old one.
+14. No team is sent to a point that can't help the target it's sent for.
+15. The first team in line isn't kept waiting while a free point can help an open target.
+16. A silence or a block never changes an ellipse, and never closes or reopens a target.
+17. Choosing a point takes under a second, even when most targets are stalled.
 
 ## Other rules
-- A point's "predicted worst ellipse" is the one that the worst open target would have after a bearing from that point.
+- A point's "predicted worst ellipse" is the one that the team's target would have after a bearing from that point.
 - A prediction supposes that the target is at its position so far.
 - Ellipses are compared by √(major² + minor²) of their semi-axes, and a tie is to the millimeter. So after two bearings that are mirror images, points that are mirror images often don't tie.
 - The search circle counts as knowing the range. So one bearing can close a target whose goal is larger than its radius, and with any smaller goal it takes bearings that cross.
 - A prediction counts only the bearings that have been reported, so two teams may be sent to neighboring points.
-- Teams are still sent for a worst target that can't be shrunk, even to a point that can't help, and smaller targets wait. The coordinator can add points or remove it. In the same way, a team that gives a point up and asks again is usually sent back there, until the coordinator removes the point.
+- A team that gives a point up and asks again is usually sent back there, unless it has reported a bearing, a silence or a block.
+- Whether a point can help is judged when the team is sent. If that changes while it's out, as when another team reports from the same place, it keeps the point, and a repeat or a sign-in still gets that `GO` line.
+- A silence that a bearing has replaced doesn't come back when the bearing is removed.
 - A restart isn't a disconnect: a team has ten minutes to sign in again and keep its point. They run on while the disk is full. The line isn't saved, so idle teams line up in the order that they ask again.
-- A point returns to the pool when its team moves on, too, so it can be visited again. It's predicted to do nothing for a target that already has a bearing from that place.
+- A point returns to the pool when its team moves on, too, so it can be visited again for another target.
 - Of open targets whose ellipses are the same size, the one with the lowest number is the worst.
 - Teams aren't told of removals. A team keeps its point when its target closes or is removed, until it asks for another, gives up or disconnects.
 - An ellipse that would close its target is first stretched to the length that the crossing of its bearings leaves. So teams that only face each other along one line don't close a target between them.
@@ -38,5 +44,5 @@ None.
 - A team whose laptop stops taking a long reply, such as a listing, for three minutes counts as a dead link.
 - A team that connects again goes to the back of the line when it asks, since a `NEXT` only repeats one on the same connection.
 - A `NEXT` arrives when its line ends. One that arrives after the first `GO` is new, even if a repeat is still to be answered.
-- A bearing that got `ERR down` doesn't count as accepted, so a repeat behind it keeps the point for the team to report again.
+- A bearing or a silence that got `ERR down` doesn't count as accepted, so a repeat behind it keeps the point for the team to report again.
 - While the disk is full, teams can't sign in, and those in line keep their places.
