@@ -61,8 +61,8 @@ def check_links():
     silent, reporting, waiting, passing = (Client("TEAM", name) for name in TEAMS)
     assert base.ask("TARGET 1 0 0 5000 30 200").startswith("OK")
     for number, team in enumerate([silent, reporting]):
-        assert base.ask(f"POINT {number} 0 900") == "OK"
-        assert team.ask("NEXT") == f"GO {number} 0 900 1"
+        assert base.ask(f"POINT {number} {number} 900") == "OK"
+        assert team.ask("NEXT") == f"GO {number} {number} 900 1"
 
     # The server has nothing to send to the first team. It sends the second a reply, and the others
     # their orders, which don't arrive.
@@ -72,13 +72,13 @@ def check_links():
     for number, team in enumerate([waiting, passing], 2):
         team.send("NEXT")
         team.lose_link()
-        assert base.ask(f"POINT {number} 0 900") == "OK"
+        assert base.ask(f"POINT {number} {number} 900") == "OK"
 
     # One team is only passing behind a hill.
     began = time.monotonic()
     time.sleep(60)
     passing.regain_link()
-    assert passing.receive() == "GO 3 0 900 1"
+    assert passing.receive() == "GO 3 3 900 1"
 
     time.sleep(max(began + EARLIEST - time.monotonic(), 0))
     assert holders(base) == set(TEAMS), "a point was returned too soon"

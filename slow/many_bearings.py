@@ -45,8 +45,11 @@ with tempfile.TemporaryDirectory() as data:
         base, ann = connect(f"COORDINATOR {base_token}"), connect(f"TEAM {ann_token}")
         base("TARGET 1 0 0 5000 30 1")
         slowest, bearings = 0, {}
-        for _ in range(POINTS):
+        while len(bearings) < POINTS:
             east, north = rng.randrange(-5000, 5000), rng.randrange(-5000, 5000)
+            if (east, north) in bearings:
+                continue  # Nobody would be sent there again.
+
             bearings[east, north] = rng.randrange(3600)
             base(f"POINT 1 {east} {north}")
             ann("NEXT")

@@ -103,7 +103,7 @@ spec fn State.allows(self, command: Command) -> Bool {
     :remove_bearing(target, from) => @tasking.has_bearing(target, from)
     :sign_in(_) => true
     :team(session, _) if @sessions.id_of(session.team) != session.id => false
-    :team(_, :assign) => @tasking.has_open_target() and @tasking.has_free_point()
+    :team(_, :assign) => @tasking.has_useful_point()
     :team(session, :bearing(point, target, _)) => @tasking.may_report(session.team, point, target)
     :team(_, :release | :disconnect) => true
   }

@@ -124,6 +124,7 @@ fn load(requests: [Str]) {
 }
 
 const hiker = "TARGET 1 0 0 5000 30 200"
+const collar = "TARGET 2 0 0 1000 30 200"
 
 // Signs each team in, and has it ask for a point when there's none to be had.
 fn line_up(teams: [Str]) {
@@ -293,11 +294,11 @@ test "a NEXT that's typed while waiting gets the same GO in its turn, and a late
 
 test "a NEXT is a new request once the team has given its point up or reported from it" {
   with_server(() => {
-    (request, reply) = each(("GIVEUP", "OK"), ("BEARING 1 1 0", "OK {one_bearing}"))
+    (request, reply, target) = each(("GIVEUP", "OK", 1), ("BEARING 1 1 0", "OK {one_bearing}", 2))
     type_while_waiting("{request}\nNEXT")
-    load(["POINT 1 0 -900"])
+    load([collar, "POINT 1 0 -900"])
     expect receive("ann") == "{go_south}\n{reply}"
-    expect receive("bob") == go_south
+    expect receive("bob") == "GO 1 0 -900 {target}"
   })
 }
 
@@ -612,6 +613,22 @@ test "a team may report on any open target, and is next sent for the worst" {
   })
 }
 
+test "a team is sent for a smaller target once no free point can help the worst" {
+  with_server(() => {
+    load([hiker, collar, "POINT 1 0 -900"])
+    expect send_out("ann") == "GO 1 0 -900 1"
+    expect send("ann", "BEARING 1 1 0") == "OK {one_bearing}"
+    expect send("ann", "NEXT") == "GO 1 0 -900 2"
+    expect send("ann", "BEARING 1 2 0").starts_with("OK 2 open")
+    expect send("ann", "NEXT") == ""
+
+    load(["POINT 4 0 -900"])
+    expect receive("ann") == ""
+    load(["REMOVE BEARING 1 0 -900"])
+    expect receive("ann") == "GO 1 0 -900 1"
+  })
+}
+
 // ## Ellipses
 
 // What a reply says about a target.
@@ -663,12 +680,13 @@ test "a first bearing's ellipse lies along it, ahead of the team, and allows for
     expect 87.0 <= east.axes.direction <= 93.0
     expect east.holds(2000.0, -800.0) and east.holds(2000.0, -1000.0)
 
-    // Each of these replaces the one before.
+    load(["REMOVE BEARING 1 0 -900"])
     west = report_from("0 -900", 2700)
     expect west.status == "open" and west.position.east < 0.0
     expect 87.0 <= west.axes.direction <= 93.0
     expect west.holds(-2000.0, -900.0)
 
+    load(["REMOVE BEARING 1 0 -900"])
     south = report_from("0 -900", 1800)
     expect south.status == "open" and south.position.north < -900.0
     expect south.holds(100.0, -2900.0)
@@ -708,16 +726,16 @@ test "a removed target's number is busy while its team is out, even after a rest
     expect send_out("ann") == "GO 1 0 -900 1"
     expect send("base", hiker) == "ERR exists"
     expect send("base", "REMOVE TARGET 1") == "OK"
-    collar = "TARGET 1 20000 20000 5000 30 200"
-    expect send("base", collar) == "ERR busy"
+    another = "TARGET 1 20000 20000 5000 30 200"
+    expect send("base", another) == "ERR busy"
 
     restart()
-    expect send("base", collar) == "ERR busy"
+    expect send("base", another) == "ERR busy"
     load(["TARGET 2 20000 20000 5000 30 200"])
     expect connect_team("ann") == "GO 1 0 -900 1"
     expect send("ann", "BEARING 1 1 1800") == "ERR missing"
     expect send("ann", "GIVEUP") == "OK"
-    load([collar])
+    load([another])
   })
 }
 
@@ -1149,7 +1167,8 @@ test "while the disk is full, a team can't sign in, and its earlier connection k
     wait(20s)
     expect receive("bob") == ""
     expect send("ann", "BEARING 1 1 1800").ends_with("bearings 1")
+    load([collar])
     expect send("ann", "GIVEUP") == "OK"
-    expect receive("bob") == "GO 1 0 3000 1"
+    expect receive("bob") == "GO 1 0 3000 2"
   })
 }

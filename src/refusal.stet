@@ -13,5 +13,5 @@ pub type Refusal =
   | closed     // The target isn't open any more.
   | not_yours  // The team isn't the one that's now sent to that point.
   | full       // There's no room for another.
-  // There's no free point, or no open target. A team is kept waiting, and isn't told this.
+  // No free point can help an open target. A team is kept waiting, and isn't told this.
   | no_work

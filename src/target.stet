@@ -165,6 +165,9 @@ spec fn comes_before(one: Place, other: Place) -> Bool {
   one.east < other.east or (one.east == other.east and one.north < other.north)
 }
 
+// Whether a team has already reported on it from this place.
+pub fn Target.was_tried_from(self, place: Place) -> Bool { @bearings.has(place) }
+
 // The size that the ellipse is expected to have after a bearing from this place.
 pub fn Target.predicted_size(self, from: Place) -> Millimeters {
   // It's worked out from the current fix, and a place that already has a bearing adds nothing.

@@ -129,47 +129,52 @@ spec fn Tasking.is_free(self, point: PointNumber) -> Bool {
   @points.has(point) and every _, assignment in @assignments { assignment.point != point }
 }
 
-pub spec fn Tasking.has_free_point(self) -> Bool {
-  any point, _ in @points { @is_free(point) }
+// It holds however little the point is predicted to gain.
+pub spec fn Tasking.can_help(self, point: PointNumber, number: TargetNumber) -> Bool {
+  @points.get(point) is some(place)
+    and @targets.get(number) is some(target)
+    and not target.is_within_goal()
+    and not target.bearings.has(place)
 }
 
-pub spec fn Tasking.has_open_target(self) -> Bool {
-  any _, target in @targets { not target.is_within_goal() }
+spec fn Tasking.has_work_for(self, target: TargetNumber) -> Bool {
+  any point, _ in @points { @is_free(point) and @can_help(point, target) }
 }
 
-// It's open, and every other open target has a smaller ellipse, or the same and a higher number.
+pub spec fn Tasking.has_useful_point(self) -> Bool {
+  any target, _ in @targets { @has_work_for(target) }
+}
+
+// A free point can help it. Every other such target has a smaller ellipse, or the same and a higher
+// number.
 spec fn Tasking.is_worst(self, number: TargetNumber) -> Bool {
   @targets.get(number) is some(worst)
-    and not worst.is_within_goal()
+    and @has_work_for(number)
     and every other_number, other in @targets {
-      if not other.is_within_goal() {
+      if @has_work_for(other_number) {
         other.size < worst.size or (other.size == worst.size and number <= other_number)
       }
     }
 }
 
-// It's free, and every other free point would leave a larger ellipse, or the same and has a higher
-// number.
-spec fn Tasking.is_best(self, point: PointNumber, target: Target) -> Bool {
-  @is_free(point) and every other, place in @points {
-    if @is_free(other) {
-      size = target.predicted_size(@points[point])
-      other_size = target.predicted_size(place)
+// It's free and can help. Every other such point would leave a larger ellipse, or the same and has
+// a higher number.
+spec fn Tasking.is_best(self, point: PointNumber, target: TargetNumber) -> Bool {
+  @is_free(point) and @can_help(point, target) and every other, place in @points {
+    if @is_free(other) and @can_help(other, target) {
+      size = @targets[target].predicted_size(@points[point])
+      other_size = @targets[target].predicted_size(place)
       size < other_size or (size == other_size and point <= other)
     }
   }
 }
 
 pub spec fn Tasking.is_right_choice(self, chosen: Assignment) -> Bool {
-  @is_worst(chosen.target) and @is_best(chosen.point, @targets[chosen.target])
+  @is_worst(chosen.target) and @is_best(chosen.point, chosen.target)
 }
 
-fn Tasking.worst_target(self) -> TargetNumber? {
-  claim (result is not none) == @has_open_target()
-  claim if result is some(number) { @is_worst(number) }
-
-  open = @targets.keys().filter(number => @targets[number].status() is :open)
-  open.min_by(number => (-@targets[number].size, number))
+fn Tasking.open_targets(self) -> List<TargetNumber> {
+  @targets.keys().filter(number => @targets[number].status() is :open)
 }
 
 fn Tasking.free_points(self) -> List<PointNumber> {
@@ -182,23 +187,44 @@ fn Tasking.free_points(self) -> List<PointNumber> {
   @points.keys().filter(point => not held.has(point))
 }
 
-fn Tasking.best_point(self, target: Target) -> PointNumber? {
-  claim (result is not none) == @has_free_point()
-  claim if result is some(point) { @is_best(point, target) }
+// Each place is in it once, so a target is asked about at most one more than it has reports from,
+// however many points share them.
+fn Tasking.places_of(self, points: [PointNumber]) -> Set<Place> {
+  Set.of(points.map(point => @points[point]))
+}
 
-  // A point is only chosen once every free one has a prediction, so that claim leaves none out.
+fn Tasking.worst_target(self) -> TargetNumber? {
+  claim (result is not none) == @has_useful_point()
+  claim if result is some(number) { @is_worst(number) }
+
+  places = @places_of(@free_points())
+  @open_targets()
+    .sorted_by(number => (-@targets[number].size, number))
+    .first_where(number => places.any(place => not @targets[number].was_tried_from(place)))
+}
+
+fn Tasking.best_point(self, number: TargetNumber) -> PointNumber? {
+  proved require @has_work_for(number)
+  claim result is some(point) and @is_best(point, number)
+
+  // A point is only chosen once each rival has a prediction, so that claim leaves none out.
   claim every point, place in @points {
-    if @is_free(point) { target.predicted_size(place) returns _ }
+    if @is_free(point) and @can_help(point, number) {
+      @targets[number].predicted_size(place) returns _
+    }
   }
 
-  @free_points().min_by(point => (target.predicted_size(@points[point]), point))
+  target = @targets[number]
+  @free_points()
+    .filter(point => not target.was_tried_from(@points[point]))
+    .min_by(point => (target.predicted_size(@points[point]), point))
 }
 
 // Whether a team that asked now would be sent somewhere.
 pub fn Tasking.has_work(self) -> Bool {
-  claim result == (@has_open_target() and @has_free_point())
+  claim result == @has_useful_point()
 
-  @worst_target() is not none and not @free_points().is_empty()
+  @worst_target() is not none
 }
 
 // ## Sending teams out
@@ -211,7 +237,7 @@ pub spec fn Tasking.differs_only_for(self, before: Tasking, team: Str) -> Bool {
 
 // Sends a team to the best free point, if there's work for it.
 pub fn Tasking.assign(edit self, team: Str) -> Assignment? {
-  claim (result is not none) == (old @has_open_target() and old @has_free_point())
+  claim (result is not none) == old @has_useful_point()
   claim if result is some(chosen) {
     (old self).is_right_choice(chosen) and @assignments.get(team) == chosen
   }
@@ -220,7 +246,7 @@ pub fn Tasking.assign(edit self, team: Str) -> Assignment? {
   claim @differs_only_for(old self, team)
 
   target = try @worst_target()
-  assignment = Assignment { point: try @best_point(@targets[target]), target }
+  assignment = Assignment { point: try @best_point(target), target }
   @assignments[team] = assignment
   assignment
 }

@@ -55,6 +55,22 @@ test "nobody is sent for a closed target, however large its ellipse" {
   expect tasking.assign("ann")?.target == 2
 }
 
+test "a point that's predicted to gain nothing can still help, unlike one that has been used" {
+  var tasking = Tasking()
+  tasking.add_target(1, search_at(0, 0, 10), 1)
+  for number in 0..3 {
+    tasking.add_point(number, Place { east: 0, north: 10_000_000 - number / 2 })
+  }
+
+  expect tasking.assign("ann")?.point == 0
+  tasking.accept_bearing("ann", 0, 1, 1800)
+  tasking.release("ann")
+
+  expect tasking.targets[1].predicted_size(tasking.points[2]) == tasking.targets[1].size
+  expect tasking.assign("ann")?.point == 2
+  expect not tasking.has_work()
+}
+
 test "a removed target's number is busy until the last team that was sent for it has no point" {
   var tasking = valley()
   for team in ["ann", "bob"] { expect tasking.assign(team)?.target == 1 }
@@ -122,8 +138,6 @@ test "a target that the first release closed is worked out afresh when a bearing
 fn modeled_size(target: Target, from: Place) -> F64 {
   axes = target.fix.error_ellipse().axes()
   size_squared = axes.major.powi(2) + axes.minor.powi(2)
-  if target.bearings.has(from) { return size_squared.sqrt() }
-
   east = target.fix.position.east - F64(from.east)
   north = target.fix.position.north - F64(from.north)
   angle = east.atan2(north) - axes.direction.to_radians()
@@ -137,13 +151,14 @@ fn modeled_size(target: Target, from: Place) -> F64 {
 fn expect_best(tasking: Tasking, chosen: Assignment, held: [PointNumber]) {
   target = tasking.targets[chosen.target]
   size = modeled_size(target, tasking.points[chosen.point])
-  expect not held.has(chosen.point)
+  expect not held.has(chosen.point) and not target.bearings.has(tasking.points[chosen.point])
   for number, place in tasking.points {
-    if not held.has(number) { expect size <= modeled_size(target, place) + 0.002 }
+    if held.has(number) or target.bearings.has(place) { continue }
+    expect size <= modeled_size(target, place) + 0.002
   }
 }
 
-// The teams take turns to report on their targets and move on, until nobody is sent anywhere.
+// The teams take turns to report on their targets and move on, for 120 turns in all.
 // `on_bearing` sees a target whenever it has one more bearing.
 fn search_until_done(
   edit tasking: Tasking,
@@ -157,14 +172,13 @@ fn search_until_done(
     if tasking.assignments.get(team) is some(Assignment { point, target })
         and tasking.targets[target].status() is :open {
       bearing = field.noisy_bearing(tasking.points[point], truths[target], edit rng)
-      is_new = not tasking.targets[target].bearings.has(tasking.points[point])
       tasking.accept_bearing(team, point, target, bearing)
-      if is_new { on_bearing(tasking.targets[target]) }
+      on_bearing(tasking.targets[target])
     }
 
     tasking.release(team)
     held = tasking.assignments.values().map(assignment => assignment.point)
-    chosen = tasking.assign(team) else return
+    chosen = tasking.assign(team) else continue  // Others may still be out.
     expect_best(tasking, chosen, held)
   }
 }
@@ -188,7 +202,7 @@ test "teams that go where they're sent close their targets, and those are where 
     }
   }
 
-  // A target far outside the points may never close, and then keeps the teams from a smaller one.
+  // A target far outside the points may never close.
   expect closed >= 290
   expect bearings <= 8 * closed
   expect within_goal * 100 >= closed * 95
