@@ -30,10 +30,24 @@ pub type Command =
   | sign_in(Session)
   | team(Session, TeamCommand)
 
-pub type TeamCommand = assign | release | bearing(PointNumber, TargetNumber, Bearing) | disconnect
+pub type TeamCommand =
+  | assign
+  | release
+  | bearing(PointNumber, TargetNumber, Bearing)
+  | disconnect
+  | silence(PointNumber, TargetNumber)
+
 pub Command is Bytes
 
-type Query = points | targets | bearings(TargetNumber) | orders(Session) | has_work | sessions
+type Query =
+  | points
+  | targets
+  | bearings(TargetNumber)
+  | silences(TargetNumber)
+  | orders(Session)
+  | has_work
+  | sessions
+
 type QueryResult = listing(Text) | orders(Text) | missing | has_work(Bool) | sessions(List<Session>)
 
 // A command is answered with the text of its reply.
@@ -47,7 +61,7 @@ pub fn run(folder: Path, serve: concurrent fn() fails error.Error) {
 
 // When memory is short, the other commands still run, so that room can be made.
 fn may_grow(command: Command) -> Bool {
-  command is :add_point(_, _) | :add_target(_, _, _) | :team(_, :bearing(_, _, _))
+  command is :add_point(_, _) | :add_target(_, _, _) | :team(_, :bearing(_, _, _) | :silence(_, _))
 }
 
 pub fn execute(command: Command) -> Text {
@@ -63,8 +77,12 @@ pub fn list_points() -> Text { listing(:points) }
 
 pub fn list_targets() -> Text { listing(:targets) }
 
-pub fn list_bearings(target: TargetNumber) -> Text {
-  :listing(text) = state_machine.look_up(Engine, :bearings(target)) else fail Refusal.missing
+pub fn list_bearings(target: TargetNumber) -> Text { listing_for_target(:bearings(target)) }
+
+pub fn list_silences(target: TargetNumber) -> Text { listing_for_target(:silences(target)) }
+
+fn listing_for_target(query: Query) -> Text {
+  :listing(text) = state_machine.look_up(Engine, query) else fail Refusal.missing
   text
 }
 
@@ -105,6 +123,8 @@ spec fn State.allows(self, command: Command) -> Bool {
     :team(session, _) if @sessions.id_of(session.team) != session.id => false
     :team(_, :assign) => @tasking.has_useful_point()
     :team(session, :bearing(point, target, _)) => @tasking.may_report(session.team, point, target)
+    :team(session, :silence(point, target)) =>
+      @tasking.may_report_silence(session.team, point, target)
     :team(_, :release | :disconnect) => true
   }
 }
@@ -129,6 +149,7 @@ spec fn is_carried_out(command: Command, before: Tasking, after: Tasking) -> Boo
     :team(session, :release | :disconnect) =>
       not after.assignments.has(session.team) and after.differs_only_for(before, session.team)
     :team(_, :bearing(point, target, bearing)) => after.has_recorded(before, point, target, bearing)
+    :team(_, :silence(point, target)) => after.has_added_silence(before, point, target)
   }
 }
 
@@ -228,6 +249,10 @@ fn apply_for_team(edit state: State, session: Session, command: TeamCommand) -> 
       state.tasking.accept_bearing(session.team, point, target, bearing)
       "OK {report.target(state.tasking, target)}"
     }
+    :silence(point, target) => {
+      state.tasking.accept_silence(session.team, point, target)
+      "OK {report.target(state.tasking, target)}"
+    }
     :disconnect => {
       state.sessions.end(session.team)
       state.tasking.release(session.team)
@@ -251,6 +276,10 @@ fn answer(state: State, query: Query) -> QueryResult {
     :bearings(number) => {
       found = state.tasking.targets.get(number) else return :missing
       :listing(report.bearings(found))
+    }
+    :silences(number) => {
+      found = state.tasking.targets.get(number) else return :missing
+      :listing(report.silences(found))
     }
     :orders(session) => {
       if not state.sessions.is_latest(session) { return :missing }

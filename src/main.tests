@@ -302,9 +302,13 @@ test "a NEXT is a new request once the team has given its point up or reported f
   })
 }
 
-test "a NEXT is still a repeat after a bearing that was refused" {
+test "a NEXT is still a repeat after a bearing or a silence that was refused" {
   with_server(() => {
-    (request, reply) = each(("BEARING 1 1 3600", "ERR range"), ("BEARING 1 2 0", "ERR missing"))
+    (request, reply) = each(
+      ("BEARING 1 1 3600", "ERR range"),
+      ("BEARING 1 2 0", "ERR missing"),
+      ("SILENT 1 2", "ERR missing"),
+    )
     type_while_waiting("{request}\nNEXT")
     load(["POINT 1 0 -900"])
     expect receive("ann") == "{go_south}\n{reply}\n{go_south}"
@@ -619,7 +623,7 @@ test "a team is sent for a smaller target once no free point can help the worst"
     expect send_out("ann") == "GO 1 0 -900 1"
     expect send("ann", "BEARING 1 1 0") == "OK {one_bearing}"
     expect send("ann", "NEXT") == "GO 1 0 -900 2"
-    expect send("ann", "BEARING 1 2 0").starts_with("OK 2 open")
+    expect send("ann", "SILENT 1 2") == "OK {unheard_collar}"
     expect send("ann", "NEXT") == ""
 
     load(["POINT 4 0 -900"])
@@ -928,6 +932,97 @@ test "whatever is reported and taken back, a target comes from just its listed b
   })
 }
 
+// ## Hearing nothing
+
+const no_bearings = "1 open at 0 0 size 7072 goal 200 axes 5000 5000 toward 0 bearings 0"
+const unheard_collar = "2 open at 0 0 size 1415 goal 200 axes 1000 1000 toward 0 bearings 0"
+
+fn send_ann_to_first_of_three() {
+  load([hiker, "POINT 1 0 -900", "POINT 2 0 950", "POINT 3 -1000 0"])
+  expect send_out("ann") == go_south
+}
+
+test "a team that hears nothing is sent elsewhere, and waits once it has tried every point" {
+  with_server(() => {
+    send_ann_to_first_of_three()
+    for _ in 0..2 { expect send("ann", "SILENT 1 1") == "OK {no_bearings}" }
+    expect send("ann", "NEXT") == "GO 2 0 950 1"
+    expect send("ann", "SILENT 2 1") == "OK {no_bearings}"
+    expect send("ann", "NEXT") == "GO 3 -1000 0 1"
+    expect send("ann", "SILENT 3 1") == "OK {no_bearings}"
+    for asker in ["ann", "base"] {
+      expect send(asker, "SILENCES 1") == "OK 3\n-1000 0\n0 -900\n0 950"
+    }
+
+    expect send("ann", "NEXT") == ""
+    line_up(["bob"])
+  })
+}
+
+test "a bearing replaces a silence for good, and a silence is refused whenever a bearing is" {
+  with_server(() => {
+    send_ann_to_first_of_three()
+    expect send("ann", "SILENT 1 1") == "OK {no_bearings}"
+    expect send("ann", "BEARING 1 1 0") == "OK {one_bearing}"
+    expect send("ann", "SILENCES 1") == "OK 0"
+    expect send("ann", "SILENT 1 1") == "ERR exists"
+    expect send("ann", "BEARINGS 1") == "OK 1\n0 -900 0"
+    for request in ["SILENT 2 1", "SILENT 2 9"] { expect send("ann", request) == "ERR not_yours" }
+    for request in ["SILENT 1 9", "SILENCES 9"] { expect send("ann", request) == "ERR missing" }
+    for request in ["SILENT 1", "SILENCES"] { expect send("ann", request) == "ERR args" }
+    for request in ["SILENT 1 -1", "SILENCES x"] { expect send("ann", request) == "ERR range" }
+    expect send("base", "SILENT 1 1") == "ERR role"
+
+    load(["REMOVE BEARING 1 0 -900"])
+    expect send("ann", "SILENCES 1") == "OK 0"
+  })
+}
+
+test "a team may report a silence on any open target, and waits while no free point can help" {
+  with_server(() => {
+    load([hiker, collar, "POINT 1 0 -900", "POINT 3 -1000 0"])
+    expect send_out("ann") == go_south
+    expect send("ann", "BEARING 1 1 0") == "OK {one_bearing}"
+    expect send("ann", "NEXT") == "GO 3 -1000 0 1"
+    expect send_out("bob") == "GO 1 0 -900 2"
+    expect send("ann", "SILENT 3 2") == "OK {unheard_collar}"
+    expect send("ann", "BEARING 3 1 900") == "OK {two_bearings}"
+    expect send("ann", "SILENT 3 1") == "ERR closed"
+
+    expect send("ann", "NEXT") == ""
+    expect send("bob", "GIVEUP") == "OK"
+    expect receive("ann") == "GO 1 0 -900 2"
+  })
+}
+
+test "a silence stays when its target closes and reopens" {
+  with_server(() => {
+    send_ann_to_first_of_three()
+    expect send_out("bob") == "GO 2 0 950 1"
+    expect send("bob", "SILENT 2 1\nGIVEUP") == "OK {no_bearings}\nOK"
+    expect send("ann", "BEARING 1 1 0\nNEXT") == "OK {one_bearing}\nGO 3 -1000 0 1"
+    expect send("ann", "BEARING 3 1 900") == "OK {two_bearings}"
+    expect send("bob", "SILENCES 1") == "OK 1\n0 950"
+
+    load(["REMOVE BEARING 1 -1000 0"])
+    expect send("bob", "SILENCES 1\nNEXT") == "OK 1\n0 950"
+  })
+}
+
+test "a NEXT behind a silence is a new request, and the line keeps its order" {
+  with_server(() => {
+    type_while_waiting("SILENT 1 1\nNEXT")
+    load(["POINT 1 0 -900"])
+    expect receive("ann") == "{go_south}\nOK {no_bearings}"
+    expect receive("bob") == ""
+    expect send("base", "POINTS") == "OK 1\n1 0 -900 free"
+
+    load(["POINT 3 -1000 0"])
+    expect receive("bob") == "GO 3 -1000 0 1"
+    expect receive("ann") == ""
+  })
+}
+
 // ## Disconnecting
 
 // Ann holds the only point, and Bob waits for it.
@@ -970,7 +1065,7 @@ test "a team that connects again keeps its point, and its old connection can't a
   with_server(() => {
     send_ann_out_before_bob()
     expect send("ann-again", "TEAM {token_of("ann")}") == "GO 1 0 3000 1"
-    reply = write_bytes("ann", "{each("GIVEUP", "NEXT", "BEARING 1 1 0")}\n", 1s)
+    reply = write_bytes("ann", "{each("GIVEUP", "NEXT", "BEARING 1 1 0", "SILENT 1 1")}\n", 1s)
     expect reply.bytes() == "ERR replaced\n" and reply.is_closed()
     hang_up("ann")
 

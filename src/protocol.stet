@@ -12,10 +12,12 @@ pub type Request =
   | remove_bearing(TargetNumber, from: Place)
   | next
   | bearing(PointNumber, TargetNumber, Bearing)
+  | silence(PointNumber, TargetNumber)
   | give_up
   | list_points
   | list_targets
   | list_bearings(TargetNumber)
+  | list_silences(TargetNumber)
 
 pub type Role = coordinator | team
 
@@ -43,6 +45,13 @@ spec fn is_bearing_request(words: [[u8]]) -> Bool {
     and is_number_up_to(words[3], 3599)
 }
 
+spec fn is_silence_request(words: [[u8]]) -> Bool {
+  words.size == 3
+    and words[0] == "SILENT"
+    and is_number_up_to(words[1], Int.max_value())
+    and is_number_up_to(words[2], Int.max_value())
+}
+
 pub fn parse(line: [u8]) -> Request {
   spec words = line.word_list()
 
@@ -66,6 +75,14 @@ pub fn parse(line: [u8]) -> Request {
       and parsed_int(words[3]) == bearing
   }
 
+  claim if is_utf8(line) {
+    (succeeds and result is :silence(_, _)) == is_silence_request(words)
+  }
+
+  claim if succeeds and result is :silence(point, target) {
+    words.size == 3 and parsed_int(words[1]) == point and parsed_int(words[2]) == target
+  }
+
   text = line.utf8() else fail Refusal.unknown
   match text.words().list() {
     ["POINT", point, east, north] => :add_point(parse_point(point), parse_place(east, north))
@@ -85,12 +102,15 @@ pub fn parse(line: [u8]) -> Request {
     ["NEXT"] => :next
     ["BEARING", point, target, tenths] =>
       :bearing(parse_point(point), parse_target(target), parse_bearing(tenths))
+    ["SILENT", point, target] => :silence(parse_point(point), parse_target(target))
     ["GIVEUP"] => :give_up
     ["POINTS"] => :list_points
     ["TARGETS"] => :list_targets
     ["BEARINGS", target] => :list_bearings(parse_target(target))
-    ["POINT" | "TARGET" | "REMOVE" | "NEXT" | "BEARING" | "GIVEUP", ..] => fail Refusal.args
-    ["POINTS" | "TARGETS" | "BEARINGS", ..] => fail Refusal.args
+    ["SILENCES", target] => :list_silences(parse_target(target))
+    ["POINT" | "TARGET" | "REMOVE", ..] => fail Refusal.args
+    ["NEXT" | "BEARING" | "SILENT" | "GIVEUP", ..] => fail Refusal.args
+    ["POINTS" | "TARGETS" | "BEARINGS" | "SILENCES", ..] => fail Refusal.args
     else => fail Refusal.unknown
   }
 }

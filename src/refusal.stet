@@ -7,7 +7,7 @@ pub type Refusal =
   | later      // Too many wrong tokens have come from this address.
   | role       // That command is for the other role.
   | replaced   // The team has signed in on another connection since.
-  | exists     // That number is already in use.
+  | exists     // That number is in use, or a silence is from a place that has a bearing.
   | busy       // A team is still out for a removed target that had that number.
   | missing    // There's no such target, point or bearing.
   | closed     // The target isn't open any more.

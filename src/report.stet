@@ -24,6 +24,11 @@ pub fn bearings(found: Target) -> Text {
   listing(found.sightings().map(it => "{it.from.east} {it.from.north} {it.bearing}"))
 }
 
+pub fn silences(found: Target) -> Text {
+  places = found.silences.keys().sorted_by(place => (place.east, place.north))
+  listing(places.map(place => "{place.east} {place.north}"))
+}
+
 pub fn target(tasking: Tasking, number: TargetNumber) -> Text {
   found = tasking.targets[number]
   position = found.fix.position

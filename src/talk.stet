@@ -144,6 +144,7 @@ spec fn command_for(caller: Caller, request: Request) -> Command? {
     (:team(session), :next) => :team(session, :assign)
     (:team(session), :bearing(point, target, bearing)) =>
       :team(session, :bearing(point, target, bearing))
+    (:team(session), :silence(point, target)) => :team(session, :silence(point, target))
     (:team(session), :give_up) => :team(session, :release)
     else => none
   }
@@ -198,6 +199,7 @@ fn respond(
     (_, :list_points) => engine.list_points()
     (_, :list_targets) => engine.list_targets()
     (_, :list_bearings(target)) => engine.list_bearings(target)
+    (_, :list_silences(target)) => engine.list_silences(target)
     (:coordinator, :add_point(number, place)) => engine.execute(:add_point(number, place))
     (:coordinator, :add_target(number, search, goal)) =>
       engine.execute(:add_target(number, search, goal))
@@ -212,6 +214,11 @@ fn respond(
     }
     (:team(session), :bearing(point, target, bearing)) => {
       reply = engine.execute(:team(session, :bearing(point, target, bearing)))
+      repeats.end()
+      reply
+    }
+    (:team(session), :silence(point, target)) => {
+      reply = engine.execute(:team(session, :silence(point, target)))
       repeats.end()
       reply
     }

@@ -1,4 +1,4 @@
-// One transmitter that's being looked for, with the bearings that have been taken on it.
+// One transmitter that's being looked for, with what teams have reported on it.
 import bytes { Bytes }
 import ./ellipse { Millimeters }
 import ./geometry { Bearing, Place }
@@ -12,6 +12,7 @@ pub type Target {
   pub readonly bearings: Map<Place, Bearing> = Map(),
   pub readonly fix: Fix,
   pub readonly size: Millimeters,
+  pub readonly silences: Set<Place> = Set(),  // It wasn't heard from these places.
 }
   // The size is that of the fix's error ellipse, so no target has a broken one.
   claim @fix.error_ellipse().checked_size() == @size
@@ -22,13 +23,23 @@ pub type Target {
   }
 
   // The fix is never out of date, and the goal never moves.
-  claim every method { identical(self, old self) or @is_fixed_by_its_bearings() }
+  claim every method {
+    @differs_only_in_silences(old self) or @is_fixed_by_its_bearings()
+  }
   claim every method { @has_same_search(old self) }
 
 pub spec fn Target.is_within_goal(self) -> Bool { is_within(@fix, @goal) }
 
 pub spec fn Target.has_same_search(self, other: Target) -> Bool {
   @search == other.search and @goal == other.goal
+}
+
+// Its ellipse hasn't changed, and it hasn't closed or reopened.
+pub spec fn Target.differs_only_in_silences(self, before: Target) -> Bool {
+  @has_same_search(before)
+    and identical(@bearings, before.bearings)
+    and identical(@fix, before.fix)
+    and @size == before.size
 }
 
 spec fn is_within(fix: Fix, meters: Int) -> Bool {
@@ -53,7 +64,7 @@ pub Target is Bytes {
   // Loading doesn't reopen a closed target, so only an open one gets a new fix.
   fn upgrade(take old: TargetV1) -> Target {
     claim result.search == old.search and result.goal == old.goal
-    claim identical(result.bearings, old.bearings)
+    claim identical(result.bearings, old.bearings) and result.silences.is_empty()
     claim if old.size <= old.goal * 1000 { identical(result.fix, old.fix) }
 
     TargetV1 { search, goal, bearings, fix, size } = take old
@@ -83,6 +94,7 @@ pub spec fn Target.is_new(self, search: Search, goal: Radius) -> Bool {
   @search == search
     and @goal == goal
     and @bearings.is_empty()
+    and @silences.is_empty()
     and identical(@fix, triangulation.triangulate(search, []))
 }
 
@@ -102,13 +114,15 @@ pub fn Target.status(self) -> Status {
 fn Target.meets_goal(self, size: Millimeters) -> Bool { size <= @goal * 1000 }
 
 // It has this bearing from that place, or none, and keeps its bearings from every other place. Its
-// fix counts just those.
+// fix counts just those. A bearing replaces a silence from its place, and no other silence changes.
 pub spec fn Target.has_recorded(self, before: Target, from: Place, bearing: Bearing?) -> Bool {
   @bearings.get(from) == bearing
     and @is_fixed_by_its_bearings()
     and @has_same_search(before)
     and every other: Place {
-      other == from or @bearings.get(other) == before.bearings.get(other)
+      (other == from or @bearings.get(other) == before.bearings.get(other))
+        and @silences.has(other)
+          == (before.silences.has(other) and (other != from or bearing is none))
     }
 }
 
@@ -119,6 +133,7 @@ pub fn Target.record(edit self, from: Place, bearing: Bearing) {
   claim @has_recorded(old self, from, bearing)
 
   @bearings[from] = bearing
+  @silences.swap_remove(from)
   (fix, size) = @located() else panic("an ellipse has a length and a width")
   @fix = fix
   @size = size
@@ -132,6 +147,20 @@ pub fn Target.remove_bearing(edit self, from: Place) {
   (fix, size) = @located() else panic("an ellipse has a length and a width")
   @fix = fix
   @size = size
+}
+
+pub spec fn Target.has_added_silence(self, before: Target, from: Place) -> Bool {
+  @differs_only_in_silences(before) and every place: Place {
+    @silences.has(place) == (place == from or before.silences.has(place))
+  }
+}
+
+// A hill can hide a transmitter that's close by, so a silence says nothing about where it is.
+pub fn Target.record_silence(edit self, from: Place) {
+  proved require not @is_within_goal() and not @bearings.has(from)
+  claim @has_added_silence(old self, from)
+
+  @silences.add(from)
 }
 
 // The fix that the bearings give, and its size.
@@ -166,7 +195,9 @@ spec fn comes_before(one: Place, other: Place) -> Bool {
 }
 
 // Whether a team has already reported on it from this place.
-pub fn Target.was_tried_from(self, place: Place) -> Bool { @bearings.has(place) }
+pub fn Target.was_tried_from(self, place: Place) -> Bool {
+  @silences.has(place) or @bearings.has(place)
+}
 
 // The size that the ellipse is expected to have after a bearing from this place.
 pub fn Target.predicted_size(self, from: Place) -> Millimeters {

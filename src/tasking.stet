@@ -135,6 +135,7 @@ pub spec fn Tasking.can_help(self, point: PointNumber, number: TargetNumber) -> 
     and @targets.get(number) is some(target)
     and not target.is_within_goal()
     and not target.bearings.has(place)
+    and not target.silences.has(place)
 }
 
 spec fn Tasking.has_work_for(self, target: TargetNumber) -> Bool {
@@ -296,10 +297,18 @@ pub fn Tasking.accept_bearing(
   claim if succeeds { @has_recorded(old self, point, target, bearing) }
   claim if fails { identical(self, old self) }
 
+  @check_report(team, point, target)
+  @targets[target].record(@points[point], bearing)
+}
+
+fn Tasking.check_report(self, team: Str, point: PointNumber, target: TargetNumber) {
   if @assignments.get(team)?.point != point { fail Refusal.not_yours }
-  edit heard = @targets.get(target) else fail Refusal.missing
-  if heard.status() is not :open { fail Refusal.closed }
-  heard.record(@points[point], bearing)
+  @check_open(target)
+}
+
+fn Tasking.check_open(self, target: TargetNumber) {
+  found = @targets.get(target) else fail Refusal.missing
+  if found.status() is not :open { fail Refusal.closed }
 }
 
 pub spec fn Tasking.has_bearing(self, target: TargetNumber, from: Place) -> Bool {
@@ -323,4 +332,41 @@ pub fn Tasking.remove_bearing(edit self, target: TargetNumber, from: Place) {
   edit found = @targets.get(target) else fail Refusal.missing
   if not found.bearings.has(from) { fail Refusal.missing }
   found.remove_bearing(from)
+}
+
+// ## Silences
+
+pub spec fn Tasking.may_report_silence(
+  self,
+  team: Str,
+  point: PointNumber,
+  target: TargetNumber,
+) -> Bool {
+  @may_report(team, point, target)
+    and @points.get(point) is some(from)
+    and not @has_bearing(target, from)
+}
+
+// The target has a silence from that point, and nothing else has changed.
+pub spec fn Tasking.has_added_silence(
+  self,
+  before: Tasking,
+  point: PointNumber,
+  target: TargetNumber,
+) -> Bool {
+  @differs_only_in_target(before, target)
+    and @points.get(point) is some(from)
+    and before.targets.get(target) is some(was)
+    and @targets.get(target) is some(now)
+    and now.has_added_silence(was, from)
+}
+
+pub fn Tasking.accept_silence(edit self, team: Str, point: PointNumber, target: TargetNumber) {
+  claim succeeds == (old self).may_report_silence(team, point, target)
+  claim if succeeds { @has_added_silence(old self, point, target) }
+  claim if fails { identical(self, old self) }
+
+  @check_report(team, point, target)
+  if @targets[target].bearings.has(@points[point]) { fail Refusal.exists }
+  @targets[target].record_silence(@points[point])
 }
