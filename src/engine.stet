@@ -29,6 +29,7 @@ pub type Command =
   | remove_bearing(TargetNumber, from: Place)
   | sign_in(Session)
   | team(Session, TeamCommand)
+  | retry(TargetNumber)
 
 pub type TeamCommand =
   | assign
@@ -119,6 +120,7 @@ spec fn State.allows(self, command: Command) -> Bool {
     :remove_point(number) => @tasking.points.has(number)
     :remove_target(number) => @tasking.targets.has(number)
     :remove_bearing(target, from) => @tasking.has_bearing(target, from)
+    :retry(target) => @tasking.is_open(target)
     :sign_in(_) => true
     :team(session, _) if @sessions.id_of(session.team) != session.id => false
     :team(_, :assign) => @tasking.has_useful_point()
@@ -142,6 +144,7 @@ spec fn is_carried_out(command: Command, before: Tasking, after: Tasking) -> Boo
     :remove_target(number) =>
       not after.targets.has(number) and after.differs_only_in_target(before, number)
     :remove_bearing(target, from) => after.has_removed(before, target, from)
+    :retry(target) => after.has_forgotten_silences(before, target)
     :sign_in(_) => identical(after, before)
     :team(session, :assign) => after.assignments.get(session.team) is some(chosen)
       and before.is_right_choice(chosen)
@@ -216,6 +219,10 @@ fn apply(edit state: State, command: Command) -> Text {
     :remove_bearing(target, from) => {
       state.tasking.remove_bearing(target, from)
       "OK {report.target(state.tasking, target)}"
+    }
+    :retry(target) => {
+      state.tasking.forget_silences(target)
+      "OK"
     }
     :sign_in(session) => {
       state.sessions.begin(session)

@@ -942,7 +942,7 @@ fn send_ann_to_first_of_three() {
   expect send_out("ann") == go_south
 }
 
-test "a team that hears nothing is sent elsewhere, and waits once it has tried every point" {
+test "a team that hears nothing is sent elsewhere, until it has tried every point and waits for a RETRY" {
   with_server(() => {
     send_ann_to_first_of_three()
     for _ in 0..2 { expect send("ann", "SILENT 1 1") == "OK {no_bearings}" }
@@ -956,6 +956,22 @@ test "a team that hears nothing is sent elsewhere, and waits once it has tried e
 
     expect send("ann", "NEXT") == ""
     line_up(["bob"])
+    expect send("base", "RETRY 1") == "OK"
+    expect receive("ann") == go_south
+    expect receive("bob") == "GO 2 0 950 1"
+  })
+}
+
+test "a RETRY is the coordinator's, and forgets just that target's silences" {
+  with_server(() => {
+    send_ann_to_first_of_three()
+    load([collar])
+    for target in [1, 2] { expect send("ann", "SILENT 1 {target}").starts_with("OK") }
+    expect send("ann", "RETRY 2") == "ERR role"
+    expect send("base", "RETRY 9\nRETRY\nRETRY -1") == "ERR missing\nERR args\nERR range"
+
+    for _ in 0..2 { expect send("base", "RETRY 1") == "OK" }
+    expect send("base", "SILENCES 1\nSILENCES 2") == "OK 0\nOK 1\n0 -900"
   })
 }
 
@@ -988,6 +1004,7 @@ test "a team may report a silence on any open target, and waits while no free po
     expect send("ann", "SILENT 3 2") == "OK {unheard_collar}"
     expect send("ann", "BEARING 3 1 900") == "OK {two_bearings}"
     expect send("ann", "SILENT 3 1") == "ERR closed"
+    expect send("base", "RETRY 1") == "ERR closed"
 
     expect send("ann", "NEXT") == ""
     expect send("bob", "GIVEUP") == "OK"

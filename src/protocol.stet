@@ -10,6 +10,7 @@ pub type Request =
   | remove_point(PointNumber)
   | remove_target(TargetNumber)
   | remove_bearing(TargetNumber, from: Place)
+  | retry(TargetNumber)
   | next
   | bearing(PointNumber, TargetNumber, Bearing)
   | silence(PointNumber, TargetNumber)
@@ -99,6 +100,7 @@ pub fn parse(line: [u8]) -> Request {
     ["REMOVE", "TARGET", target] => :remove_target(parse_target(target))
     ["REMOVE", "BEARING", target, east, north] =>
       :remove_bearing(parse_target(target), parse_place(east, north))
+    ["RETRY", target] => :retry(parse_target(target))
     ["NEXT"] => :next
     ["BEARING", point, target, tenths] =>
       :bearing(parse_point(point), parse_target(target), parse_bearing(tenths))
@@ -108,7 +110,7 @@ pub fn parse(line: [u8]) -> Request {
     ["TARGETS"] => :list_targets
     ["BEARINGS", target] => :list_bearings(parse_target(target))
     ["SILENCES", target] => :list_silences(parse_target(target))
-    ["POINT" | "TARGET" | "REMOVE", ..] => fail Refusal.args
+    ["POINT" | "TARGET" | "REMOVE" | "RETRY", ..] => fail Refusal.args
     ["NEXT" | "BEARING" | "SILENT" | "GIVEUP", ..] => fail Refusal.args
     ["POINTS" | "TARGETS" | "BEARINGS" | "SILENCES", ..] => fail Refusal.args
     else => fail Refusal.unknown

@@ -141,6 +141,7 @@ spec fn command_for(caller: Caller, request: Request) -> Command? {
     (:coordinator, :remove_point(number)) => :remove_point(number)
     (:coordinator, :remove_target(number)) => :remove_target(number)
     (:coordinator, :remove_bearing(target, from)) => :remove_bearing(target, from)
+    (:coordinator, :retry(target)) => :retry(target)
     (:team(session), :next) => :team(session, :assign)
     (:team(session), :bearing(point, target, bearing)) =>
       :team(session, :bearing(point, target, bearing))
@@ -206,6 +207,7 @@ fn respond(
     (:coordinator, :remove_point(number)) => engine.execute(:remove_point(number))
     (:coordinator, :remove_target(number)) => engine.execute(:remove_target(number))
     (:coordinator, :remove_bearing(target, from)) => engine.execute(:remove_bearing(target, from))
+    (:coordinator, :retry(target)) => engine.execute(:retry(target))
     (:team(session), :next) => {
       if repeats.is_line_early and engine.find_orders(session) is some(orders) { return orders }
       orders = line.wait_for_point(edit connection, session)

@@ -163,6 +163,13 @@ pub fn Target.record_silence(edit self, from: Place) {
   @silences.add(from)
 }
 
+pub fn Target.forget_silences(edit self) {
+  proved require not @is_within_goal()
+  claim @silences.is_empty() and @differs_only_in_silences(old self)
+
+  @silences = Set()
+}
+
 // The fix that the bearings give, and its size.
 fn Target.located(self) -> (Fix, Millimeters)? {
   sightings = @sightings()

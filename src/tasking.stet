@@ -263,10 +263,14 @@ pub fn Tasking.release(edit self, team: Str) {
 
 // ## Bearings
 
+pub spec fn Tasking.is_open(self, target: TargetNumber) -> Bool {
+  @targets.get(target) is some(found) and not found.is_within_goal()
+}
+
 // The team is the one that's now sent to that point, and the target is open.
 pub spec fn Tasking.may_report(self, team: Str, point: PointNumber, target: TargetNumber) -> Bool {
   is_sent_there = @assignments.get(team) is some(held) and held.point == point
-  is_sent_there and @targets.get(target) is some(found) and not found.is_within_goal()
+  is_sent_there and @is_open(target)
 }
 
 // The target has a bearing from that point, and nothing else has changed.
@@ -369,4 +373,23 @@ pub fn Tasking.accept_silence(edit self, team: Str, point: PointNumber, target: 
   @check_report(team, point, target)
   if @targets[target].bearings.has(@points[point]) { fail Refusal.exists }
   @targets[target].record_silence(@points[point])
+}
+
+// The target has no silences, and nothing else has changed.
+pub spec fn Tasking.has_forgotten_silences(self, before: Tasking, target: TargetNumber) -> Bool {
+  @differs_only_in_target(before, target)
+    and before.targets.get(target) is some(was)
+    and @targets.get(target) is some(now)
+    and now.silences.is_empty()
+    and now.differs_only_in_silences(was)
+}
+
+// Some collars only transmit for part of the day.
+pub fn Tasking.forget_silences(edit self, target: TargetNumber) {
+  claim succeeds == (old self).is_open(target)
+  claim if succeeds { @has_forgotten_silences(old self, target) }
+  claim if fails { identical(self, old self) }
+
+  @check_open(target)
+  @targets[target].forget_silences()
 }
