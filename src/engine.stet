@@ -30,6 +30,7 @@ pub type Command =
   | sign_in(Session)
   | team(Session, TeamCommand)
   | retry(TargetNumber)
+  | unblock(PointNumber)
 
 pub type TeamCommand =
   | assign
@@ -37,6 +38,7 @@ pub type TeamCommand =
   | bearing(PointNumber, TargetNumber, Bearing)
   | disconnect
   | silence(PointNumber, TargetNumber)
+  | block(PointNumber)
 
 pub Command is Bytes
 
@@ -121,12 +123,14 @@ spec fn State.allows(self, command: Command) -> Bool {
     :remove_target(number) => @tasking.targets.has(number)
     :remove_bearing(target, from) => @tasking.has_bearing(target, from)
     :retry(target) => @tasking.is_open(target)
+    :unblock(point) => @tasking.blocked.has(point)
     :sign_in(_) => true
     :team(session, _) if @sessions.id_of(session.team) != session.id => false
     :team(_, :assign) => @tasking.has_useful_point()
     :team(session, :bearing(point, target, _)) => @tasking.may_report(session.team, point, target)
     :team(session, :silence(point, target)) =>
       @tasking.may_report_silence(session.team, point, target)
+    :team(session, :block(point)) => @tasking.is_sent_to(session.team, point)
     :team(_, :release | :disconnect) => true
   }
 }
@@ -145,6 +149,7 @@ spec fn is_carried_out(command: Command, before: Tasking, after: Tasking) -> Boo
       not after.targets.has(number) and after.differs_only_in_target(before, number)
     :remove_bearing(target, from) => after.has_removed(before, target, from)
     :retry(target) => after.has_forgotten_silences(before, target)
+    :unblock(point) => after.has_unblocked(before, point)
     :sign_in(_) => identical(after, before)
     :team(session, :assign) => after.assignments.get(session.team) is some(chosen)
       and before.is_right_choice(chosen)
@@ -153,6 +158,7 @@ spec fn is_carried_out(command: Command, before: Tasking, after: Tasking) -> Boo
       not after.assignments.has(session.team) and after.differs_only_for(before, session.team)
     :team(_, :bearing(point, target, bearing)) => after.has_recorded(before, point, target, bearing)
     :team(_, :silence(point, target)) => after.has_added_silence(before, point, target)
+    :team(session, :block(point)) => after.has_blocked(before, session.team, point)
   }
 }
 
@@ -224,6 +230,10 @@ fn apply(edit state: State, command: Command) -> Text {
       state.tasking.forget_silences(target)
       "OK"
     }
+    :unblock(point) => {
+      state.tasking.unblock(point)
+      "OK"
+    }
     :sign_in(session) => {
       state.sessions.begin(session)
       assignment = state.tasking.assignments.get(session.team) else return "OK"
@@ -259,6 +269,10 @@ fn apply_for_team(edit state: State, session: Session, command: TeamCommand) -> 
     :silence(point, target) => {
       state.tasking.accept_silence(session.team, point, target)
       "OK {report.target(state.tasking, target)}"
+    }
+    :block(point) => {
+      state.tasking.block(session.team, point)
+      "OK"
     }
     :disconnect => {
       state.sessions.end(session.team)

@@ -1026,17 +1026,73 @@ test "a silence stays when its target closes and reopens" {
   })
 }
 
-test "a NEXT behind a silence is a new request, and the line keeps its order" {
+test "a NEXT behind a silence or a block is a new request, and the line keeps its order" {
   with_server(() => {
-    type_while_waiting("SILENT 1 1\nNEXT")
+    (request, reply, status) =
+      each(("SILENT 1 1", "OK {no_bearings}", "free"), ("BLOCKED 1", "OK", "blocked ann"))
+
+    type_while_waiting("{request}\nNEXT")
     load(["POINT 1 0 -900"])
-    expect receive("ann") == "{go_south}\nOK {no_bearings}"
+    expect receive("ann") == "{go_south}\n{reply}"
     expect receive("bob") == ""
-    expect send("base", "POINTS") == "OK 1\n1 0 -900 free"
+    expect send("base", "POINTS") == "OK 1\n1 0 -900 {status}"
 
     load(["POINT 3 -1000 0"])
     expect receive("bob") == "GO 3 -1000 0 1"
     expect receive("ann") == ""
+  })
+}
+
+// ## Points that can't be reached
+
+test "nobody is sent to a blocked point until the coordinator unblocks it" {
+  with_server(() => {
+    send_ann_to_first_of_three()
+    expect connect_team("bob") == "OK"
+    expect send("bob", "BLOCKED 1") == "ERR not_yours"
+    expect send("ann", "BLOCKED 2\nBLOCKED 9") == "ERR not_yours\nERR not_yours"
+    expect send("ann", "BLOCKED -1\nBLOCKED") == "ERR range\nERR args"
+    expect send("base", "BLOCKED 1") == "ERR role"
+    expect send("ann", "BLOCKED 1") == "OK"
+    expect send("ann", "POINTS") == "OK 3\n1 0 -900 blocked ann\n2 0 950 free\n3 -1000 0 free"
+    expect send("ann", "BEARING 1 1 0") == "ERR not_yours"
+    expect send("ann", "NEXT") == "GO 2 0 950 1"
+    expect send("bob", "NEXT") == "GO 3 -1000 0 1"
+    line_up(["cat"])
+
+    expect send("ann", "UNBLOCK 1") == "ERR role"
+    expect send("base", "UNBLOCK 2\nUNBLOCK 9\nUNBLOCK") == "ERR missing\nERR missing\nERR args"
+    expect send("base", "UNBLOCK 1") == "OK"
+    expect receive("cat") == go_south
+  })
+}
+
+test "a block leaves the bearings from its point, and other points at its place" {
+  with_server(() => {
+    load([hiker, collar, "POINT 1 0 -900", "POINT 2 0 -900"])
+    expect send_out("ann") == go_south
+    expect send("ann", "BEARING 1 1 0\nBLOCKED 1") == "OK {one_bearing}\nOK"
+    expect send("ann", "TARGETS") == "OK 2\n{one_bearing}\n{unheard_collar}"
+    expect send("ann", "NEXT") == "GO 2 0 -900 2"
+  })
+}
+
+test "through a restart, a silence lasts as long as its target, and a block as long as its point" {
+  with_server(() => {
+    send_ann_to_first_of_three()
+    expect send("ann", "SILENT 1 1\nNEXT") == "OK {no_bearings}\nGO 2 0 950 1"
+    expect send("ann", "BLOCKED 2") == "OK"
+
+    restart()
+    expect send("base", "SILENCES 1") == "OK 1\n0 -900"
+    expect send("base", "POINTS") == "OK 3\n1 0 -900 free\n2 0 950 blocked ann\n3 -1000 0 free"
+    load(["REMOVE POINT 1", "POINT 7 0 -900"])
+    expect send_out("ann") == "GO 3 -1000 0 1"
+    load(["REMOVE POINT 2", "POINT 2 0 950"])
+    expect send("ann", "NEXT") == "GO 2 0 950 1"
+    expect send("ann", "GIVEUP") == "OK"
+    load(["REMOVE TARGET 1", hiker])
+    expect send("ann", "NEXT") == "GO 7 0 -900 1"
   })
 }
 
@@ -1082,7 +1138,11 @@ test "a team that connects again keeps its point, and its old connection can't a
   with_server(() => {
     send_ann_out_before_bob()
     expect send("ann-again", "TEAM {token_of("ann")}") == "GO 1 0 3000 1"
-    reply = write_bytes("ann", "{each("GIVEUP", "NEXT", "BEARING 1 1 0", "SILENT 1 1")}\n", 1s)
+    reply = write_bytes(
+      "ann",
+      "{each("GIVEUP", "NEXT", "BEARING 1 1 0", "SILENT 1 1", "BLOCKED 1")}\n",
+      1s,
+    )
     expect reply.bytes() == "ERR replaced\n" and reply.is_closed()
     hang_up("ann")
 

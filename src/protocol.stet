@@ -11,9 +11,11 @@ pub type Request =
   | remove_target(TargetNumber)
   | remove_bearing(TargetNumber, from: Place)
   | retry(TargetNumber)
+  | unblock(PointNumber)
   | next
   | bearing(PointNumber, TargetNumber, Bearing)
   | silence(PointNumber, TargetNumber)
+  | block(PointNumber)
   | give_up
   | list_points
   | list_targets
@@ -53,6 +55,10 @@ spec fn is_silence_request(words: [[u8]]) -> Bool {
     and is_number_up_to(words[2], Int.max_value())
 }
 
+spec fn is_block_request(words: [[u8]]) -> Bool {
+  words.size == 2 and words[0] == "BLOCKED" and is_number_up_to(words[1], Int.max_value())
+}
+
 pub fn parse(line: [u8]) -> Request {
   spec words = line.word_list()
 
@@ -84,6 +90,14 @@ pub fn parse(line: [u8]) -> Request {
     words.size == 3 and parsed_int(words[1]) == point and parsed_int(words[2]) == target
   }
 
+  claim if is_utf8(line) {
+    (succeeds and result is :block(_)) == is_block_request(words)
+  }
+
+  claim if succeeds and result is :block(point) {
+    words.size == 2 and parsed_int(words[1]) == point
+  }
+
   text = line.utf8() else fail Refusal.unknown
   match text.words().list() {
     ["POINT", point, east, north] => :add_point(parse_point(point), parse_place(east, north))
@@ -101,17 +115,19 @@ pub fn parse(line: [u8]) -> Request {
     ["REMOVE", "BEARING", target, east, north] =>
       :remove_bearing(parse_target(target), parse_place(east, north))
     ["RETRY", target] => :retry(parse_target(target))
+    ["UNBLOCK", point] => :unblock(parse_point(point))
     ["NEXT"] => :next
     ["BEARING", point, target, tenths] =>
       :bearing(parse_point(point), parse_target(target), parse_bearing(tenths))
     ["SILENT", point, target] => :silence(parse_point(point), parse_target(target))
+    ["BLOCKED", point] => :block(parse_point(point))
     ["GIVEUP"] => :give_up
     ["POINTS"] => :list_points
     ["TARGETS"] => :list_targets
     ["BEARINGS", target] => :list_bearings(parse_target(target))
     ["SILENCES", target] => :list_silences(parse_target(target))
-    ["POINT" | "TARGET" | "REMOVE" | "RETRY", ..] => fail Refusal.args
-    ["NEXT" | "BEARING" | "SILENT" | "GIVEUP", ..] => fail Refusal.args
+    ["POINT" | "TARGET" | "REMOVE" | "RETRY" | "UNBLOCK", ..] => fail Refusal.args
+    ["NEXT" | "BEARING" | "SILENT" | "BLOCKED" | "GIVEUP", ..] => fail Refusal.args
     ["POINTS" | "TARGETS" | "BEARINGS" | "SILENCES", ..] => fail Refusal.args
     else => fail Refusal.unknown
   }

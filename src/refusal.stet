@@ -9,7 +9,7 @@ pub type Refusal =
   | replaced   // The team has signed in on another connection since.
   | exists     // That number is in use, or a silence is from a place that has a bearing.
   | busy       // A team is still out for a removed target that had that number.
-  | missing    // There's no such target, point or bearing.
+  | missing    // There's no such target, point, bearing or block.
   | closed     // The target isn't open any more.
   | not_yours  // The team isn't the one that's now sent to that point.
   | full       // There's no room for another.

@@ -11,7 +11,12 @@ pub fn points(tasking: Tasking) -> Text {
   holders = Map.of(tasking.assignments.entry_list(), entry => (entry.value.point, entry.key))
   listing(tasking.points.keys().sorted().map(number => {
     place = tasking.points[number]
-    status: Text = if holders.get(number) is some(team) { "held {team}" } else { "free" }
+    status: Text = match (holders.get(number), tasking.blocked.get(number)) {
+      (some(team), _) => "held {team}"
+      (_, some(team)) => "blocked {team}"
+      else => "free"
+    }
+
     "{number} {place.east} {place.north} {status}"
   }))
 }

@@ -142,10 +142,12 @@ spec fn command_for(caller: Caller, request: Request) -> Command? {
     (:coordinator, :remove_target(number)) => :remove_target(number)
     (:coordinator, :remove_bearing(target, from)) => :remove_bearing(target, from)
     (:coordinator, :retry(target)) => :retry(target)
+    (:coordinator, :unblock(point)) => :unblock(point)
     (:team(session), :next) => :team(session, :assign)
     (:team(session), :bearing(point, target, bearing)) =>
       :team(session, :bearing(point, target, bearing))
     (:team(session), :silence(point, target)) => :team(session, :silence(point, target))
+    (:team(session), :block(point)) => :team(session, :block(point))
     (:team(session), :give_up) => :team(session, :release)
     else => none
   }
@@ -208,6 +210,7 @@ fn respond(
     (:coordinator, :remove_target(number)) => engine.execute(:remove_target(number))
     (:coordinator, :remove_bearing(target, from)) => engine.execute(:remove_bearing(target, from))
     (:coordinator, :retry(target)) => engine.execute(:retry(target))
+    (:coordinator, :unblock(point)) => engine.execute(:unblock(point))
     (:team(session), :next) => {
       if repeats.is_line_early and engine.find_orders(session) is some(orders) { return orders }
       orders = line.wait_for_point(edit connection, session)
@@ -224,6 +227,7 @@ fn respond(
       repeats.end()
       reply
     }
+    (:team(session), :block(point)) => engine.execute(:team(session, :block(point)))
     (:team(session), :give_up) => engine.execute(:team(session, :release))
     else => fail Refusal.role
   }

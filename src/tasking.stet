@@ -17,8 +17,14 @@ pub type Tasking {
   pub readonly points: Map<PointNumber, Place> = Map(),
   pub readonly targets: Map<TargetNumber, Target> = Map(),
   pub readonly assignments: Map<Text, Assignment> = Map(),  // These are by the team's name.
+  // Each has the team that couldn't reach it.
+  pub readonly blocked: Map<PointNumber, Text> = Map(),
 }
   claim every _, assignment in @assignments { @points.has(assignment.point) }
+  claim every point, _ in @blocked { @points.has(point) }
+
+  // No team has a blocked point.
+  claim every _, assignment in @assignments { not @blocked.has(assignment.point) }
 
   // No point is given to two teams at once.
   // allow(slow-guard): there's at most one assignment for each team in TEAMS.
@@ -50,7 +56,7 @@ pub fn Tasking.new() -> Tasking { Tasking {} }
 
 // ## Loading
 
-// Nothing else has changed, except that any team which had this point no longer does.
+// Nothing else has changed, except that this point is no longer held or blocked.
 pub spec fn Tasking.differs_only_in_point(self, before: Tasking, number: PointNumber) -> Bool {
   keeps_points = every other: PointNumber {
     other == number or @points.get(other) == before.points.get(other)
@@ -61,12 +67,23 @@ pub spec fn Tasking.differs_only_in_point(self, before: Tasking, number: PointNu
     if held?.point == number { not @assignments.has(team) } else { @assignments.get(team) == held }
   }
 
-  keeps_points and keeps_teams and identical(@targets, before.targets)
+  keeps_points
+    and keeps_teams
+    and @keeps_other_blocks(before, number)
+    and not @blocked.has(number)
+    and identical(@targets, before.targets)
+}
+
+spec fn Tasking.keeps_other_blocks(self, before: Tasking, number: PointNumber) -> Bool {
+  every other: PointNumber {
+    other == number or @blocked.get(other) == before.blocked.get(other)
+  }
 }
 
 pub spec fn Tasking.differs_only_in_target(self, before: Tasking, number: TargetNumber) -> Bool {
   identical(@points, before.points)
     and identical(@assignments, before.assignments)
+    and identical(@blocked, before.blocked)
     and every other: TargetNumber {
       other == number or identical(@targets.get(other), before.targets.get(other))
     }
@@ -109,6 +126,7 @@ pub fn Tasking.remove_point(edit self, number: PointNumber) {
 
   if not @points.has(number) { fail Refusal.missing }
   @assignments.retain((_, assignment) => assignment.point != number)
+  @blocked.swap_remove(number)
   @points.swap_remove(number)
 }
 
@@ -126,12 +144,15 @@ pub fn Tasking.remove_target(edit self, number: TargetNumber) {
 // ## Choosing a point
 
 spec fn Tasking.is_free(self, point: PointNumber) -> Bool {
-  @points.has(point) and every _, assignment in @assignments { assignment.point != point }
+  @points.has(point)
+    and not @blocked.has(point)
+    and every _, assignment in @assignments { assignment.point != point }
 }
 
 // It holds however little the point is predicted to gain.
 pub spec fn Tasking.can_help(self, point: PointNumber, number: TargetNumber) -> Bool {
   @points.get(point) is some(place)
+    and not @blocked.has(point)
     and @targets.get(number) is some(target)
     and not target.is_within_goal()
     and not target.bearings.has(place)
@@ -185,7 +206,7 @@ fn Tasking.free_points(self) -> List<PointNumber> {
   }
 
   held = Set.of(@assignments.values().map(assignment => assignment.point))
-  @points.keys().filter(point => not held.has(point))
+  @points.keys().filter(point => not held.has(point) and not @blocked.has(point))
 }
 
 // Each place is in it once, so a target is asked about at most one more than it has reports from,
@@ -231,7 +252,14 @@ pub fn Tasking.has_work(self) -> Bool {
 // ## Sending teams out
 
 pub spec fn Tasking.differs_only_for(self, before: Tasking, team: Str) -> Bool {
-  identical(@points, before.points) and identical(@targets, before.targets) and every other: Text {
+  identical(@points, before.points)
+    and identical(@targets, before.targets)
+    and identical(@blocked, before.blocked)
+    and @keeps_other_teams(before, team)
+}
+
+spec fn Tasking.keeps_other_teams(self, before: Tasking, team: Str) -> Bool {
+  every other: Text {
     other == team or @assignments.get(other) == before.assignments.get(other)
   }
 }
@@ -261,6 +289,55 @@ pub fn Tasking.release(edit self, team: Str) {
   @assignments.swap_remove(team)
 }
 
+// ## Points that can't be reached
+
+pub spec fn Tasking.is_sent_to(self, team: Str, point: PointNumber) -> Bool {
+  @assignments.get(team) is some(held) and held.point == point
+}
+
+// The team has lost the point, which is blocked in its name, and nothing else has changed.
+pub spec fn Tasking.has_blocked(self, before: Tasking, team: Str, point: PointNumber) -> Bool {
+  @blocked.get(point) is some(name)
+    and name == team
+    and not @assignments.has(team)
+    and @keeps_other_blocks(before, point)
+    and @keeps_other_teams(before, team)
+    and identical(@points, before.points)
+    and identical(@targets, before.targets)
+}
+
+pub fn Tasking.block(edit self, team: Str, point: PointNumber) {
+  claim succeeds == (old self).is_sent_to(team, point)
+  claim if succeeds { @has_blocked(old self, team, point) }
+  claim if fails { identical(self, old self) }
+
+  @check_sent_to(team, point)
+  @release(team)
+  @blocked[point] = team
+}
+
+fn Tasking.check_sent_to(self, team: Str, point: PointNumber) {
+  if @assignments.get(team)?.point != point { fail Refusal.not_yours }
+}
+
+// The point is free, and nothing else has changed.
+pub spec fn Tasking.has_unblocked(self, before: Tasking, point: PointNumber) -> Bool {
+  @is_free(point)
+    and @keeps_other_blocks(before, point)
+    and identical(@assignments, before.assignments)
+    and identical(@points, before.points)
+    and identical(@targets, before.targets)
+}
+
+pub fn Tasking.unblock(edit self, point: PointNumber) {
+  claim succeeds == (old @blocked).has(point)
+  claim if succeeds { @has_unblocked(old self, point) }
+  claim if fails { identical(self, old self) }
+
+  if not @blocked.has(point) { fail Refusal.missing }
+  @blocked.swap_remove(point)
+}
+
 // ## Bearings
 
 pub spec fn Tasking.is_open(self, target: TargetNumber) -> Bool {
@@ -269,8 +346,7 @@ pub spec fn Tasking.is_open(self, target: TargetNumber) -> Bool {
 
 // The team is the one that's now sent to that point, and the target is open.
 pub spec fn Tasking.may_report(self, team: Str, point: PointNumber, target: TargetNumber) -> Bool {
-  is_sent_there = @assignments.get(team) is some(held) and held.point == point
-  is_sent_there and @is_open(target)
+  @is_sent_to(team, point) and @is_open(target)
 }
 
 // The target has a bearing from that point, and nothing else has changed.
@@ -306,7 +382,7 @@ pub fn Tasking.accept_bearing(
 }
 
 fn Tasking.check_report(self, team: Str, point: PointNumber, target: TargetNumber) {
-  if @assignments.get(team)?.point != point { fail Refusal.not_yours }
+  @check_sent_to(team, point)
   @check_open(target)
 }
 
