@@ -45,6 +45,7 @@ pub Command is Bytes
 type Query =
   | points
   | targets
+  | stalled
   | bearings(TargetNumber)
   | silences(TargetNumber)
   | orders(Session)
@@ -79,6 +80,8 @@ pub fn execute(command: Command) -> Text {
 pub fn list_points() -> Text { listing(:points) }
 
 pub fn list_targets() -> Text { listing(:targets) }
+
+pub fn list_stalled() -> Text { listing(:stalled) }
 
 pub fn list_bearings(target: TargetNumber) -> Text { listing_for_target(:bearings(target)) }
 
@@ -294,6 +297,7 @@ fn answer(state: State, query: Query) -> QueryResult {
   match query {
     :points => :listing(report.points(state.tasking))
     :targets => :listing(report.targets(state.tasking))
+    :stalled => :listing(report.stalled(state.tasking))
     :bearings(number) => {
       found = state.tasking.targets.get(number) else return :missing
       :listing(report.bearings(found))

@@ -628,8 +628,10 @@ test "a team is sent for a smaller target once no free point can help the worst"
 
     load(["POINT 4 0 -900"])
     expect receive("ann") == ""
+    expect send("base", "STALLED") == "OK 2\n{one_bearing}\n{unheard_collar}"
     load(["REMOVE BEARING 1 0 -900"])
     expect receive("ann") == "GO 1 0 -900 1"
+    expect send("base", "STALLED") == "OK 1\n{unheard_collar}"
   })
 }
 
@@ -949,8 +951,10 @@ test "a team that hears nothing is sent elsewhere, until it has tried every poin
     expect send("ann", "NEXT") == "GO 2 0 950 1"
     expect send("ann", "SILENT 2 1") == "OK {no_bearings}"
     expect send("ann", "NEXT") == "GO 3 -1000 0 1"
+    expect send("ann", "STALLED") == "OK 0"
     expect send("ann", "SILENT 3 1") == "OK {no_bearings}"
     for asker in ["ann", "base"] {
+      expect send(asker, "STALLED") == "OK 1\n{no_bearings}"
       expect send(asker, "SILENCES 1") == "OK 3\n-1000 0\n0 -900\n0 950"
     }
 
@@ -1001,6 +1005,7 @@ test "a team may report a silence on any open target, and waits while no free po
     expect send("ann", "BEARING 1 1 0") == "OK {one_bearing}"
     expect send("ann", "NEXT") == "GO 3 -1000 0 1"
     expect send_out("bob") == "GO 1 0 -900 2"
+    expect send("bob", "STALLED") == "OK 0"
     expect send("ann", "SILENT 3 2") == "OK {unheard_collar}"
     expect send("ann", "BEARING 3 1 900") == "OK {two_bearings}"
     expect send("ann", "SILENT 3 1") == "ERR closed"
@@ -1032,6 +1037,7 @@ test "a NEXT behind a silence or a block is a new request, and the line keeps it
       each(("SILENT 1 1", "OK {no_bearings}", "free"), ("BLOCKED 1", "OK", "blocked ann"))
 
     type_while_waiting("{request}\nNEXT")
+    expect send("base", "STALLED") == "OK 1\n{no_bearings}"
     load(["POINT 1 0 -900"])
     expect receive("ann") == "{go_south}\n{reply}"
     expect receive("bob") == ""
@@ -1074,6 +1080,16 @@ test "a block leaves the bearings from its point, and other points at its place"
     expect send("ann", "BEARING 1 1 0\nBLOCKED 1") == "OK {one_bearing}\nOK"
     expect send("ann", "TARGETS") == "OK 2\n{one_bearing}\n{unheard_collar}"
     expect send("ann", "NEXT") == "GO 2 0 -900 2"
+  })
+}
+
+test "a blocked point leaves targets stalled, which are listed by number, without closed ones" {
+  with_server(() => {
+    load([collar, "TARGET 0 0 0 100 30 200", hiker, "POINT 1 0 -900"])
+    expect send_out("ann") == go_south
+    expect send("ann", "STALLED\nSTALLED 1") == "OK 0\nERR args"
+    expect send("ann", "BLOCKED 1") == "OK"
+    expect send("ann", "STALLED") == "OK 2\n{no_bearings}\n{unheard_collar}"
   })
 }
 

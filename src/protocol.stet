@@ -19,6 +19,7 @@ pub type Request =
   | give_up
   | list_points
   | list_targets
+  | list_stalled
   | list_bearings(TargetNumber)
   | list_silences(TargetNumber)
 
@@ -124,11 +125,12 @@ pub fn parse(line: [u8]) -> Request {
     ["GIVEUP"] => :give_up
     ["POINTS"] => :list_points
     ["TARGETS"] => :list_targets
+    ["STALLED"] => :list_stalled
     ["BEARINGS", target] => :list_bearings(parse_target(target))
     ["SILENCES", target] => :list_silences(parse_target(target))
     ["POINT" | "TARGET" | "REMOVE" | "RETRY" | "UNBLOCK", ..] => fail Refusal.args
     ["NEXT" | "BEARING" | "SILENT" | "BLOCKED" | "GIVEUP", ..] => fail Refusal.args
-    ["POINTS" | "TARGETS" | "BEARINGS" | "SILENCES", ..] => fail Refusal.args
+    ["POINTS" | "TARGETS" | "STALLED" | "BEARINGS" | "SILENCES", ..] => fail Refusal.args
     else => fail Refusal.unknown
   }
 }

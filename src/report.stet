@@ -25,6 +25,10 @@ pub fn targets(tasking: Tasking) -> Text {
   listing(tasking.targets.keys().sorted().map(number => target(tasking, number)))
 }
 
+pub fn stalled(tasking: Tasking) -> Text {
+  listing(tasking.stalled_targets().sorted().map(number => target(tasking, number)))
+}
+
 pub fn bearings(found: Target) -> Text {
   listing(found.sightings().map(it => "{it.from.east} {it.from.north} {it.bearing}"))
 }

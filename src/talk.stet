@@ -201,6 +201,7 @@ fn respond(
   match (caller, request) {
     (_, :list_points) => engine.list_points()
     (_, :list_targets) => engine.list_targets()
+    (_, :list_stalled) => engine.list_stalled()
     (_, :list_bearings(target)) => engine.list_bearings(target)
     (_, :list_silences(target)) => engine.list_silences(target)
     (:coordinator, :add_point(number, place)) => engine.execute(:add_point(number, place))

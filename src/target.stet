@@ -206,6 +206,10 @@ pub fn Target.was_tried_from(self, place: Place) -> Bool {
   @silences.has(place) or @bearings.has(place)
 }
 
+pub fn Target.was_tried_from_all(self, places: Set<Place>) -> Bool {
+  places.all(place => @was_tried_from(place))
+}
+
 // The size that the ellipse is expected to have after a bearing from this place.
 pub fn Target.predicted_size(self, from: Place) -> Millimeters {
   // It's worked out from the current fix, and a place that already has a bearing adds nothing.

@@ -222,7 +222,7 @@ fn Tasking.worst_target(self) -> TargetNumber? {
   places = @places_of(@free_points())
   @open_targets()
     .sorted_by(number => (-@targets[number].size, number))
-    .first_where(number => places.any(place => not @targets[number].was_tried_from(place)))
+    .first_where(number => not @targets[number].was_tried_from_all(places))
 }
 
 fn Tasking.best_point(self, number: TargetNumber) -> PointNumber? {
@@ -247,6 +247,21 @@ pub fn Tasking.has_work(self) -> Bool {
   claim result == @has_useful_point()
 
   @worst_target() is not none
+}
+
+// It's open, and no point can help it, whether that's free or held.
+spec fn Tasking.is_stalled(self, target: TargetNumber) -> Bool {
+  @is_open(target) and every point, _ in @points { not @can_help(point, target) }
+}
+
+pub fn Tasking.stalled_targets(self) -> List<TargetNumber> {
+  claim every target in result { @is_stalled(target) }
+  claim every target, _ in @targets {
+    if @is_stalled(target) { result.has(target) }
+  }
+
+  places = @places_of(@points.keys().filter(point => not @blocked.has(point)))
+  @open_targets().filter(number => @targets[number].was_tried_from_all(places))
 }
 
 // ## Sending teams out
