@@ -131,6 +131,21 @@ test "a target that the first release closed is worked out afresh when a bearing
   expect tasking.targets[1] == fresh and fresh.status() is :open
 }
 
+// The last release without silences and blocks saved this. It's the valley, with Ann at point 4.
+const tasking_before_silences = [
+  "g1PbVugX/GYHgutJb3I55wMAAYLrSW9yGUAfAASC60lvchkgAzlXAmJDYW5ugj90KLoEAWIBhgAAnDAZfpqoI9f8+gKD",
+  "STBF3Vf44gAAAAAAAPA/gutJb3LiSRL5FoFamcDihOpxGtELk0CDJ/AN+Zr74gP8N2XC6+g+4ujNvdKiuvU+4vxYJu/v",
+  "5u8+GMiDCEEJQYrugutJb3IAABmIExgeYoLrSW9yGSADOVcCGZcFGjpcNw==",
+]
+
+test "a tasking from before there were silences and blocks opens with none" {
+  saved = codec.from_base64(tasking_before_silences.join("")) else panic("it's base64")
+  var fresh = valley()
+  _ = fresh.assign("ann")
+  fresh.accept_bearing("ann", 4, 1, 1431)
+  expect bytes.try_decode<Tasking>(saved) == fresh
+}
+
 // ## Whole searches
 
 // A model of the prediction, in meters, for a bearing error of 3°. It works from the axes that
