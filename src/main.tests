@@ -401,14 +401,25 @@ test "a NEXT that's still arriving when the GO is sent is a new request" {
 
 type Team = ann | bob | cat | dan
 
-// Bearings are on a small second target, so that they don't change where teams are sent.
+// Reports are from point 0. A silence there leaves that point to a small second target, until it
+// has a bearing on that.
 table Typed | line: Str {
   next      | "NEXT"
   give_up   | "GIVEUP"
   bearing   | "BEARING 0 2 1800"
+  silent    | "SILENT 0 1"
+  blocked   | "BLOCKED 0"
 }
 
-type Action = types(Team, Typed) | hang_up(Team) | add_point | remove_point | power_cut
+type Action =
+  | types(Team, Typed)
+  | hang_up(Team)
+  | add_point
+  | remove_point
+  | retry
+  | unblock
+  | power_cut
+
 type Actions = List<Action> where it.size <= 24
 
 // Point n is further from the hiker than point n - 1, so the best free point is the lowest. Each
@@ -416,6 +427,10 @@ type Actions = List<Action> where it.size <= 24
 data Model {
   line: List<Team> = [],
   holders: List<Team?> = [],
+  target_at_0: Int = 1,  // This is the one that point 0's team was sent for.
+  has_bearing: Bool = false,
+  has_silence: Bool = false,
+  is_blocked: Bool = false,
   unanswered: List<List<Typed>> = List.filled(Team.all.size, List<Typed>()),
   replies: List<List<Text>> = List.filled(Team.all.size, List<Text>()),
 }
@@ -435,7 +450,7 @@ fn Model.answer(edit self, team: Team, were_typed_before_go: Bool) {
   while not @line.has(team) and not @unanswered[Int(team)].is_empty() {
     held = @holders.find(team)
     match @unanswered[Int(team)].remove(0) {
-      :next if may_repeat and held is some(point) => @replies[Int(team)].push(orders_for(point))
+      :next if may_repeat and held is some(point) => @replies[Int(team)].push(@orders_for(point))
       :next => {
         @release(team)
         @line.push(team)
@@ -446,18 +461,42 @@ fn Model.answer(edit self, team: Team, were_typed_before_go: Bool) {
       }
       :bearing if held == 0 => {
         may_repeat = false
+        @has_bearing = true
         @replies[Int(team)].push("OK 2")
       }
-      :bearing => @replies[Int(team)].push("ERR not_yours")
+      :silent if held == 0 => {
+        may_repeat = false
+        @has_silence = true
+        @replies[Int(team)].push("OK 1")
+      }
+      :blocked if held == 0 => {
+        @release(team)
+        @is_blocked = true
+        @replies[Int(team)].push("OK")
+      }
+      :bearing | :silent | :blocked => @replies[Int(team)].push("ERR not_yours")
     }
   }
 }
 
+// The point and the target that the first team in line should be sent for.
+fn Model.work(self) -> (Int, Int)? {
+  for target in [1, 2] {
+    is_0_useless = @is_blocked or if target == 1 { @has_silence } else { @has_bearing }
+    for point, holder in @holders {
+      if holder is none and not (point == 0 and is_0_useless) { return (point, target) }
+    }
+  }
+
+  none
+}
+
 fn Model.send_teams(edit self) {
-  while not @line.is_empty() and @holders.find(none) is some(point) {
+  while not @line.is_empty() and @work() is some((point, target)) {
     team = @line.remove(0)
     @holders[point] = team
-    @replies[Int(team)].push(orders_for(point))
+    if point == 0 { @target_at_0 = target }
+    @replies[Int(team)].push(@orders_for(point))
     @answer(team, were_typed_before_go: true)
   }
 }
@@ -471,7 +510,9 @@ fn Model.could_race(self, team: Team, typed: Typed) -> Bool {
 
 fn place_of(point: Int) -> Text { "0 {1000 * (point + 1)}" }
 
-fn orders_for(point: Int) -> Text { "GO {point} {place_of(point)} 1" }
+fn Model.orders_for(self, point: Int) -> Text {
+  "GO {point} {place_of(point)} {if point == 0 { @target_at_0 } else { 1 }}"
+}
 
 fn expect_agreement(actions: [Action]) {
   with_server(() => {
@@ -501,6 +542,15 @@ fn expect_agreement(actions: [Action]) {
         }
         :remove_point => if model.holders.pop() is not none {
           load(["REMOVE POINT {model.holders.size}"])
+          if model.holders.is_empty() { model.is_blocked = false }
+        }
+        :retry => {
+          load(["RETRY 1"])
+          model.has_silence = false
+        }
+        :unblock => {
+          expect send("base", "UNBLOCK 0") == if model.is_blocked { "OK" } else { "ERR missing" }
+          model.is_blocked = false
         }
         :power_cut => {
           power_loss()
@@ -508,7 +558,8 @@ fn expect_agreement(actions: [Action]) {
           connect_base()
           for team in Team.all {
             model.leave(team)
-            expect connect_team(team.name) == (model.holders.find(team).map(orders_for) else "OK")
+            orders = model.holders.find(team).map(point => model.orders_for(point))
+            expect connect_team(team.name) == (orders else "OK")
           }
         }
       }
@@ -535,7 +586,7 @@ test "whatever a team types while it waits, the line agrees with a plain list" {
   set_time_limit(120s)
   line: List<Action> = [:types(:ann, :next), :types(:bob, :next)]
   typed = List.filled_by(3, _ => Action.types(:ann, each(Typed.all)))
-  expect_agreement(line + typed + [:add_point, :add_point, :types(:ann, :next)])
+  expect_agreement(line + typed + [:add_point, :add_point, :types(:ann, :next), :retry, :unblock])
 }
 
 // ## Bearings
@@ -1112,6 +1163,27 @@ test "through a restart, a silence lasts as long as its target, and a block as l
   })
 }
 
+test "whichever of a silence, a block and a RETRY comes first, a team is sent just if it can help" {
+  with_server(() => {
+    load([hiker, "POINT 1 0 1000", "POINT 2 0 2000", "POINT 3 0 3000"])
+    expect send_out("ann") == "GO 1 0 1000 1"
+    expect send_out("bob") == "GO 2 0 2000 1"
+    expect send_out("cat") == "GO 3 0 3000 1"
+    line_up(["dan"])
+    _ = simulate(
+      only: [],
+      () => tasks.all(
+        () => send("ann", "SILENT 1 1\nGIVEUP"),
+        () => send("bob", "BLOCKED 2"),
+        () => load(["RETRY 1"]),
+      ),
+    )
+
+    is_forgotten = send("base", "SILENCES 1") == "OK 0"
+    expect receive("dan") == if is_forgotten { "GO 1 0 1000 1" } else { "" }
+  })
+}
+
 // ## Disconnecting
 
 // Ann holds the only point, and Bob waits for it.
@@ -1326,6 +1398,34 @@ test "whatever fails, a confirmed removal of a bearing is kept, and none is half
     is_removed = send("base", "BEARINGS 1") == "OK 1\n0 -900 0"
     expect send("base", "TARGETS") == "OK 1\n{if is_removed { one_bearing } else { two_bearings }}"
     if reply.starts_with("OK") { expect is_removed }
+  })
+}
+
+test "whatever fails, a confirmed silence or block is kept, and so is undoing one" {
+  with_server(() => {
+    send_ann_to_first_of_three()
+    (connection, requests) =
+      each(("ann", ["SILENT 1 1", "BLOCKED 1"]), ("base", ["RETRY 1", "UNBLOCK 1"]))
+    is_undoing = connection == "base"
+    if is_undoing {
+      expect send("ann", "SILENT 1 1\nBLOCKED 1") == "OK {no_bearings}\nOK"
+    }
+
+    received = simulate(() => requests.map(request => send(connection, request)))
+    replies = received.filter(text => not text.is_empty()).join("\n").lines()
+
+    wait(10s)
+    connect_base()
+    is_there = [
+      send("base", "SILENCES 1") == "OK 1\n0 -900",
+      send("base", "POINTS").contains("\n1 0 -900 blocked ann\n"),
+    ]
+
+    for i, reply in replies {
+      if reply.starts_with("OK") { expect is_there[i] != is_undoing }
+    }
+
+    expect send("base", "TARGETS") == "OK 1\n{no_bearings}"
   })
 }
 

@@ -223,6 +223,38 @@ test "teams that go where they're sent close their targets, and those are where 
   expect within_goal * 100 >= closed * 95
 }
 
+test "a team that reports its silences closes most collars that can only be heard within 2 km" {
+  var rng = random.new(6), closed = 0
+  for _ in 0..40 {
+    var tasking = Tasking()
+    for number in 0..150 { tasking.add_point(number, field.any_place(edit rng)) }
+    for number in 0..5 { tasking.add_target(number, search_at(0, 0, 5000), 200) }
+    truths = List.filled_by(5, _ => field.hidden_target(edit rng))
+
+    var visits = Set<Assignment>()
+    while tasking.assign("ann") is some(chosen) {
+      expect visits.add(chosen)
+      (from, truth) = (tasking.points[chosen.point], truths[chosen.target])
+      if (truth - from.vector()).length() <= 2000.0 {
+        bearing = field.noisy_bearing(from, truth, edit rng)
+        tasking.accept_bearing("ann", chosen.point, chosen.target, bearing)
+      } else {
+        tasking.accept_silence("ann", chosen.point, chosen.target)
+      }
+
+      tasking.release("ann")
+    }
+
+    // The team only stops once each target that's still open has been tried from everywhere.
+    open = tasking.open_targets()
+    expect tasking.stalled_targets() == open and not tasking.has_work()
+    expect open.all(target => visits.count(visit => visit.target == target) == 150)
+    closed += 5 - open.size
+  }
+
+  expect closed >= 190
+}
+
 // How many ellipses were seen, and how many of them held their target.
 data Tally { seen: Int = 0, held: Int = 0 }
 
