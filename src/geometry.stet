@@ -13,6 +13,11 @@ pub Place is Bytes
 
 pub fn Place.vector(self) -> Vector { Vector { east: F64(@east), north: F64(@north) } }
 
+// By east and then north, as in a listing.
+pub fn Place.comes_before(self, other: Place) -> Bool {
+  @east < other.east or (@east == other.east and @north < other.north)
+}
+
 // A direction in tenths of a degree, clockwise from the map's north.
 pub type Bearing = Int where 0 <= it <= 3599
 

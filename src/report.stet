@@ -34,8 +34,7 @@ pub fn bearings(found: Target) -> Text {
 }
 
 pub fn silences(found: Target) -> Text {
-  places = found.silences.keys().sorted_by(place => (place.east, place.north))
-  listing(places.map(place => "{place.east} {place.north}"))
+  listing(found.silences.sorted.map(place => "{place.east} {place.north}"))
 }
 
 pub fn target(tasking: Tasking, number: TargetNumber) -> Text {

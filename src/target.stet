@@ -2,6 +2,7 @@
 import bytes { Bytes }
 import ./ellipse { Millimeters }
 import ./geometry { Bearing, Place }
+import ./places { Places }
 import ./triangulation { Fix, Radius, Search, Sighting }
 
 pub type Status = open | closed
@@ -12,7 +13,7 @@ pub type Target {
   pub readonly bearings: Map<Place, Bearing> = Map(),
   pub readonly fix: Fix,
   pub readonly size: Millimeters,
-  pub readonly silences: Set<Place> = Set(),  // It wasn't heard from these places.
+  pub readonly silences: Places = Places(),  // It wasn't heard from these places.
 }
   // The size is that of the fix's error ellipse, so no target has a broken one.
   claim @fix.error_ellipse().checked_size() == @size
@@ -64,7 +65,7 @@ pub Target is Bytes {
   // Loading doesn't reopen a closed target, so only an open one gets a new fix.
   fn upgrade(take old: TargetV1) -> Target {
     claim result.search == old.search and result.goal == old.goal
-    claim identical(result.bearings, old.bearings) and result.silences.is_empty()
+    claim identical(result.bearings, old.bearings) and result.silences.sorted.is_empty()
     claim if old.size <= old.goal * 1000 { identical(result.fix, old.fix) }
 
     TargetV1 { search, goal, bearings, fix, size } = take old
@@ -94,7 +95,7 @@ pub spec fn Target.is_new(self, search: Search, goal: Radius) -> Bool {
   @search == search
     and @goal == goal
     and @bearings.is_empty()
-    and @silences.is_empty()
+    and @silences.sorted.is_empty()
     and identical(@fix, triangulation.triangulate(search, []))
 }
 
@@ -121,8 +122,8 @@ pub spec fn Target.has_recorded(self, before: Target, from: Place, bearing: Bear
     and @has_same_search(before)
     and every other: Place {
       (other == from or @bearings.get(other) == before.bearings.get(other))
-        and @silences.has(other)
-          == (before.silences.has(other) and (other != from or bearing is none))
+        and @silences.sorted.has(other)
+          == (before.silences.sorted.has(other) and (other != from or bearing is none))
     }
 }
 
@@ -133,7 +134,7 @@ pub fn Target.record(edit self, from: Place, bearing: Bearing) {
   claim @has_recorded(old self, from, bearing)
 
   @bearings[from] = bearing
-  @silences.swap_remove(from)
+  @silences.remove(from)
   (fix, size) = @located() else panic("an ellipse has a length and a width")
   @fix = fix
   @size = size
@@ -151,7 +152,7 @@ pub fn Target.remove_bearing(edit self, from: Place) {
 
 pub spec fn Target.has_added_silence(self, before: Target, from: Place) -> Bool {
   @differs_only_in_silences(before) and every place: Place {
-    @silences.has(place) == (place == from or before.silences.has(place))
+    @silences.sorted.has(place) == (place == from or before.silences.sorted.has(place))
   }
 }
 
@@ -165,9 +166,9 @@ pub fn Target.record_silence(edit self, from: Place) {
 
 pub fn Target.forget_silences(edit self) {
   proved require not @is_within_goal()
-  claim @silences.is_empty() and @differs_only_in_silences(old self)
+  claim @silences.sorted.is_empty() and @differs_only_in_silences(old self)
 
-  @silences = Set()
+  @silences = Places()
 }
 
 // The fix that the bearings give, and its size.
@@ -203,11 +204,22 @@ spec fn comes_before(one: Place, other: Place) -> Bool {
 
 // Whether a team has already reported on it from this place.
 pub fn Target.was_tried_from(self, place: Place) -> Bool {
-  @silences.has(place) or @bearings.has(place)
+  @bearings.has(place) or @silences.has(place)
 }
 
-pub fn Target.was_tried_from_all(self, places: Set<Place>) -> Bool {
-  places.all(place => @was_tried_from(place))
+// It's quickest if the places are sorted, since they're then read alongside the silences. There can
+// be ten million of those in all, which is too many to look up one by one.
+pub fn Target.was_tried_from_all(self, places: [Place]) -> Bool {
+  claim result == every place in places { @bearings.has(place) or @silences.sorted.has(place) }
+
+  silences = @silences.sorted
+  var at = 0
+  for place in places {
+    while at < silences.size and silences[at].comes_before(place) { at += 1 }
+    if silences.get(at) != place and not @was_tried_from(place) { return false }
+  }
+
+  true
 }
 
 // The size that the ellipse is expected to have after a bearing from this place.

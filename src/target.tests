@@ -234,3 +234,39 @@ test "two teams that face each other close a target between them only with a bea
   target.remove_bearing(Place { east: -100, north: 0 })
   expect target.status() is :open
 }
+
+// ## Silences
+
+type Nearby = Int where -2 <= it <= 2
+type Report = silent(Nearby, Nearby) | heard(Nearby, Nearby) | retry
+type Reports = List<Report> where it.size <= 20
+
+test "a target's silences agree with a plain set, in whatever order places are asked about" (
+  reports: Reports,
+  asked: List<(Nearby, Nearby)>,
+) {
+  var target = Target(valley, 1), silent = Set<(Int, Int)>(), heard = Set<(Int, Int)>()
+  for report in reports {
+    match report {
+      :silent(east, north) => if not heard.has((east, north)) {
+        target.record_silence(Place { east, north })
+        silent.add((east, north))
+      }
+      :heard(east, north) => {
+        target.record(Place { east, north }, 0)
+        heard.add((east, north))
+        silent.swap_remove((east, north))
+      }
+      :retry => {
+        target.forget_silences()
+        silent.clear()
+      }
+    }
+  }
+
+  expect target.silences.sorted.map(place => (Int(place.east), Int(place.north)))
+    == silent.keys().sorted()
+  expect target.was_tried_from_all(target.bearings.keys() + target.silences.sorted.reversed())
+  expect target.was_tried_from_all(asked.map(((east, north)) => Place { east, north }))
+    == asked.all(((east, north)) => silent.has((east, north)) or heard.has((east, north)))
+}

@@ -156,7 +156,7 @@ pub spec fn Tasking.can_help(self, point: PointNumber, number: TargetNumber) -> 
     and @targets.get(number) is some(target)
     and not target.is_within_goal()
     and not target.bearings.has(place)
-    and not target.silences.has(place)
+    and not target.silences.sorted.has(place)
 }
 
 spec fn Tasking.has_work_for(self, target: TargetNumber) -> Bool {
@@ -209,18 +209,25 @@ fn Tasking.free_points(self) -> List<PointNumber> {
   @points.keys().filter(point => not held.has(point) and not @blocked.has(point))
 }
 
-// Each place is in it once, so a target is asked about at most one more than it has reports from,
-// however many points share them.
-fn Tasking.places_of(self, points: [PointNumber]) -> Set<Place> {
-  Set.of(points.map(point => @points[point]))
+// They're sorted, and each is there once, however many points share it.
+fn Tasking.places_of(self, points: [PointNumber]) -> List<Place> {
+  places = Set.of(points.map(point => @points[point]))
+  places.keys().sorted_by(place => (place.east, place.north))
 }
 
 fn Tasking.worst_target(self) -> TargetNumber? {
   claim (result is not none) == @has_useful_point()
   claim if result is some(number) { @is_worst(number) }
 
-  places = @places_of(@free_points())
-  @open_targets()
+  open = @open_targets()
+  worst = try open.min_by(number => (-@targets[number].size, number))
+  free = @free_points()
+
+  // This is the usual case, and saves sorting.
+  if free.any(point => not @targets[worst].was_tried_from(@points[point])) { return worst }
+
+  places = @places_of(free)
+  open
     .sorted_by(number => (-@targets[number].size, number))
     .first_where(number => not @targets[number].was_tried_from_all(places))
 }
@@ -471,7 +478,7 @@ pub spec fn Tasking.has_forgotten_silences(self, before: Tasking, target: Target
   @differs_only_in_target(before, target)
     and before.targets.get(target) is some(was)
     and @targets.get(target) is some(now)
-    and now.silences.is_empty()
+    and now.silences.sorted.is_empty()
     and now.differs_only_in_silences(was)
 }
 
