@@ -12,6 +12,7 @@ import subprocess
 import time
 
 POINTS, TARGETS, TEAMS, REPEATS = 10_000, 1_000, 200, 16_000
+PLACES = 20  # The points share this many, when targets are stalled.
 PORT = int(os.environ["PORT"])
 rng = random.Random(1)
 
@@ -72,6 +73,26 @@ def timed(what, work):
     result = work()
     print(f"{what}: {time.monotonic() - began:.2f} s")
     return result
+
+
+def check_stalled(base):
+    """Every target but the smallest is silent from every place."""
+    load(base, [f"REMOVE POINT {number}" for number in range(POINTS)])
+    load(base, [f"REMOVE TARGET {number}" for number in range(TARGETS)])
+    load(base, [f"TARGET {number} 0 0 {6000 - number} 30 50" for number in range(TARGETS)])
+    teams = [Client("TEAM", f"team{i}") for i in range(PLACES)]
+    for point, team in enumerate(teams):
+        load(base, [f"POINT {point} {point} 900"])
+        assert team.ask("NEXT") == f"GO {point} {point} 900 0"
+    for point, team in enumerate(teams):
+        team.send("\n".join(f"SILENT {point} {target}" for target in range(TARGETS - 1)))
+    assert all(team.receive().startswith("OK") for _ in range(TARGETS - 1) for team in teams)
+    load(base, [f"POINT {number} {number % PLACES} 900" for number in range(PLACES, POINTS)])
+
+    assert len(timed("listing stalled targets", lambda: base.listing("STALLED"))) == TARGETS - 1
+    began = time.monotonic()
+    assert timed("choosing past them", lambda: teams[0].ask("NEXT")) == f"GO 0 0 900 {TARGETS - 1}"
+    assert time.monotonic() - began < 1
 
 
 server = start_server()
@@ -139,6 +160,9 @@ try:
     team.send("NEXT")
     team.socket.shutdown(socket.SHUT_WR)
     assert team.receive().startswith("GO ")
+    assert Client("TEAM", "team0").ask("GIVEUP") == "OK"
+
+    check_stalled(base)
 finally:
     server.kill()
     server.wait()
