@@ -176,6 +176,15 @@ fn apply(edit state: State, command: Command) -> Text {
   claim if fails { identical(state, old state) }
   claim if (old state).strands_no_point() { state.strands_no_point() }
 
+  // A silence or a block, or undoing one, never moves an ellipse, or closes or reopens a target.
+  claim if command is :retry(_) | :unblock(_) | :team(_, :silence(_, _) | :block(_)) {
+    every number, before in old state.tasking.targets {
+      state.tasking.targets.get(number) is some(now)
+        and identical(now.fix, before.fix)
+        and now.is_within_goal() == before.is_within_goal()
+    }
+  }
+
   // Only a team's own sign-in or disconnect changes which connection speaks for it.
   claim if succeeds {
     every team: Text {
@@ -293,6 +302,8 @@ fn answer(state: State, query: Query) -> QueryResult {
       result is :missing
     }
   }
+
+  claim if query is :has_work { result == :has_work(state.tasking.has_useful_point()) }
 
   match query {
     :points => :listing(report.points(state.tasking))

@@ -207,10 +207,14 @@ pub fn Target.was_tried_from(self, place: Place) -> Bool {
   @bearings.has(place) or @silences.has(place)
 }
 
+pub spec fn Target.has_reports_from(self, places: [Place]) -> Bool {
+  every place in places { @bearings.has(place) or @silences.sorted.has(place) }
+}
+
 // It's quickest if the places are sorted, since they're then read alongside the silences. There can
 // be ten million of those in all, which is too many to look up one by one.
 pub fn Target.was_tried_from_all(self, places: [Place]) -> Bool {
-  claim result == every place in places { @bearings.has(place) or @silences.sorted.has(place) }
+  claim result == @has_reports_from(places)
 
   silences = @silences.sorted
   var at = 0

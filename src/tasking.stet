@@ -196,6 +196,11 @@ pub spec fn Tasking.is_right_choice(self, chosen: Assignment) -> Bool {
 }
 
 fn Tasking.open_targets(self) -> List<TargetNumber> {
+  claim every number in result { @is_open(number) }
+  claim every number, _ in @targets {
+    if @is_open(number) { result.has(number) }
+  }
+
   @targets.keys().filter(number => @targets[number].status() is :open)
 }
 
@@ -211,6 +216,11 @@ fn Tasking.free_points(self) -> List<PointNumber> {
 
 // They're sorted, and each is there once, however many points share it.
 fn Tasking.places_of(self, points: [PointNumber]) -> List<Place> {
+  claim every point in points { @points.get(point) is some(place) and result.has(place) }
+  claim every place in result {
+    any point in points { @points.get(point) == place }
+  }
+
   places = Set.of(points.map(point => @points[point]))
   places.keys().sorted_by(place => (place.east, place.north))
 }
@@ -227,6 +237,10 @@ fn Tasking.worst_target(self) -> TargetNumber? {
   if free.any(point => not @targets[worst].was_tried_from(@points[point])) { return worst }
 
   places = @places_of(free)
+  prove every number in open {
+    @has_work_for(number) == not @targets[number].has_reports_from(places)
+  }
+
   open
     .sorted_by(number => (-@targets[number].size, number))
     .first_where(number => not @targets[number].was_tried_from_all(places))
@@ -268,6 +282,10 @@ pub fn Tasking.stalled_targets(self) -> List<TargetNumber> {
   }
 
   places = @places_of(@points.keys().filter(point => not @blocked.has(point)))
+  prove every number, target in @targets {
+    if @is_open(number) { @is_stalled(number) == target.has_reports_from(places) }
+  }
+
   @open_targets().filter(number => @targets[number].was_tried_from_all(places))
 }
 
@@ -291,6 +309,15 @@ pub fn Tasking.assign(edit self, team: Str) -> Assignment? {
   claim (result is not none) == old @has_useful_point()
   claim if result is some(chosen) {
     (old self).is_right_choice(chosen) and @assignments.get(team) == chosen
+  }
+
+  // Nobody walks to a gate that's known to be locked, or repeats what a team has already reported.
+  claim if result is some(chosen) {
+    place = @points[chosen.point]
+    target = @targets[chosen.target]
+    not @blocked.has(chosen.point)
+      and not target.bearings.has(place)
+      and not target.silences.sorted.has(place)
   }
 
   claim if result is none { identical(self, old self) }
