@@ -1,6 +1,6 @@
 # DF Team Tasking
 
-A TCP server for teams that find radio collars or a lost hiker's beacon with directional receivers. It triangulates each target from the teams' bearings. Idle teams wait in line, and each is sent to the free observation point that most shrinks the worst open target's error ellipse. The tasking is saved, and survives a restart.
+A TCP server for teams that find radio collars or a lost hiker's beacon with directional receivers. It triangulates each target from the teams' bearings. Idle teams wait in line, and each is sent to the free observation point that most shrinks the error ellipse of the worst open target that one can help. The tasking is saved, and survives a restart.
 
 ## Running it
     stet build
@@ -47,13 +47,23 @@ A request is a line of up to 1,024 bytes, and every number is whole. Places are 
 | Coordinator | `TARGET target east north radius error goal` | Adds a target that's thought to be within `radius` of that place. `error` is the standard deviation of its bearings (1 to 450). It closes once its size is at most `goal`. `radius` and `goal` are from 1 to 100,000 m. |
 | Coordinator | `REMOVE POINT point`, `REMOVE TARGET target` | Takes one away, and frees its number, though a target's may be busy for a while. Teams aren't told. A team at a removed point loses it, and bearings from there still count. |
 | Coordinator | `REMOVE BEARING target east north` | Takes away the target's bearing from that place, even if the point is gone, and replies `OK` and the target's line. The target is worked out afresh from the bearings that remain, so it may close or reopen. No team loses its point. |
+| Coordinator | `RETRY target` | Forgets all of an open target's silences, as for a collar that only transmits for part of the day. |
+| Coordinator | `UNBLOCK point` | Frees a blocked point. Any other gets `ERR missing`. |
 | Team | `NEXT` | Returns the team's point, and waits in line. The reply is `GO point east north target`, whenever its turn comes. Lines sent meanwhile are carried out after that. To leave the line, disconnect. |
-| Team | `BEARING point target angle` | Reports a bearing from 0 to 3599, on any open target. It replaces an earlier one on that target from the same place. |
+| Team | `BEARING point target angle` | Reports a bearing from 0 to 3599, on any open target. It replaces an earlier one, or a silence, on that target from the same place. |
+| Team | `SILENT point target` | Reports that an open target wasn't heard from there, and replies `OK` and the target's line. It's refused as a bearing would be, or with `ERR exists` if the target has a bearing from that place. The team keeps its point. |
+| Team | `BLOCKED point` | Reports that the team's point can't be reached. The team loses it without joining the line, and nobody is sent there until it's unblocked or removed. |
 | Team | `GIVEUP` | Returns the team's point, without joining the line. |
-| Anyone | `POINTS`, `TARGETS` | Replies `OK n` and n lines. A point's line is `point east north free` or `point east north held team`. |
+| Anyone | `POINTS`, `TARGETS` | Replies `OK n` and n lines. A point's line is `point east north free`, `point east north held team` or `point east north blocked team`. |
+| Anyone | `STALLED` | Replies `OK n` and the lines of the open targets that no point, free or held, can help, lowest number first. They need more points, or a `RETRY` or an `UNBLOCK`. |
 | Anyone | `BEARINGS target` | Replies `OK n` and n lines of `east north angle`, by east and then north, lowest first. The target may be open or closed. |
+| Anyone | `SILENCES target` | The same, with lines of `east north`. |
 
-A `NEXT` that reaches the server before the team's `GO` is sent is a repeat. It's answered in its turn with the same `GO` line, and the team keeps its point. But it's a new request if by then the team has had a bearing accepted there, or no longer has the point. So is any `NEXT` that arrives after the `GO` is sent, even if it was typed before the team saw that, and any that's behind more than a megabyte of unanswered lines. A new request returns the point, and another team may be sent there, so go by the last reply.
+A point *can help* an open target if it isn't blocked, and the target has neither a bearing nor a silence from its place, however little it's predicted to gain. The first team in line is sent for the worst open target that a free point can help, to the best of those points. If there's none, the teams wait until a change makes work.
+
+A hill can hide a transmitter that's close by, so a silence says nothing about where the target is. Like a bearing, it belongs to the target and the place. It outlasts its point, stays when the target closes or reopens, and goes when the target is removed. A block is only of that point, and not of others at its place.
+
+A `NEXT` that reaches the server before the team's `GO` is sent is a repeat. It's answered in its turn with the same `GO` line, and the team keeps its point. But it's a new request if by then the team has had a bearing or a silence accepted there, or no longer has the point. So is any `NEXT` that arrives after the `GO` is sent, even if it was typed before the team saw that, and any that's behind more than a megabyte of unanswered lines. A new request returns the point, and another team may be sent there, so go by the last reply.
 
 While a team that was sent for a removed target still has that point, a `TARGET` with that number gets `ERR busy`, so that the team's bearing can't count for another transmitter. Other numbers can be used meanwhile. This doesn't cover a team that was sent for another target, which may report on any number. So it's safest to give each transmitter a number of its own.
 
@@ -63,7 +73,7 @@ A request that's refused gets `ERR word`, and changes nothing. src/refusal.stet 
 
 A team that disconnects returns its point, and a link that goes dead counts as that after two or three minutes. If the team is sent to a point meanwhile, that time counts from its `GO`. After the server restarts, a team has ten minutes to sign in and keep its point.
 
-To move to a new build, stop the old one with SIGTERM first, since a build won't run the log that another left in a crash. A tasking from the first release opens with new ellipses for its open targets, and that release can't read it afterward. Its closed targets stay closed, and one that closed on almost parallel bearings may be kilometers off. To search for it again, remove one of its bearings, or remove it and add it.
+To move to a new build, stop the old one with SIGTERM first, since a build won't run the log that another left in a crash. Don't force it with `DATA_NEW_RULES=1`, since teams in that log could be sent elsewhere, and their bearings lost. Data from before there were silences and blocks opens with none, and those builds can't read it afterward, so keep a copy if you may go back. A tasking from the first release opens with new ellipses for its open targets, and that release can't read it afterward. Its closed targets stay closed, and one that closed on almost parallel bearings may be kilometers off. To search for it again, remove one of its bearings, or remove it and add it.
 
 ## How far to trust an ellipse
 The position is the average of all the places where the target may be, each counted by how well it fits the search circle and the bearings, and the ellipse is their spread. That allows 10 m of error in where a team stands, and the ellipse grows when the bearings disagree. One bearing, or several that are almost parallel, gives a long ellipse ahead of the teams, and the position is then only its middle.
@@ -72,12 +82,12 @@ This is how often in 100 the ellipse held the target, in 2,000 simulated searche
 
 | Points | Teams | After 1 bearing | 2 | 3 | 4 | 5 or more | On closing | Worst miss on closing |
 |-|-|-|-|-|-|-|-|-|
-| 60 | 1 | 94 | 96 | 97 | 98 | 99 | 97 | 240 m |
-| 60 | 3 | 94 | 96 | 96 | 97 | 98 | 97 | 246 m |
-| 150 | 1 | 93 | 97 | 97 | 98 | 99 | 97 | 220 m |
+| 60 | 1 | 93 | 96 | 97 | 97 | 99 | 97 | 240 m |
+| 60 | 3 | 94 | 96 | 97 | 97 | 98 | 97 | 246 m |
+| 150 | 1 | 93 | 96 | 97 | 98 | 99 | 97 | 220 m |
 | 150 | 3 | 94 | 95 | 96 | 97 | 98 | 97 | 192 m |
 | 400 | 1 | 93 | 96 | 97 | 99 | 100 | 97 | 194 m |
-| 400 | 3 | 93 | 95 | 96 | 96 | 98 | 97 | 266 m |
+| 400 | 3 | 93 | 95 | 96 | 96 | 97 | 97 | 266 m |
 
 To measure a row again, run `stet eval src/tasking.stet 'measure_coverage(2000, 60, 1)'`.
 
@@ -93,7 +103,7 @@ This is the size that a bearing really left, as a percentage of its prediction, 
 
 | Points | 1st bearing | 2nd | 3rd | Later |
 |-|-|-|-|-|
-| 60 | 66 (61 to 72) | 118 (76 to 846) | 98 (69 to 155) | 98 (86 to 112) |
+| 60 | 66 (61 to 72) | 116 (77 to 899) | 98 (68 to 151) | 98 (87 to 112) |
 | 150 | 66 (62 to 69) | 136 (81 to 963) | 99 (69 to 199) | 96 (82 to 120) |
 | 400 | 65 (63 to 68) | 162 (83 to 1,032) | 102 (76 to 292) | 95 (79 to 144) |
 
@@ -108,26 +118,30 @@ So a second bearing can leave ten times what was predicted, since the team is se
 
 **Points**
 - No point is given to two teams at once. A team whose point has been taken back may still be on its way there.
-- The team whose turn it is gets a point exactly when one is free and a target is open. It's sent for the open target with the largest ellipse. No other free point has a smaller predicted ellipse for that target, and a tie goes to the lowest point number. A prediction starts from the target's current ellipse. Its arithmetic is only tested, and so is that points equally far from a new target tie.
+- The team whose turn it is gets a point exactly when a free point can help an open target. It's sent for the one of those targets with the largest ellipse, to a point that can help it. No other such point has a smaller predicted ellipse for that target, and a tie goes to the lowest point number. A prediction starts from the target's current ellipse. Its arithmetic is only tested, and so is that points equally far from a new target tie.
+- A point is blocked exactly when the team that's now sent there says so, and that team loses it. No team has a blocked point, and it stays blocked until it's unblocked or removed. Blocking and unblocking change no other point, team or target.
+- The targets that count as stalled are exactly the open ones that no point can help. Sorting and wording that listing are only tested.
 - Recording that a team gave up or disconnected frees its point, and leaves the other teams' points alone. A team that has a point always has a connection on record, whose end will return it. Before a team can do anything, the system is asked to drop its link after three minutes without an answer. That it does is only tested, by slow/dead_links.py, and so are noticing any other end and the ten minutes after a restart.
 
 **Bearings and targets**
 - A bearing is recorded exactly when it's from the team that's now sent to that point, and its target is open. Only 0 to 3599 is read as a bearing.
 - A bearing is removed exactly when the target has one from that place.
 - Either way, the target keeps its bearings from every other place, its search circle and its goal, and no other target, point or team's assignment changes. Its ellipse is then worked out from just the bearings that it has, in order of place, and stretched if it would close the target. The arithmetic of that is only tested. So is that it leaves a target open while its range is unknown, and that one with no bearings left is as it was added.
+- A silence is recorded exactly when a bearing would be, unless the target has a bearing from that place. It stays until a bearing from there replaces it, the target is removed, or a `RETRY` forgets that open target's silences. Which word a refusal gets is only tested.
+- A silence or a block, or undoing one, never changes an ellipse, and never closes or reopens a target.
 - A target is closed exactly when its ellipse's size is within its goal, and the size that's shown is within the goal just then. A closed target stays as it is until it or one of its bearings is removed, even when a tasking from the first release is opened.
 
 **Loading and removing**
-- A point or a target is added exactly when its number is unused and there's room, and removed exactly when it's there. Nothing else changes, except that a team at a removed point loses it. Reading the coordinator's lines is only tested.
+- A point or a target is added exactly when its number is unused and there's room, and removed exactly when it's there. Nothing else changes, except that a team at a removed point loses it, and any block on it ends. Reading the coordinator's lines is only tested.
 - A removed target's number counts as used for as long as a team that was sent for it has that point.
 
 **Who is asking**
-- A connection signs in once, against the tokens for its role. A team's connection acts only under the name that its token was given for, and only a coordinator's can load or remove. Reading each role's tokens and matching one to a name are only tested, and so is that a valid one is let in.
-- Once a team has signed in, its `NEXT`, `GIVEUP` and `BEARING` lines are read as they're written, and each is passed to its own rule with those numbers. Wording and sending the reply are only tested.
+- A connection signs in once, against the tokens for its role. A team's connection acts only under the name that its token was given for, and only a coordinator's can load, remove, retry or unblock. Reading each role's tokens and matching one to a name are only tested, and so is that a valid one is let in.
+- Once a team has signed in, its `NEXT`, `GIVEUP`, `BEARING`, `SILENT` and `BLOCKED` lines are read as they're written, and each is passed to its own rule with those numbers. Wording and sending the reply are only tested.
 - A change that the rules refuse leaves everything as it was, and a connection that has been replaced can't change anything.
 
 **Checked at run time**
 - Each ellipse and prediction is checked to have a finite size, and each position that's shown to be finite. One that didn't would stop the server, so no team is sent on a broken ellipse. It's proved that carrying out a change always ends, and can't panic in any other way. That no input breaks an ellipse is only tested.
-- When a saved tasking is loaded, it's checked that each held point exists and has one team, and that each target's size is its ellipse's.
+- When a saved tasking is loaded, it's checked that each held point exists and has one team, that each blocked one exists and has none, that silences are in order, and that each target's size is its ellipse's.
 
-The proofs suppose that memory doesn't run out, and that `server/state_machine` runs each command that it's given, one at a time. Anything else is only tested. That includes the listings, that confirmed changes survive crashes and disk faults, how often an ellipse holds its target, and how close a prediction comes. So is that a report, or a bearing's removal, takes under a second, up to 10,000 bearings on a target, by slow/many_bearings.py.
+The proofs suppose that memory doesn't run out, and that `server/state_machine` runs each command that it's given, one at a time. Anything else is only tested. That includes the listings, that confirmed changes survive crashes and disk faults, how often an ellipse holds its target, and how close a prediction comes. So is that a report, or a bearing's removal, takes under a second, up to 10,000 bearings on a target, by slow/many_bearings.py, and that choosing does, with 10,000 points and 999 targets that are silent from them all, by slow/many_silences.py.
