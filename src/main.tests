@@ -995,7 +995,7 @@ fn send_ann_to_first_of_three() {
   expect send_out("ann") == go_south
 }
 
-test "a team that hears nothing is sent elsewhere, until it has tried every point and waits for a RETRY" {
+test "a team that hears nothing is sent to each other point, and then waits for a RETRY" {
   with_server(() => {
     send_ann_to_first_of_three()
     for _ in 0..2 { expect send("ann", "SILENT 1 1") == "OK {no_bearings}" }
