@@ -1,7 +1,7 @@
 # Notes
 
 ## Open questions about the spec
-None.
+- Should `GOAL` close a target whose bearings leave its range unknown? Its ticket says that a target whose size is within the new goal closes at once, but rule 8 forbids that, and is kept. The ellipse is first stretched, as for any closing, and the target stays open if it's then over the goal. So after one bearing leaves `size 3595` in a circle of 5,000 m, `GOAL 1 4000` leaves it open, with a size just over 5,000.
 
 ## Rules that must always hold
 1. Teams are served in the order they became idle.
@@ -14,13 +14,15 @@ None.
 8. A target doesn't close while its bearings leave its range unknown.
 9. When teams go where they're sent, with honest errors, the ellipse holds the target about 9 times in 10 or better, however few bearings it has.
 10. A report takes under a second.
-11. A target's ellipse, and whether it's closed, come from just the bearings that are listed for it. A removed bearing leaves no trace, even after a restart.
+11. A target's ellipse, and whether it's closed, come from just the bearings that are listed for it and the goal that it has now. A removed bearing or an earlier goal leaves no trace, even after a restart.
 12. Asking again while it waits never costs a team its turn or its point.
 13. A target's number isn't used again while a team is still out for the old one.
 14. No team is sent to a point that can't help the target it's sent for.
 15. The first team in line isn't kept waiting while a free point can help an open target.
 16. A silence or a block never changes an ellipse, and never closes or reopens a target.
 17. Choosing a point takes under a second, even when most targets are stalled.
+18. Changing a goal never loses a bearing or a silence, and changes no other target.
+19. A target's line shows the last goal that was accepted for it.
 
 ## Other rules
 - A point's "predicted worst ellipse" is the one that the team's target would have after a bearing from that point.
@@ -34,12 +36,12 @@ None.
 - A restart isn't a disconnect: a team has ten minutes to sign in again and keep its point. They run on while the disk is full. The line isn't saved, so idle teams line up in the order that they ask again.
 - A point returns to the pool when its team moves on, too, so it can be visited again for another target.
 - Of open targets whose ellipses are the same size, the one with the lowest number is the worst.
-- Teams aren't told of removals. A team keeps its point when its target closes or is removed, until it asks for another, gives up or disconnects.
-- An ellipse that would close its target is first stretched to the length that the crossing of its bearings leaves. So teams that only face each other along one line don't close a target between them.
+- Teams aren't told of removals or new goals. A team keeps its point when its target closes or is removed, until it asks for another, gives up or disconnects.
+- An ellipse that would close its target is first stretched to the length that the crossing of its bearings leaves. So teams that only face each other along one line don't close a target between them. A new goal can bring that stretch on or take it off, and so change the size.
 - If thousands of bearings contradict each other too much to work through in time, the ellipse is the search circle, enlarged by their disagreement and centered on the best fit.
 - An open target from the first release closes on loading, if its new ellipse meets its goal.
-- A target that an earlier release saved otherwise keeps its ellipse until its bearings change.
-- A closed target takes no more bearings, and only reopens if one is removed. One whose search circle already meets its goal starts closed.
+- A target that an earlier release saved otherwise keeps its ellipse until its bearings change or it's given a goal. If it's closed, it also keeps it through any goal that it still meets. Otherwise it's the new ellipse that says whether it's closed.
+- A closed target takes no more bearings, and only reopens if one is removed or its goal is lowered. One whose search circle already meets its goal starts closed.
 - A team is idle from when the server reads its `NEXT`, or if it's slow to take its earlier replies, from when those have been sent.
 - A team whose laptop stops taking a long reply, such as a listing, for three minutes counts as a dead link.
 - A team that connects again goes to the back of the line when it asks, since a `NEXT` only repeats one on the same connection.
