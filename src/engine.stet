@@ -31,6 +31,7 @@ pub type Command =
   | team(Session, TeamCommand)
   | retry(TargetNumber)
   | unblock(PointNumber)
+  | set_goal(TargetNumber, goal: Radius)
 
 pub type TeamCommand =
   | assign
@@ -123,7 +124,7 @@ spec fn State.allows(self, command: Command) -> Bool {
     :add_point(number, _) => not @tasking.points.has(number) and @tasking.points.size < 10_000
     :add_target(number, _, _) => @tasking.is_unused(number) and @tasking.targets.size < 1_000
     :remove_point(number) => @tasking.points.has(number)
-    :remove_target(number) => @tasking.targets.has(number)
+    :remove_target(number) | :set_goal(number, _) => @tasking.targets.has(number)
     :remove_bearing(target, from) => @tasking.has_bearing(target, from)
     :retry(target) => @tasking.is_open(target)
     :unblock(point) => @tasking.blocked.has(point)
@@ -153,6 +154,7 @@ spec fn is_carried_out(command: Command, before: Tasking, after: Tasking) -> Boo
     :remove_bearing(target, from) => after.has_removed(before, target, from)
     :retry(target) => after.has_forgotten_silences(before, target)
     :unblock(point) => after.has_unblocked(before, point)
+    :set_goal(target, goal) => after.has_set_goal(before, target, goal)
     :sign_in(_) => identical(after, before)
     :team(session, :assign) => after.assignments.get(session.team) is some(chosen)
       and before.is_right_choice(chosen)
@@ -211,8 +213,7 @@ fn apply(edit state: State, command: Command) -> Text {
   claim never panics except [
     Ellipse.size,
     Ellipse.size_if_narrowed,
-    Target.record,
-    Target.remove_bearing,
+    Target.update_fix,
     report.whole,
   ]
   claim terminates
@@ -245,6 +246,10 @@ fn apply(edit state: State, command: Command) -> Text {
     :unblock(point) => {
       state.tasking.unblock(point)
       "OK"
+    }
+    :set_goal(target, goal) => {
+      state.tasking.set_goal(target, goal)
+      "OK {report.target(state.tasking, target)}"
     }
     :sign_in(session) => {
       state.sessions.begin(session)

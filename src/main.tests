@@ -1184,6 +1184,125 @@ test "whichever of a silence, a block and a RETRY comes first, a team is sent ju
   })
 }
 
+// ## Changing a goal
+
+// The hiker's line after the bearings from points 1 and 3.
+fn crossed(status: Str, goal: Int) -> Text {
+  "1 {status} at 2 3 size 178 goal {goal} axes 132 119 toward 62 bearings 2"
+}
+
+// Ann has been sent to point 1, and ends at point 3. Returns the reply to her second bearing.
+fn report_two_bearings() -> Text {
+  expect send("ann", "BEARING 1 1 0").starts_with("OK 1 open")
+  expect send("ann", "NEXT") == "GO 3 -1000 0 1"
+  send("ann", "BEARING 3 1 900")
+}
+
+fn close_on_two_bearings() {
+  send_ann_to_first_of_three()
+  expect report_two_bearings() == "OK {two_bearings}"
+}
+
+test "a lower goal reopens a target with its bearings, and a higher one closes it once it stalls" {
+  with_server(() => {
+    close_on_two_bearings()
+    for _ in 0..2 {
+      expect send("base", "GOAL 1 100") == "OK {crossed("open", 100)}"
+    }
+
+    expect send("base", "BEARINGS 1") == "OK 2\n-1000 0 900\n0 -900 0"
+    expect send("ann", "NEXT") == "GO 2 0 950 1"
+    expect send("ann", "BEARING 2 1 1800").starts_with("OK 1 open at 1 0 size 157 goal 100 ")
+    expect send("base", "STALLED").starts_with("OK 1\n1 open ")
+    expect send("base", "GOAL 1 170").starts_with("OK 1 closed at 1 0 size 157 goal 170 ")
+    expect send("base", "STALLED") == "OK 0"
+  })
+}
+
+test "a lower goal sends the first team in line, which keeps its point through a higher one" {
+  with_server(() => {
+    close_on_two_bearings()
+    expect send("ann", "NEXT") == ""
+    line_up(["bob"])
+    load(["GOAL 1 100"])
+    expect write_bytes("ann", "", 10ms).bytes() == "GO 2 0 950 1\n"
+    expect receive("bob") == ""
+
+    expect send("base", "GOAL 1 200") == "OK {two_bearings}"
+    expect send("base", "POINTS") == "OK 3\n1 0 -900 free\n2 0 950 held ann\n3 -1000 0 free"
+    expect send("ann", "BEARING 2 1 1800") == "ERR closed"
+    load(["GOAL 1 100"])
+    expect send("ann", "BEARING 2 1 1800").starts_with("OK 1 open at 1 0 size 157 ")
+  })
+}
+
+test "a target is closed from a goal of its size up, and a bearing's removal goes by the new goal" {
+  with_server(() => {
+    close_on_two_bearings()
+    for (goal, status) in [(1000, "closed"), (177, "open"), (178, "closed")] {
+      expect send("base", "GOAL 1 {goal}") == "OK {crossed(status, goal)}"
+    }
+
+    expect send("base", "REMOVE BEARING 1 -1000 0")
+      == "OK 1 open at 0 2078 size 3595 goal 178 axes 3569 425 toward 0 bearings 1"
+  })
+}
+
+test "later bearings go by the new goal, and no other target changes" {
+  with_server(() => {
+    load([hiker, "POINT 1 0 -900", "POINT 2 0 950", "POINT 3 -1000 0", collar])
+    expect send("base", "GOAL 1 100")
+      == "OK 1 open at 0 0 size 7072 goal 100 axes 5000 5000 toward 0 bearings 0"
+    expect send_out("ann") == go_south
+    expect report_two_bearings() == "OK {crossed("open", 100)}"
+    expect send("base", "TARGETS") == "OK 2\n{crossed("open", 100)}\n{unheard_collar}"
+  })
+}
+
+test "a GOAL is the coordinator's, and is from 1 to 100,000 for a target that's there" {
+  with_server(() => {
+    send_ann_to_first_of_three()
+    expect send("base", "GOAL 9 100") == "ERR missing"
+    for request in ["GOAL 1", "GOAL 1 100 100"] { expect send("base", request) == "ERR args" }
+    for request in ["GOAL 1 0", "GOAL 1 100001", "GOAL -1 100"] {
+      expect send("base", request) == "ERR range"
+    }
+
+    expect send("ann", "GOAL 1 100") == "ERR role"
+    expect send("base", "TARGETS") == "OK 1\n{no_bearings}"
+    expect send("base", "GOAL 1 1").starts_with("OK 1 open at 0 0 size 7072 goal 1 ")
+    expect send("base", "GOAL 1 100000").starts_with("OK 1 closed at 0 0 size 7072 goal 100000 ")
+  })
+}
+
+test "a new goal survives a restart, and so do the target's silences" {
+  with_server(() => {
+    load([hiker, "POINT 1 0 -900", "POINT 2 0 950", "POINT 3 -1000 0", "GOAL 1 100"])
+    expect send_out("ann") == go_south
+    expect report_two_bearings() == "OK {crossed("open", 100)}"
+    expect send("ann", "NEXT") == "GO 2 0 950 1"
+    expect send("ann", "SILENT 2 1") == "OK {crossed("open", 100)}"
+    expect send("base", "GOAL 1 300") == "OK {crossed("closed", 300)}"
+
+    restart()
+    expect send("base", "TARGETS") == "OK 1\n{crossed("closed", 300)}"
+    expect send("base", "SILENCES 1") == "OK 1\n0 950"
+    expect send("base", "GOAL 1 100") == "OK {crossed("open", 100)}"
+    expect send("base", "STALLED") == "OK 1\n{crossed("open", 100)}"
+  })
+}
+
+test "a goal that one bearing's ellipse meets doesn't close a target whose range is unknown" {
+  with_server(() => {
+    send_ann_to_first_of_three()
+    expect send("ann", "BEARING 1 1 0") == "OK {one_bearing}"
+    expect send("base", "GOAL 1 4000")
+      == "OK 1 open at 0 2078 size 5019 goal 4000 axes 5000 425 toward 0 bearings 1"
+    expect send("base", "GOAL 1 200") == "OK {one_bearing}"
+    expect send("base", "GOAL 1 5019").starts_with("OK 1 closed at 0 2078 size 5019 ")
+  })
+}
+
 // ## Disconnecting
 
 // Ann holds the only point, and Bob waits for it.

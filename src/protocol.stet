@@ -12,6 +12,7 @@ pub type Request =
   | remove_bearing(TargetNumber, from: Place)
   | retry(TargetNumber)
   | unblock(PointNumber)
+  | set_goal(TargetNumber, goal: Radius)
   | next
   | bearing(PointNumber, TargetNumber, Bearing)
   | silence(PointNumber, TargetNumber)
@@ -117,6 +118,7 @@ pub fn parse(line: [u8]) -> Request {
       :remove_bearing(parse_target(target), parse_place(east, north))
     ["RETRY", target] => :retry(parse_target(target))
     ["UNBLOCK", point] => :unblock(parse_point(point))
+    ["GOAL", target, goal] => :set_goal(parse_target(target), parse_radius(goal))
     ["NEXT"] => :next
     ["BEARING", point, target, tenths] =>
       :bearing(parse_point(point), parse_target(target), parse_bearing(tenths))
@@ -128,7 +130,7 @@ pub fn parse(line: [u8]) -> Request {
     ["STALLED"] => :list_stalled
     ["BEARINGS", target] => :list_bearings(parse_target(target))
     ["SILENCES", target] => :list_silences(parse_target(target))
-    ["POINT" | "TARGET" | "REMOVE" | "RETRY" | "UNBLOCK", ..] => fail Refusal.args
+    ["POINT" | "TARGET" | "REMOVE" | "RETRY" | "UNBLOCK" | "GOAL", ..] => fail Refusal.args
     ["NEXT" | "BEARING" | "SILENT" | "BLOCKED" | "GIVEUP", ..] => fail Refusal.args
     ["POINTS" | "TARGETS" | "STALLED" | "BEARINGS" | "SILENCES", ..] => fail Refusal.args
     else => fail Refusal.unknown

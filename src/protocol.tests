@@ -6,6 +6,7 @@ test "the coordinator's numbers each land in their own field" {
   expect parse("REMOVE POINT 7") == :remove_point(7)
   expect parse("REMOVE TARGET 7") == :remove_target(7)
   expect parse("REMOVE BEARING 7 20 -300") == :remove_bearing(7, place)
+  expect parse("GOAL 7 600") == :set_goal(7, 600)
 }
 
 test "a number that's out of its range is refused" {

@@ -143,6 +143,7 @@ spec fn command_for(caller: Caller, request: Request) -> Command? {
     (:coordinator, :remove_bearing(target, from)) => :remove_bearing(target, from)
     (:coordinator, :retry(target)) => :retry(target)
     (:coordinator, :unblock(point)) => :unblock(point)
+    (:coordinator, :set_goal(target, goal)) => :set_goal(target, goal)
     (:team(session), :next) => :team(session, :assign)
     (:team(session), :bearing(point, target, bearing)) =>
       :team(session, :bearing(point, target, bearing))
@@ -212,6 +213,7 @@ fn respond(
     (:coordinator, :remove_bearing(target, from)) => engine.execute(:remove_bearing(target, from))
     (:coordinator, :retry(target)) => engine.execute(:retry(target))
     (:coordinator, :unblock(point)) => engine.execute(:unblock(point))
+    (:coordinator, :set_goal(target, goal)) => engine.execute(:set_goal(target, goal))
     (:team(session), :next) => {
       if repeats.is_line_early and engine.find_orders(session) is some(orders) { return orders }
       orders = line.wait_for_point(edit connection, session)

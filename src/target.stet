@@ -18,29 +18,38 @@ pub type Target {
   // The size is that of the fix's error ellipse, so no target has a broken one.
   claim @fix.error_ellipse().checked_size() == @size
 
-  // A closed target never changes, unless one of its bearings is removed.
-  claim every method except [remove_bearing] {
+  // A closed target never changes, unless one of its bearings is removed or it's given a goal.
+  claim every method except [remove_bearing, set_goal, update_fix] {
     if (old self).is_within_goal() { identical(self, old self) }
   }
 
-  // The fix is never out of date, and the goal never moves.
+  // The fix is never out of date.
   claim every method {
-    @differs_only_in_silences(old self) or @is_fixed_by_its_bearings()
+    @differs_only_in_silences(old self) or @is_still_closed(old self) or @is_fixed_by_its_bearings()
   }
+
+  // The search never changes, and the goal only moves when it's set.
   claim every method { @has_same_search(old self) }
+  claim every method except [set_goal] { @goal == old @goal }
 
 pub spec fn Target.is_within_goal(self) -> Bool { is_within(@fix, @goal) }
 
-pub spec fn Target.has_same_search(self, other: Target) -> Bool {
-  @search == other.search and @goal == other.goal
-}
+pub spec fn Target.has_same_search(self, other: Target) -> Bool { @search == other.search }
 
 // Its ellipse hasn't changed, and it hasn't closed or reopened.
 pub spec fn Target.differs_only_in_silences(self, before: Target) -> Bool {
   @has_same_search(before)
+    and @goal == before.goal
     and identical(@bearings, before.bearings)
     and identical(@fix, before.fix)
     and @size == before.size
+}
+
+// It was closed and still is, and nothing but its goal has changed.
+spec fn Target.is_still_closed(self, before: Target) -> Bool {
+  before.is_within_goal()
+    and @is_within_goal()
+    and identical(self, Target { ..before, goal: @goal })
 }
 
 spec fn is_within(fix: Fix, meters: Int) -> Bool {
@@ -120,6 +129,7 @@ pub spec fn Target.has_recorded(self, before: Target, from: Place, bearing: Bear
   @bearings.get(from) == bearing
     and @is_fixed_by_its_bearings()
     and @has_same_search(before)
+    and @goal == before.goal
     and every other: Place {
       (other == from or @bearings.get(other) == before.bearings.get(other))
         and @silences.sorted.has(other)
@@ -135,9 +145,7 @@ pub fn Target.record(edit self, from: Place, bearing: Bearing) {
 
   @bearings[from] = bearing
   @silences.remove(from)
-  (fix, size) = @located() else panic("an ellipse has a length and a width")
-  @fix = fix
-  @size = size
+  @update_fix()
 }
 
 // The target is worked out afresh, so it may close or reopen.
@@ -145,9 +153,35 @@ pub fn Target.remove_bearing(edit self, from: Place) {
   claim @has_recorded(old self, from, none)
 
   @bearings.swap_remove(from)
-  (fix, size) = @located() else panic("an ellipse has a length and a width")
-  @fix = fix
-  @size = size
+  @update_fix()
+}
+
+// It has this goal, and keeps its bearings and silences. If it was closed and meets this goal too,
+// it keeps its fix, and otherwise it has the one that its bearings give under this goal.
+pub spec fn Target.has_taken_goal(self, before: Target, goal: Radius) -> Bool {
+  @goal == goal
+    and @has_same_search(before)
+    and identical(@bearings, before.bearings)
+    and identical(@silences, before.silences)
+    and if before.is_within_goal() and is_within(before.fix, goal) {
+      @is_still_closed(before)
+    } else {
+      @is_fixed_by_its_bearings()
+    }
+}
+
+// The target may close or reopen.
+pub fn Target.set_goal(edit self, goal: Radius) {
+  claim @has_taken_goal(old self, goal)
+
+  was_closed = @status() is :closed
+  @goal = goal
+
+  // A new fix could reopen a target that an earlier release closed, though it meets this goal.
+  if was_closed and @status() is :closed { return }
+
+  // The goal decides whether the fix is stretched, so the old size can't say whether it's met.
+  @update_fix()
 }
 
 pub spec fn Target.has_added_silence(self, before: Target, from: Place) -> Bool {
@@ -169,6 +203,12 @@ pub fn Target.forget_silences(edit self) {
   claim @silences.sorted.is_empty() and @differs_only_in_silences(old self)
 
   @silences = Places()
+}
+
+fn Target.update_fix(edit self) {
+  (fix, size) = @located() else panic("an ellipse has a length and a width")
+  @fix = fix
+  @size = size
 }
 
 // The fix that the bearings give, and its size.

@@ -34,8 +34,9 @@ pub type Tasking {
     }
   }
 
-  // A closed target stays just as it is, until it or one of its bearings is removed.
-  claim every method except [remove_bearing] {
+  // A closed target stays just as it is, until it or one of its bearings is removed, or it's given
+  // a goal.
+  claim every method except [remove_bearing, set_goal] {
     every number, before in old @targets {
       if before.is_within_goal() and @targets.get(number) is some(now) { identical(now, before) }
     }
@@ -47,6 +48,13 @@ pub type Tasking {
       if @targets.get(held.target) is some(now) {
         (old @targets).get(held.target) is some(before) and now.has_same_search(before)
       }
+    }
+  }
+
+  // A target keeps its goal until it's given another.
+  claim every method except [set_goal] {
+    every number, before in old @targets {
+      if @targets.get(number) is some(now) { now.goal == before.goal }
     }
   }
 
@@ -139,6 +147,29 @@ pub fn Tasking.remove_target(edit self, number: TargetNumber) {
 
   if not @targets.has(number) { fail Refusal.missing }
   @targets.swap_remove(number)
+}
+
+// The target has this goal, and nothing else has changed.
+pub spec fn Tasking.has_set_goal(
+  self,
+  before: Tasking,
+  target: TargetNumber,
+  goal: Radius,
+) -> Bool {
+  @differs_only_in_target(before, target)
+    and before.targets.get(target) is some(was)
+    and @targets.get(target) is some(now)
+    and now.has_taken_goal(was, goal)
+}
+
+// The target may be open or closed.
+pub fn Tasking.set_goal(edit self, target: TargetNumber, goal: Radius) {
+  claim succeeds == (old @targets).has(target)
+  claim if succeeds { @has_set_goal(old self, target, goal) }
+  claim if fails { identical(self, old self) }
+
+  edit found = @targets.get(target) else fail Refusal.missing
+  found.set_goal(goal)
 }
 
 // ## Choosing a point
