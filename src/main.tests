@@ -915,15 +915,16 @@ const posts = [
   Sighting { from: Place { east: 2000, north: -2000 }, bearing: 3150 },
 ]
 
-type Step = honest(Team) | wild(Team, Bearing) | take_back(Team) | power_cut
+type Goal = Int where 1 <= it <= 7500  // The hiker's size starts at 7072.
+type Step = honest(Team) | wild(Team, Bearing) | take_back(Team) | goal(Goal) | power_cut
 type Steps = List<Step> where it.size <= 16
 
-// The hiker's line, in a tasking that has never heard any other bearing. It's none if the hiker
-// would close there before it had them all.
-fn line_from_scratch(sightings: [Sighting]) -> Text? {
+// The hiker's line, in a tasking that has never had any other bearing or goal. It's none if the
+// hiker would close there before it had them all.
+fn line_from_scratch(sightings: [Sighting], goal: Goal) -> Text? {
   var tasking = Tasking()
   search = Search { center: Place { east: 0, north: 0 }, radius: 5000, bearing_error: 30 }
-  tasking.add_target(1, search, 200)
+  tasking.add_target(1, search, goal)
   for sighting in sightings {
     tasking.add_point(1, sighting.from)
     _ = try tasking.assign("ann")
@@ -934,7 +935,7 @@ fn line_from_scratch(sightings: [Sighting]) -> Text? {
   report.target(tasking, 1)
 }
 
-test "whatever is reported and taken back, a target comes from just its listed bearings" (
+test "whatever is reported and changed, a target comes from just its listed bearings and last goal" (
   steps: Steps,
 ) {
   set_time_limit(120s)
@@ -947,6 +948,7 @@ test "whatever is reported and taken back, a target comes from just its listed b
 
     points = send("base", "POINTS")
     var angles = List<Bearing?>.filled(posts.size, none), is_closed = false
+    var goal: Goal = 200
     for step in steps {
       match step {
         :honest(team) | :wild(team, _) => {
@@ -959,6 +961,10 @@ test "whatever is reported and taken back, a target comes from just its listed b
           reply = send("base", "REMOVE BEARING 1 {east} {north}")
           expect reply.starts_with(if angles[Int(team)] is none { "ERR missing" } else { "OK 1 " })
           angles[Int(team)] = none
+        }
+        :goal(meters) => {
+          load(["GOAL 1 {meters}"])
+          goal = meters
         }
         :power_cut => {
           power_loss()
@@ -977,7 +983,8 @@ test "whatever is reported and taken back, a target comes from just its listed b
       lines = kept.map(it => "\n{it.from.east} {it.from.north} {it.bearing}")
       expect send("base", "BEARINGS 1") == "OK {kept.size}{lines.join("")}"
       targets = send("base", "TARGETS")
-      if line_from_scratch(kept) is some(line) { expect targets == "OK 1\n{line}" }
+      expect targets.contains(" goal {goal} ")
+      if line_from_scratch(kept, goal) is some(line) { expect targets == "OK 1\n{line}" }
       is_closed = targets.contains(" closed ")
     }
 
@@ -1303,6 +1310,26 @@ test "a goal that one bearing's ellipse meets doesn't close a target whose range
   })
 }
 
+test "a bearing that races with a higher goal is either refused or counted" {
+  with_server(() => {
+    close_on_two_bearings()
+    load(["GOAL 1 100"])
+    expect send("ann", "NEXT") == "GO 2 0 950 1"
+    (change, bearing) = simulate(only: [], () => {
+      tasks.all(() => send("base", "GOAL 1 200"), () => send("ann", "BEARING 2 1 1800"))
+    })
+
+    if bearing == "ERR closed" {
+      expect change == "OK {two_bearings}"
+    } else {
+      expect bearing.starts_with("OK 1 open at 1 0 size 157 goal 100 ")
+      expect change == bearing.replace("open", "closed").replace("goal 100", "goal 200")
+    }
+
+    expect send("base", "TARGETS") == "OK 1\n{change.trim_prefix("OK ")}"
+  })
+}
+
 // ## Disconnecting
 
 // Ann holds the only point, and Bob waits for it.
@@ -1517,6 +1544,20 @@ test "whatever fails, a confirmed removal of a bearing is kept, and none is half
     is_removed = send("base", "BEARINGS 1") == "OK 1\n0 -900 0"
     expect send("base", "TARGETS") == "OK 1\n{if is_removed { one_bearing } else { two_bearings }}"
     if reply.starts_with("OK") { expect is_removed }
+  })
+}
+
+test "whatever fails, a confirmed goal is kept, and none is half done" {
+  with_server(() => {
+    close_on_two_bearings()
+    reply = simulate(() => send("base", "GOAL 1 100"))
+
+    wait(10s)
+    connect_base()
+    targets = send("base", "TARGETS")
+    if targets != "OK 1\n{crossed("open", 100)}" {
+      expect targets == "OK 1\n{two_bearings}" and not reply.starts_with("OK")
+    }
   })
 }
 

@@ -235,6 +235,71 @@ test "two teams that face each other close a target between them only with a bea
   expect target.status() is :open
 }
 
+// ## Changing a goal
+
+// A target that has had this goal from the start. It's none if it would close too soon to take
+// every bearing.
+fn target_with_goal(search: Search, goal: Radius, sightings: [Sighting]) -> Target? {
+  var target = Target(search, goal)
+  for sighting in sightings {
+    if target.status() is :closed { return none }
+    target.record(sighting.from, sighting.bearing)
+  }
+
+  target
+}
+
+test "an earlier goal leaves no trace, and no goal breaks an ellipse, at any scale" (seed: u32) {
+  var rng = random.new(seed)
+  search = any_search(edit rng)
+  digits = rng.below(8)
+  var target = Target(search, 1)
+  for _ in 0..12 {
+    if target.status() is :open and rng.below(3) == 0 {
+      target.record(any_place(digits, edit rng), rng.below(3600))
+    }
+
+    // The goals next to its size are where it closes or reopens.
+    near = Radius.of(target.size / 1000 + rng.below(3) - 1)
+    goal = if near is some(meters) and rng.below(2) == 0 {
+      meters
+    } else {
+      1 + any_magnitude(5, edit rng)
+    }
+
+    was_within = target.size <= goal * 1000
+    target.set_goal(goal)
+    if not was_within { expect target.status() is :open }
+    if target_with_goal(search, goal, target.sightings()) is some(fresh) { expect target == fresh }
+
+    once = copy target
+    target.set_goal(goal)
+    expect target == once
+  }
+}
+
+test "no goal that's less than its radius closes a target on one bearing" (
+  search: Search,
+  from: Place,
+  bearing: Bearing,
+) {
+  goal = Radius.of(search.radius - 1) else return
+  var target = Target(search, 1)
+  target.record(from, bearing)
+  target.set_goal(goal)
+  expect target.status() is :open
+}
+
+test "raising its goal doesn't close a target between two teams that face each other" {
+  var target = Target(valley, 10)
+  target.record(Place { east: 0, north: -50 }, 0)
+  target.record(Place { east: 0, north: 50 }, 1800)
+  expect target.size <= 200_000
+
+  target.set_goal(each(200, 4999))
+  expect target.status() is :open
+}
+
 // ## Silences
 
 type Nearby = Int where -2 <= it <= 2

@@ -131,6 +131,24 @@ test "a target that the first release closed is worked out afresh when a bearing
   expect tasking.targets[1] == fresh and fresh.status() is :open
 }
 
+test "a target that the first release closed keeps its ellipse until it's over a new goal" {
+  saved = codec.from_base64(first_release_tasking.join("")) else panic("it's base64")
+  var tasking = bytes.try_decode<Tasking>(saved) else panic("it doesn't open")
+  for goal in [200, 300, 56] {
+    tasking.set_goal(1, goal)
+    expect tasking.targets[1].status() is :closed and tasking.targets[1].size == 55_199
+  }
+
+  // Its bearings are almost parallel, so its first goal doesn't close it again.
+  for goal in [55, 200] {
+    tasking.set_goal(1, goal)
+    var fresh = Target(search_at(0, 0, 5000), goal)
+    fresh.record(Place { east: 84, north: -120 }, 728)
+    fresh.record(Place { east: 108, north: -106 }, 692)
+    expect tasking.targets[1] == fresh and fresh.status() is :open
+  }
+}
+
 // The last release without silences and blocks saved this. It's the valley, with Ann at point 4.
 const tasking_before_silences = [
   "g1PbVugX/GYHgutJb3I55wMAAYLrSW9yGUAfAASC60lvchkgAzlXAmJDYW5ugj90KLoEAWIBhgAAnDAZfpqoI9f8+gKD",
@@ -253,6 +271,30 @@ test "a team that reports its silences closes most collars that can only be hear
   }
 
   expect closed >= 190
+}
+
+// The points are spread over a square 20 km across, so most searches use them all up.
+test "a higher goal closes most searches that ran out of points, where their targets really are" {
+  var rng = random.new(7), within_goal = 0, closed = Tally {}
+  for _ in 0..200 {
+    var tasking = Tasking()
+    for number in 0..20 {
+      Place { east, north } = field.any_place(edit rng)
+      tasking.add_point(number, Place { east: east * 2, north: north * 2 })
+    }
+
+    tasking.add_target(0, search_at(0, 0, 5000), 250)
+    truth = field.hidden_target(edit rng)
+    search_until_done(edit tasking, 1, [truth], edit rng, _ => {})
+    if tasking.targets[0].status() is :closed { continue }
+
+    if tasking.targets[0].size <= 500_000 { within_goal += 1 }
+    tasking.set_goal(0, 500)
+    if tasking.targets[0].status() is :closed { closed.count(tasking.targets[0], truth) }
+  }
+
+  expect within_goal >= 100 and closed.seen * 100 >= within_goal * 95
+  expect closed.percent() >= 90.0
 }
 
 // How many ellipses were seen, and how many of them held their target.
