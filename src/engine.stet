@@ -187,6 +187,24 @@ fn apply(edit state: State, command: Command) -> Text {
     }
   }
 
+  // A new goal never loses a bearing or a silence, on any target.
+  claim if command is :set_goal(_, _) {
+    every number, before in old state.tasking.targets {
+      state.tasking.targets.get(number) is some(now)
+        and identical(now.bearings, before.bearings)
+        and identical(now.silences, before.silences)
+    }
+  }
+
+  // A target has the last goal that was accepted for it.
+  claim every number, now in state.tasking.targets {
+    match command {
+      :add_target(target, _, goal) | :set_goal(target, goal) if succeeds and target == number =>
+        now.goal == goal
+      else => (old state.tasking.targets).get(number)?.goal == now.goal
+    }
+  }
+
   // Only a team's own sign-in or disconnect changes which connection speaks for it.
   claim if succeeds {
     every team: Text {
