@@ -1,6 +1,6 @@
 #!/usr/bin/env python3
 """Checks that a report takes under a second, up to a bearing from each of 10,000 points.
-So must listing those bearings, and removing one.
+So must listing those bearings, removing one, and changing the target's goal.
 
 The bearings are random, which is the most work to survey. It takes about a quarter of an hour:
 
@@ -59,6 +59,15 @@ with tempfile.TemporaryDirectory() as data:
             base("REMOVE POINT 1")
 
         print(f"the slowest report: {slowest:.2f} s")
+        assert slowest < 1
+
+        slowest = 0
+        for goal in [100_000, 1, 10_000, 1, 100, 1]:
+            began = time.monotonic()
+            base(f"GOAL 1 {goal}")
+            slowest = max(slowest, time.monotonic() - began)
+
+        print(f"the slowest change of goal: {slowest:.2f} s")
         assert slowest < 1
 
         slowest = 0

@@ -83,6 +83,7 @@ def expect_quick(what, work):
 
 def check_choosing():
     base, team = Client("COORDINATOR", "base"), Client("TEAM", "team0")
+    expect_quick("GOAL, up and down", lambda: [base.ask(f"GOAL 0 {goal}") for goal in (9000, 50)])
     assert len(base.listing("STALLED")) == LAST
     assert len(base.listing("SILENCES 0")) == POINTS
 

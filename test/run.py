@@ -131,9 +131,12 @@ try:
             orders[i] = team.ask("NEXT")
 
     timed("a bearing and a move for each team", report_and_move_on)
+    goals = [f"GOAL {number} {100 + number * 100}" for number in range(TARGETS)]
+    timed("changing goals", lambda: load(base, goals))
     listed_points = timed("listing points", lambda: base.listing("POINTS"))
     listed_targets = timed("listing targets", lambda: base.listing("TARGETS"))
     assert (len(listed_points), len(listed_targets)) == (POINTS, TARGETS)
+    assert all(f" goal {goal.split()[2]} " in line for goal, line in zip(goals, listed_targets))
     assert sum(" held " in line for line in listed_points) == TEAMS
 
     # The first restart runs the log again, and the second loads a snapshot.
