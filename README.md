@@ -47,6 +47,7 @@ A request is a line of up to 1,024 bytes, and every number is whole. Places are 
 | Coordinator | `TARGET target east north radius error goal` | Adds a target that's thought to be within `radius` of that place. `error` is the standard deviation of its bearings (1 to 450). It closes once its size is at most `goal`. `radius` and `goal` are from 1 to 100,000 m. |
 | Coordinator | `REMOVE POINT point`, `REMOVE TARGET target` | Takes one away, and frees its number, though a target's may be busy for a while. Teams aren't told. A team at a removed point loses it, and bearings from there still count. |
 | Coordinator | `REMOVE BEARING target east north` | Takes away the target's bearing from that place, even if the point is gone, and replies `OK` and the target's line. The target is worked out afresh from the bearings that remain, so it may close or reopen. No team loses its point. |
+| Coordinator | `GOAL target goal` | Gives an open or closed target a new goal, from 1 to 100,000 m, and replies `OK` and the target's line. It may close or reopen, and keeps its bearings and silences. No team loses its point, and teams aren't told. |
 | Coordinator | `RETRY target` | Forgets all of an open target's silences, as for a collar that only transmits for part of the day. |
 | Coordinator | `UNBLOCK point` | Frees a blocked point. Any other gets `ERR missing`. |
 | Team | `NEXT` | Returns the team's point, and waits in line. The reply is `GO point east north target`, whenever its turn comes. Lines sent meanwhile are carried out after that. To leave the line, disconnect. |
@@ -69,11 +70,13 @@ While a team that was sent for a removed target still has that point, a `TARGET`
 
 A target's line has its position, its size and goal, the semi-axes of its 95% ellipse, the major axis's direction and its number of bearings. The size is √(major² + minor²).
 
+After a `GOAL`, a target has the ellipse that its bearings would give if it had always had that goal. So one whose size is within the new goal closes, unless its bearings don't cross well enough to give its range. An ellipse that would close its target is first stretched to the length that their crossing leaves, and if it's then over the goal, the target stays open with that larger size. After the first bearing above, `GOAL 1 4000` gives `open` with `size 5019`, and `GOAL 1 200` brings back `size 3595`.
+
 A request that's refused gets `ERR word`, and changes nothing. src/refusal.stet explains each word but `down`, which means that the request may or may not have been saved. It's safe to send that request again. The server closes the connection after a failed sign-in and after `ERR replaced`. It also does after `BYE draining` (it's stopping), `BYE idle`, `BYE full` and `BYE too_long`.
 
 A team that disconnects returns its point, and a link that goes dead counts as that after two or three minutes. If the team is sent to a point meanwhile, that time counts from its `GO`. After the server restarts, a team has ten minutes to sign in and keep its point.
 
-To move to a new build, stop the old one with SIGTERM first, since a build won't run the log that another left in a crash. Don't force it with `DATA_NEW_RULES=1`, since teams in that log could be sent elsewhere, and their bearings lost. Data from before there were silences and blocks opens with none, and those builds can't read it afterward, so keep a copy if you may go back. A tasking from the first release opens with new ellipses for its open targets, and that release can't read it afterward. Its closed targets stay closed, and one that closed on almost parallel bearings may be kilometers off. To search for it again, remove one of its bearings, or remove it and add it.
+To move to a new build, stop the old one with SIGTERM first, since a build won't run the log that another left in a crash. Don't force it with `DATA_NEW_RULES=1`, since teams in that log could be sent elsewhere, and their bearings lost. Data from before there were silences and blocks opens with none, and those builds can't read it afterward, so keep a copy if you may go back. Data from before there was `GOAL` opens as it was. A tasking from the first release opens with new ellipses for its open targets, and that release can't read it afterward. Its closed targets stay closed, and one that closed on almost parallel bearings may be kilometers off. It keeps that ellipse through any goal that it meets. To have it worked out afresh, give it a goal below its size, and then the goal that you want.
 
 ## How far to trust an ellipse
 The position is the average of all the places where the target may be, each counted by how well it fits the search circle and the bearings, and the ellipse is their spread. That allows 10 m of error in where a team stands, and the ellipse grows when the bearings disagree. One bearing, or several that are almost parallel, gives a long ellipse ahead of the teams, and the position is then only its middle.
@@ -129,14 +132,16 @@ So a second bearing can leave ten times what was predicted, since the team is se
 - Either way, the target keeps its bearings from every other place, its search circle and its goal, and no other target, point or team's assignment changes. Its ellipse is then worked out from just the bearings that it has, in order of place, and stretched if it would close the target. The arithmetic of that is only tested. So is that it leaves a target open while its range is unknown, and that one with no bearings left is as it was added.
 - A silence is recorded exactly when a bearing would be, unless the target has a bearing from that place. It stays until a bearing from there replaces it, the target is removed, or a `RETRY` forgets that open target's silences. Which word a refusal gets is only tested.
 - A silence or a block, or undoing one, never changes an ellipse, and never closes or reopens a target.
-- A target is closed exactly when its ellipse's size is within its goal, and the size that's shown is within the goal just then. A closed target stays as it is until it or one of its bearings is removed, even when a tasking from the first release is opened.
+- A goal is accepted exactly when its target is there. The target keeps its bearings, its silences and its search circle, and no other target, point or team's assignment changes. If it was closed and meets the new goal too, it keeps its ellipse. Otherwise that's worked out from its bearings, and stretched if it would meet the new goal. That this gives what it would have had with that goal from the start, and that repeating a `GOAL` changes nothing, are only tested.
+- A target has the last goal that was accepted for it, from `TARGET` or `GOAL`. Writing that in its line is only tested.
+- A target is closed exactly when its ellipse's size is within its goal, and the size that's shown is within the goal just then. A closed target stays as it is until it or one of its bearings is removed or it's given a goal, even when a tasking from the first release is opened.
 
 **Loading and removing**
 - A point or a target is added exactly when its number is unused and there's room, and removed exactly when it's there. Nothing else changes, except that a team at a removed point loses it, and any block on it ends. Reading the coordinator's lines is only tested.
 - A removed target's number counts as used for as long as a team that was sent for it has that point.
 
 **Who is asking**
-- A connection signs in once, against the tokens for its role. A team's connection acts only under the name that its token was given for, and only a coordinator's can load, remove, retry or unblock. Reading each role's tokens and matching one to a name are only tested, and so is that a valid one is let in.
+- A connection signs in once, against the tokens for its role. A team's connection acts only under the name that its token was given for, and only a coordinator's can load, remove, retry, unblock or change a goal. Reading each role's tokens and matching one to a name are only tested, and so is that a valid one is let in.
 - Once a team has signed in, its `NEXT`, `GIVEUP`, `BEARING`, `SILENT` and `BLOCKED` lines are read as they're written, and each is passed to its own rule with those numbers. Wording and sending the reply are only tested.
 - A change that the rules refuse leaves everything as it was, and a connection that has been replaced can't change anything.
 
@@ -144,4 +149,4 @@ So a second bearing can leave ten times what was predicted, since the team is se
 - Each ellipse and prediction is checked to have a finite size, and each position that's shown to be finite. One that didn't would stop the server, so no team is sent on a broken ellipse. It's proved that carrying out a change always ends, and can't panic in any other way. That no input breaks an ellipse is only tested.
 - When a saved tasking is loaded, it's checked that each held point exists and has one team, that each blocked one exists and has none, that silences are in order, and that each target's size is its ellipse's.
 
-The proofs suppose that memory doesn't run out, and that `server/state_machine` runs each command that it's given, one at a time. Anything else is only tested. That includes the listings, that confirmed changes survive crashes and disk faults, how often an ellipse holds its target, and how close a prediction comes. So is that a report, or a bearing's removal, takes under a second, up to 10,000 bearings on a target, by slow/many_bearings.py, and that choosing does, with 10,000 points and 999 targets that are silent from them all, by slow/many_silences.py.
+The proofs suppose that memory doesn't run out, and that `server/state_machine` runs each command that it's given, one at a time. Anything else is only tested. That includes the listings, that confirmed changes survive crashes and disk faults, how often an ellipse holds its target, and how close a prediction comes. So is that a report, a bearing's removal or a change of goal takes under a second, up to 10,000 bearings on a target, by slow/many_bearings.py, and that choosing does, with 10,000 points and 999 targets that are silent from them all, by slow/many_silences.py.
