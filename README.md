@@ -115,38 +115,54 @@ To measure a row again, run `stet eval src/tasking.stet 'measure_predictions(200
 So a second bearing can leave ten times what was predicted, since the team is sent close to the middle of a long ellipse, and the target may be at either end. Even one that points straight at the position can be well off. After a bearing of 0 from `0 -1000`, one from `-700 -700` is predicted to leave 1,935 m and leaves 2,204 m, and one from `0 3000` is predicted to leave 3,604 m and leaves 1,991 m. In the cases tested where two bearings already cross well, such a bearing comes within 1% of its prediction.
 
 ## What's proved
+These rules are proved for what the server decides and records. Three jobs that they all rely on are only tested:
+- **Working out an ellipse or a prediction.** No proof says that a position or a size is right, or that a target stays open while its range is unknown. REVIEWS.md has honest bearings that give a wrong position.
+- **Reading the coordinator's lines,** such as the numbers in a `TARGET` or a `GOAL`.
+- **Writing and sending replies.** That includes the numbers in a `GO` line or a target's line, the listings, and which word a refusal gets.
+
 **The line**
-- A team's `NEXT` takes one place, behind everyone who's waiting, and nobody ever moves ahead of it. The team is only sent to a point while nobody who joined before it is still in line, and only after its old point has been returned. That the first team is woken, so that the line moves, is only tested.
-- While a team has its point, a `NEXT` that's taken for a repeat changes nothing, and its answer is that point's `GO` line. Telling which ones are repeats is only tested.
+- A team's `NEXT` takes one place, behind everyone who's waiting, and nobody ever moves ahead of it. The team is only sent to a point once everyone ahead has left the line, and its old point has been returned. That the line keeps moving when there's work is only tested.
+- While a team has its point, a repeated `NEXT` changes nothing, and gets that point's `GO` line. Telling a repeat from a new request is only tested.
 
 **Points**
 - No point is given to two teams at once. A team whose point has been taken back may still be on its way there.
-- The team whose turn it is gets a point exactly when a free point can help an open target. It's sent for the one of those targets with the largest ellipse, to a point that can help it. No other such point has a smaller predicted ellipse for that target, and a tie goes to the lowest point number. A prediction starts from the target's current ellipse. Its arithmetic is only tested, and so is that points equally far from a new target tie.
+- At its turn, a team gets a point exactly when a free point can help an open target. Of the targets that can be helped, it's sent for the one with the largest ellipse. Of the free points that can help that target, it goes to the one with the smallest predicted ellipse, and a tie goes to the lowest point number.
 - A point is blocked exactly when the team that's now sent there says so, and that team loses it. No team has a blocked point, and it stays blocked until it's unblocked or removed. Blocking and unblocking change no other point, team or target.
-- The targets that count as stalled are exactly the open ones that no point can help. Sorting and wording that listing are only tested.
-- Recording that a team gave up or disconnected frees its point, and leaves the other teams' points alone. A team that has a point always has a connection on record, whose end will return it. Before a team can do anything, the system is asked to drop its link after three minutes without an answer. That it does is only tested, by slow/dead_links.py, and so are noticing any other end and the ten minutes after a restart.
+- The targets that count as stalled are exactly the open ones that no point can help.
+- Once the server records that a team gave up or disconnected, its point is free, and the other teams keep theirs. Noticing a disconnect is only tested, and so are the ten minutes after a restart.
+- Before a team can do anything, the operating system is asked to drop its link if that goes unanswered for three minutes. That it does is only tested, by slow/dead_links.py.
 
-**Bearings and targets**
+**Bearings and silences**
 - A bearing is recorded exactly when it's from the team that's now sent to that point, and its target is open. Only 0 to 3599 is read as a bearing.
-- A bearing is removed exactly when the target has one from that place.
-- Either way, the target keeps its bearings from every other place, its search circle and its goal, and no other target, point or team's assignment changes. Its ellipse is then worked out from just the bearings that it has, in order of place, and stretched if it would close the target. The arithmetic of that is only tested. So is that it leaves a target open while its range is unknown, and that one with no bearings left is as it was added.
-- A silence is recorded exactly when a bearing would be, unless the target has a bearing from that place. It stays until a bearing from there replaces it, the target is removed, or a `RETRY` forgets that open target's silences. Which word a refusal gets is only tested.
+- A bearing can be removed exactly when the target has one from that place.
+- When a bearing is recorded or removed, the target keeps its other bearings, its search circle and its goal, and no other target, point or team's assignment changes. Its ellipse is worked out afresh from just its search circle, its `error` and the bearings that it now has, and is stretched if it would close the target.
+- A silence is recorded exactly when a bearing would be, unless the target has a bearing from that place. It stays until a bearing from there replaces it, the target is removed, or a `RETRY` forgets it.
 - A silence or a block, or undoing one, never changes an ellipse, and never closes or reopens a target.
-- A goal is accepted exactly when its target is there. The target keeps its bearings, its silences and its search circle, and no other target, point or team's assignment changes. If it was closed and meets the new goal too, it keeps its ellipse. Otherwise that's worked out from its bearings, and stretched if it would meet the new goal. That this gives what it would have had with that goal from the start, and that repeating a `GOAL` changes nothing, are only tested.
-- A target has the last goal that was accepted for it, from `TARGET` or `GOAL`. Writing that in its line is only tested.
-- A target is closed exactly when its ellipse's size is within its goal, and the size that's shown is within the goal just then. A closed target stays as it is until it or one of its bearings is removed or it's given a goal, even when a tasking from the first release is opened.
+
+**Goals and closing**
+- A target has the last goal that was accepted for it, from `TARGET` or `GOAL`.
+- A new goal is accepted exactly when its target is there. The target keeps its bearings, its silences and its search circle, and no other target, point or team's assignment changes.
+- A closed target that meets its new goal keeps its ellipse. Any other is worked out afresh, as after a bearing, so it may be stretched and stay open, even if its old size was within the new goal. That an earlier goal leaves no trace, and that repeating a `GOAL` changes nothing, are only tested.
+- A target is closed exactly when its size is within its goal. Rounding the size to whole meters never hides which it is.
+- A closed target stays as it is until it's removed, loses a bearing or is given a goal. That holds even when a tasking from the first release is opened.
 
 **Loading and removing**
-- A point or a target is added exactly when its number is unused and there's room, and removed exactly when it's there. Nothing else changes, except that a team at a removed point loses it, and any block on it ends. Reading the coordinator's lines is only tested.
+- A point or a target is added exactly when its number is unused and there's room, and can be removed exactly when it's there. Nothing else changes, except that a team at a removed point loses it, and any block on it ends.
 - A removed target's number counts as used for as long as a team that was sent for it has that point.
 
 **Who is asking**
-- A connection signs in once, against the tokens for its role. A team's connection acts only under the name that its token was given for, and only a coordinator's can load, remove, retry, unblock or change a goal. Reading each role's tokens and matching one to a name are only tested, and so is that a valid one is let in.
-- Once a team has signed in, its `NEXT`, `GIVEUP`, `BEARING`, `SILENT` and `BLOCKED` lines are read as they're written, and each is passed to its own rule with those numbers. Wording and sending the reply are only tested.
+- A connection signs in once, against the tokens for its role. A team's connection acts only under the name that its token was given for, and only a coordinator's can load, remove, retry, unblock or change a goal. Reading the lists of tokens and matching a token to its name are only tested, and so is that a valid one is let in.
+- Once a team has signed in, its `NEXT`, `GIVEUP`, `BEARING`, `SILENT` and `BLOCKED` lines are carried out with the numbers that it wrote.
 - A change that the rules refuse leaves everything as it was, and a connection that has been replaced can't change anything.
 
 **Checked at run time**
-- Each ellipse and prediction is checked to have a finite size, and each position that's shown to be finite. One that didn't would stop the server, so no team is sent on a broken ellipse. It's proved that carrying out a change always ends, and can't panic in any other way. That no input breaks an ellipse is only tested.
+- Each ellipse and prediction is checked to have a finite size, and each position that's shown to be finite. One that failed would stop the server. That none does is only tested. It's proved that carrying out a change always ends, and can't panic in any other way.
 - When a saved tasking is loaded, it's checked that each held point exists and has one team, that each blocked one exists and has none, that silences are in order, and that each target's size is its ellipse's.
 
-The proofs suppose that memory doesn't run out, and that `server/state_machine` runs each command that it's given, one at a time. Anything else is only tested. That includes the listings, that confirmed changes survive crashes and disk faults, how often an ellipse holds its target, and how close a prediction comes. So is that a report, a bearing's removal or a change of goal takes under a second, up to 10,000 bearings on a target, by slow/many_bearings.py, and that choosing does, with 10,000 points and 999 targets that are silent from them all, by slow/many_silences.py.
+The proofs suppose that memory doesn't run out, and that `server/state_machine` runs each command that it's given, one at a time. So a change that the rules allow can still get `ERR down`.
+
+Anything else is only tested. That includes:
+- that confirmed changes survive crashes and disk faults
+- how often an ellipse holds its target, and how close a prediction comes
+- that a report, a bearing's removal or a change of goal takes under a second, with up to 10,000 bearings on a target (slow/many_bearings.py)
+- that choosing a point takes under a second, with 10,000 points and 999 targets that are silent from them all (slow/many_silences.py)
