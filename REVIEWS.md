@@ -49,3 +49,46 @@ Two time limits aren't documented, and each returns the team's point. Half a lin
 - **Input.** Odd numbers, spaces and line ends, bad UTF-8, a bearing cut short by a hang-up, wrong tokens and the other role's tokens.
 
 The scripts in slow/ weren't run, so dead links and the largest numbers of bearings and silences weren't tried.
+
+## 2027-01-07, of commit 090e40b
+This second review looked where the first didn't, and found one more bug. The first one's bug is still there. Every case was run on the built server, and has `TARGET 1 0 0 5000 30 200` unless it gives another.
+
+### Bug: in the outer part of its search circle, exact bearings give a target the wrong position and too large an ellipse
+**Input.** The beacon is at 0 4500, inside its circle, and the bearing has no error. The coordinator adds `POINT 1 0 4000`:
+
+    > NEXT
+    GO 1 0 4000 1
+    > BEARING 1 1 0
+    OK 1 open at 0 7604 size 5250 goal 200 axes 5142 1056 toward 0 bearings 1
+
+**The right answer** is about `at 0 5402 size 2147`, with `axes 2136 214`. README.md says that the position is the average of the places that fit the search circle and the bearings, that the ellipse is their spread, and that it grows "when the bearings disagree". One bearing has nothing to disagree with. Those numbers are from a grid, with the same weights as `modeled_fix` in src/triangulation.tests. Near the circle's center, that grid and the server agree to a meter.
+
+**What it did.** The position is 2.2 km further out, and the ellipse is five times as wide. That survives a restart, and it steers the teams. Add `POINT 2 -1000 5000` and `POINT 3 -1000 8000`, and `NEXT` gets `GO 3 -1000 8000 1`, which is 3.6 km from the beacon, where point 2 is 1.1 km from it. After `TARGET 2 0 0 3000 30 200`, the team is still sent for target 1, though target 2's size of 4243 is really the worst.
+
+It also keeps a target open that should close. These are README.md's two bearings, 0 from 900 m south of the beacon and 900 from 1,000 m west of it, which cross exactly:
+
+| Beacon | Size by the grid | The server |
+|-|-|-|
+| 0 0 | 177 | `closed at 2 3 size 178` |
+| 0 3000 | 177 | `closed at 3 3001 size 184` |
+| 0 3300 | 177 | `open at 3 3302 size 203` |
+| 0 4500 | 177 | `open at 6 4505 size 280` |
+| 0 4900 | 177 | `open at 7 4906 size 306` |
+
+With a larger `error`, one bearing can leave more than none did, where README.md promises "a long ellipse ahead of the teams". With `TARGET 1 0 0 5000 150 200`, 0 from 0 4500 takes the size from 7072 to 9215, with `axes 7326 5590 toward 900`, which lies across the bearing. The grid gives `at 0 5794 size 2263`, along it.
+
+**How often.** Unlike the first review's bug, it happens every time, from about 6/10 of the radius outward. About a third of README.md's simulated targets are that far out. A first bearing is seldom much affected when there's a point near the center. The ellipses above still hold the beacon, so the cost is extra walking, and not a wrong closing. If the owner wants a target far from the center to count as a disagreement, then it's README.md that's wrong.
+
+### For the owner to decide
+README.md or NOTES.md names each of these gaps, and each could hurt a user.
+1. **Exact bearings don't make up for a search circle that's too small.** README.md says that the range comes from the circle until bearings cross well, but the circle goes on counting. With a radius of 1000 and a beacon at 0 5000, the two bearings above give `open at 917 5702 size 4326`. With 150 points and a beacon 4 km from the center, a search took a median of 7 bearings with a radius of 2000, and 37 with a radius of 500. The circle can't be changed without throwing the bearings away.
+2. **A wild second bearing often gives a small ellipse in the wrong place.** README.md says that it usually leaves a large one. With 60 or 150 points, a second bearing in a random direction left a size under 500 that missed the beacon about 1 time in 4. With a goal of 500, it closed the target over 500 m from the beacon in 328 of 2,000 searches, and with a goal of 200 in none. The two needn't cross, though NOTES.md says that closing takes that: with a goal of 500, 298 from 0 0 and 2463 from 300 0 give `closed at 54 33 size 380`.
+3. **A mistyped bearing with a `NEXT` behind it can't be corrected.** Ann sends `BEARING 1 1 3600` and `NEXT` together, while Bob waits. She gets `ERR range`, and her point goes to Bob.
+
+### What else was tried, with no bug found
+- **The scripts in slow/** all pass. The slowest report took 0.31 s, the slowest `NEXT` with its report took 0.39 s, and dead links' points were free after 181 s.
+- **Ellipses.** In 16,000 honest searches at UTM coordinates, with radii from 300 to 100,000 and goals from 50 to 20,000, the ellipse held its target at least 9 times in 10 at nearly every stage, and at worst 85 in 100, in a sample of 33. Of 28,000 other fixes, none was under 7/10 of the grid's size. Moving and turning 4,000 fixes changed none by over a meter. In 155,000 fixes of up to 30 bearings, some of them wild, the server never fell back on the search circle.
+- **The choice.** In 4,000 choices, the point was within 1% of the best by a prediction made from the target's line. After one bearing, the lower of two mirror-image points was chosen 3,993 times in 4,000. NOTES.md only mentions such misses after two bearings.
+- **Upgrades.** Five earlier releases were built and filled with data. After SIGTERM or Ctrl-C, this build opened each with the same listings, but for the first release's ellipses, and teams kept their points. It refused each one's crash log, and did no harm to it.
+- **Storage and memory.** A cleanly saved file that's cut short or missing is refused. With `STET_MEMORY=48M`, reports got `ERR down` after a million silences. None that was confirmed was lost in a kill or a shutdown, and `RETRY` made room.
+- **The line.** Five teams kept their order through a wait of nearly 12 minutes, one with half a line typed and one with 30,000 repeats. A half-closed team got its `GO` 300 times in 300, and a bearing that was followed at once by a hang-up was kept 200 times in 200.
