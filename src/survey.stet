@@ -23,17 +23,14 @@ const work_per_patch = 1_000
 
 type TooMuchWork {}
 
-data Ray { from: Vector, ahead: Vector }
 data Patch { position: Vector, log_weight: F64 }
 
 // The heaviest patch of a ring. An angle is in radians, clockwise from the pole's bearing.
 data Crest { angle: F64, log_weight: F64 }
 
 type Survey {
-  search: Search,
-  sightings: [Sighting],
-  rays: List<Ray>,  // These are the sightings again, in the form that's quickest to weigh.
-  pole: Ray,        // The rings are around this one's team.
+  evidence: read Evidence,
+  pole: Ray,  // The rings are around this one's team.
   misfit: F64,
   patches: List<Patch> = [],
   heaviest: F64 = -F64.infinity(),
@@ -42,13 +39,12 @@ type Survey {
 
 // Returns the mean of the places where the target may be, and their ellipse. `best` is the position
 // that fits best, and every variance is multiplied by `misfit`.
-fn survey(search: Search, sightings: [Sighting], best: Trial, misfit: F64) -> (Vector, Ellipse) {
-  rays = sightings.map(it => Ray { from: it.from.vector(), ahead: heading(it.bearing) })
-  pole = rays.min_by(ray => (ray.from - best.position).length())
+fn survey(evidence: Evidence, best: Trial, misfit: F64) -> (Vector, Ellipse) {
+  pole = evidence.rays.min_by(ray => (ray.from - best.position).length())
     else return (best.position, best.ellipse)
 
-  patches_left = max_work / (rays.size + work_per_patch)
-  var ground = Survey { search, sightings, rays, pole, misfit, patches_left }
+  patches_left = max_work / (evidence.rays.size + work_per_patch)
+  var ground = Survey { evidence, pole, misfit, patches_left }
   ground.weigh_rings(best)
   ground.mean_and_ellipse()
 }
@@ -81,7 +77,7 @@ fn Survey.weigh_ring(edit self, range: F64, guess: F64) -> Crest {
   @count_work(2)
   along = @pole.turned(guess)
   across = along.turned_right()
-  trial = try_position(@search, @sightings, @pole.from + along * range)
+  trial = @evidence.try_position(@pole.from + along * range)
   sharpness = trial.ellipse.weigh(across).dot(across)
   aim = guess + trial.pull.dot(across) / sharpness / range
   angle_error = (@misfit / sharpness).sqrt() / range
@@ -118,11 +114,12 @@ fn Survey.add_patch(edit self, position: Vector, log_area: F64) -> F64 {
 
 // How likely it is that a target would be here and give these bearings, apart from a constant.
 fn Survey.log_likelihood(self, position: Vector) -> F64 {
-  var cost = Trial(@search, position).cost / @misfit
-  for ray in @rays {
+  var cost = @evidence.try_circle(position).cost / @misfit
+  for ray in @evidence.rays {
     offset = position - ray.from
     range_squared = offset.dot(offset)
-    precision = range_squared / (@search.variance_across(range_squared) * @misfit)  // in 1/rad²
+    variance = @evidence.search.variance_across(range_squared) * @misfit
+    precision = range_squared / variance  // in 1/rad²
 
     // Next to a team any bearing fits, but for that reason each is unlikely: 1 in 2π per radian.
     cost += ray.ahead.angle_to(offset).powi(2) * precision - (precision + 1.0 / tau).ln()
