@@ -695,6 +695,11 @@ fn Answer.holds(self, east: F64, north: F64) -> Bool {
   field.holds(@position, @axes, Vector { east, north })
 }
 
+// To within 15% of that size, in both its size and its position.
+fn Answer.is_about(self, east: F64, north: F64, size: F64) -> Bool {
+  (@position - Vector { east, north }).length() <= 0.15 * size and @size.is_near(size, 0.15 * size)
+}
+
 fn figure(word: Str) -> F64 { word.to_float() else panic("a reply has a number here") }
 
 // Sends a team to a new point at `place`, where it reports a bearing on the hiker.
@@ -760,6 +765,47 @@ test "bearings that cross well close a target, even one that's next to the teams
     answer = report_from(west, 900)
     expect answer.status == "closed" and answer.position.length() <= within
     expect smallest <= answer.size <= largest
+  })
+}
+
+test "honest bearings whose lines cross behind the teams leave a target ahead of them" {
+  with_server(() => {
+    load([hiker])
+    _ = report_from("-110 130", 3597)
+    answer = report_from("-90 380", 33)
+    expect answer.status == "open" and answer.is_about(-28.0, 2805.0, 3150.0)
+    expect answer.holds(-63.0, 3255.0)
+
+    load(["POINT 3 1000 2000", "POINT 5 0 30000"])
+    expect send("ann", "NEXT") == "GO 3 1000 2000 1"
+    load(["TARGET 2 0 0 20000 30 200"])
+    expect send("ann", "NEXT") == "GO 3 1000 2000 2"
+  })
+}
+
+test "honest bearings from teams that face each other find a target between them" {
+  with_server(() => {
+    load([hiker])
+    _ = report_from("490 260", 637)
+    answer = report_from("2480 1540", 2378)
+    expect answer.status == "open" and answer.is_about(1171.0, 637.0, 1038.0)
+    expect answer.holds(840.0, 402.0)
+  })
+}
+
+test "honest bearings find a target that's next to one of the teams" {
+  with_server(() => {
+    load([hiker])
+    _ = report_from("-870 440", 908)
+    two = report_from("1290 540", 477)
+    expect two.status == "open" and two.is_about(1423.0, 657.0, 281.0) and two.holds(1405.0, 657.0)
+
+    load(["REMOVE TARGET 1", "TARGET 1 0 0 5000 30 1"])
+    _ = report_from("710 -2110", 1784)
+    _ = report_from("1860 -5430", 3433)
+    three = report_from("610 -2310", 263)
+    expect three.status == "open" and three.is_about(705.0, -2146.0, 57.0)
+    expect three.holds(712.0, -2161.0)
   })
 }
 
