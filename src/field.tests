@@ -17,10 +17,36 @@ pub fn any_place(edit rng: random.Rng) -> Place {
   Place { east: rng.below(10_000) - 5000, north: rng.below(10_000) - 5000 }
 }
 
+pub fn place_within(meters: Int, center: Place, edit rng: random.Rng) -> Place {
+  loop {
+    (east, north) = (rng.below(2 * meters + 1) - meters, rng.below(2 * meters + 1) - meters)
+    if east * east + north * north <= meters * meters {
+      return Place { east: center.east + east, north: center.north + north }
+    }
+  }
+}
+
+// Where one to four teams stand: in a huddle or far apart, around the target or away from it, and
+// perhaps along a road.
+pub fn any_posts(target: Place, edit rng: random.Rng) -> List<Place> {
+  middle = if rng.below(2) == 0 { target } else { any_place(edit rng) }
+  spread = [100, 500, 2000, 5000][rng.below(4)]
+  is_road = rng.below(3) == 0
+  List.filled_by(1 + rng.below(4), _ => {
+    post = place_within(spread, middle, edit rng)
+    if is_road { Place { ..post, north: middle.north + rng.below(30) } } else { post }
+  })
+}
+
 // Its error has a standard deviation of 3°.
 pub fn noisy_bearing(from: Place, truth: Vector, edit rng: random.Rng) -> Bearing {
+  bearing_with_error(from, truth, 30.0 * normal(edit rng))
+}
+
+// The error is in tenths of a degree.
+pub fn bearing_with_error(from: Place, truth: Vector, error: F64) -> Bearing {
   offset = truth - from.vector()
-  tenths = offset.east.atan2(offset.north).to_degrees() * 10.0 + 30.0 * normal(edit rng)
+  tenths = offset.east.atan2(offset.north).to_degrees() * 10.0 + error
   (tenths.round().to_int() else panic("an angle is finite")).floor_mod(3600)
 }
 

@@ -129,6 +129,26 @@ test "the target is inside its ellipse about 19 times in 20" {
   expect 930 <= inside <= 980
 }
 
+// ## Bearings that agree
+
+// Each is within the search's error of the truth.
+fn agreeing_sightings(search: Search, truth: Place, edit rng: random.Rng) -> List<Sighting> {
+  field.any_posts(truth, edit rng).map(from => {
+    error = (2.0 * rng.float() - 1.0) * (F64(search.bearing_error) - 0.5)  // It's then rounded.
+    Sighting { from, bearing: field.bearing_with_error(from, truth.vector(), error) }
+  })
+}
+
+test "bearings that agree never lead far out of the search circle, or leave a larger ellipse" {
+  search = Search { ..valley, bearing_error: each(1, 30) }
+  var rng = random.new(1)
+  for _ in 0..5000 {
+    truth = field.place_within(2500, valley.center, edit rng)
+    fix = triangulate(search, agreeing_sightings(search, truth, edit rng))
+    expect fix.is_within(10_000.0, 0.0, 0.0) and fix.error_ellipse().size() <= 7_071_068
+  }
+}
+
 // ## The survey
 
 // A slow model, which weighs every square of a grid that's 400 squares across. Returns the mean of
