@@ -3,7 +3,11 @@ part of triangulation
 
 const max_steps = 50
 const max_halvings = 20
-const settled_distance = 0.001  // A step of fewer meters than this ends the search.
+const least_gain = 1e-5  // A step isn't worth trying if it would gain a smaller share of the cost.
+
+// A start is looked for along this many bearings, at 1 m from the team, 4 m, 16 m and so on.
+const rays_to_follow = 3
+const ranges_to_try = 12
 
 // A sighting, in the form that's quickest to weigh.
 data Ray { from: Vector, ahead: Vector }
@@ -20,11 +24,11 @@ fn Evidence.new(search: Search, sightings: [Sighting]) -> Evidence {
 // `pull` is the sum of the weighted corrections that they ask for.
 data Trial { position: Vector, ellipse: Ellipse, cost: F64, pull: Vector }
 
-// Counts a measurement that puts the target `miss` meters away along the unit vector `across`.
-fn Trial.add(edit self, across: Vector, miss: F64, variance: F64) {
-  @ellipse = @ellipse.narrowed(across, variance)
+// Counts a measurement that's missed by `miss` meters. A step makes up `step.dot(slope)` of that.
+fn Trial.add(edit self, slope: Vector, miss: F64, variance: F64) {
+  @ellipse = @ellipse.narrowed(slope, variance)
   @cost += miss * miss / variance
-  @pull = @pull + across * (miss / variance)
+  @pull = @pull + slope * (miss / variance)
 }
 
 fn Trial.step(self) -> Vector { @ellipse.solve(@pull) }
@@ -43,18 +47,30 @@ fn Evidence.try_position(self, position: Vector) -> Trial {
     sight = @search.line_of_sight(ray.from, position)
 
     // The miss is measured around the arc, so a bearing that points away from here is a large one.
-    miss = sight.range * sight.along.angle_to(ray.ahead)
-    trial.add(sight.across, miss, sight.variance)
+    // Within a few stances of the team, coming closer makes up for it too.
+    angle = sight.along.angle_to(ray.ahead)
+    slope = sight.across - sight.along * (angle * stance_error * stance_error / sight.variance)
+    trial.add(slope, sight.range * angle, sight.variance)
   }
 
   trial
 }
 
+// A descent can settle in the wrong place, and the lines may well cross behind a team. But the
+// target is close to any honest bearing, so there's a good start somewhere along it.
 fn Evidence.best_fit(self) -> Trial {
-  // Either start can settle in the wrong place, such as behind a team, so try both.
-  from_center = @descend(@search.center.vector())
-  from_crossing = @descend(@crossing())
-  if from_crossing.cost < from_center.cost { from_crossing } else { from_center }
+  var best = @descend(@crossing())
+  for ray in @rays.first_items(rays_to_follow) {
+    trial = @descend(@best_along(ray))
+    if trial.cost < best.cost { best = trial }
+  }
+
+  best
+}
+
+fn Evidence.best_along(self, ray: Ray) -> Vector {
+  positions = List.filled_by(ranges_to_try, i => ray.from + ray.ahead * 4.0.powi(i))
+  positions.min_by(position => @try_position(position).cost) else ray.from
 }
 
 // Where the bearings cross, if they're taken as whole lines that are equally good.
@@ -78,7 +94,7 @@ fn Evidence.descend(self, start: Vector) -> Trial {
 fn Evidence.improve(self, trial: Trial) -> Trial? {
   var step = trial.step()
   for _ in 0..max_halvings {
-    if step.length() < settled_distance { break }
+    if step.dot(trial.pull) < least_gain * (1.0 + trial.cost) { break }
     next = @try_position(trial.position + step)
     if next.cost < trial.cost { return next }
     step = step / 2.0
