@@ -809,6 +809,37 @@ test "honest bearings find a target that's next to one of the teams" {
   })
 }
 
+test "one bearing in the outer part of the circle leaves an ellipse along it, just ahead" {
+  with_server(() => {
+    load([hiker])
+    answer = report_from("0 4000", 0)
+    expect answer.status == "open" and answer.is_about(0.0, 5402.0, 2147.0)
+    expect answer.holds(0.0, 4500.0)
+    load(["POINT 2 -1000 5000", "POINT 3 -1000 8000"])
+    expect send("ann", "NEXT") == "GO 2 -1000 5000 1"
+
+    load(["REMOVE POINT 2", "REMOVE POINT 3", "REMOVE TARGET 1", "TARGET 1 0 0 5000 150 200"])
+    rough = report_from("0 4500", 0)
+    expect rough.status == "open" and rough.is_about(0.0, 5794.0, 2261.0)
+    expect rough.axes.direction <= 3.0 or rough.axes.direction >= 177.0
+  })
+}
+
+// The beacon is this far north of the center. Its bearings are exact, and cross at right angles.
+fn expect_to_close_at(north: Int, radius: Int) {
+  with_server(() => {
+    load(["TARGET 1 0 0 {radius} 30 200"])
+    _ = report_from("0 {north - 900}", 0)
+    answer = report_from("-1000 {north}", 900)
+    expect answer.status == "closed" and 160.0 <= answer.size <= 195.0
+    expect (answer.position - Vector { east: 0.0, north: F64(north) }).length() <= 30.0
+  })
+}
+
+test "bearings that close a target at the center of its circle close it at the edge too" {
+  expect_to_close_at(north: each(0, 3300, 4500, 4900), radius: 5000)
+}
+
 // ## Removing
 
 test "removing a target that can't be heard frees the teams for the others" {
