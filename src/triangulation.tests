@@ -143,36 +143,81 @@ test "bearings that agree never lead far out of the search circle, or leave a la
   search = Search { ..valley, bearing_error: each(1, 30) }
   var rng = random.new(1)
   for _ in 0..5000 {
-    truth = field.place_within(2500, valley.center, edit rng)
+    truth = field.place_within(5000, valley.center, edit rng)
     fix = triangulate(search, agreeing_sightings(search, truth, edit rng))
     expect fix.is_within(10_000.0, 0.0, 0.0) and fix.error_ellipse().size() <= 7_071_068
   }
 }
 
+test "how far bearings disagree doesn't depend on where the search circle is" (seed: u32) {
+  var rng = random.new(seed)
+  truth = field.any_place(edit rng)
+  sightings = List.filled_by(1 + rng.below(5), _ => {
+    from = field.any_place(edit rng)
+    Sighting { from, bearing: field.noisy_bearing(from, truth.vector(), edit rng) }
+  })
+
+  misfit = triangulate(Search { ..valley, center: truth }, sightings).misfit
+  elsewhere = Search { ..valley, center: field.any_place(edit rng), radius: 1 + rng.below(5000) }
+  expect triangulate(elsewhere, sightings).misfit == misfit
+}
+
 // ## The survey
 
-// A slow model, which weighs every square of a grid that's 400 squares across. Returns the mean of
-// the places where the target may be, and the size of their ellipse in meters.
-fn modeled_fix(sightings: [Sighting], reach: F64) -> (Vector, F64) {
-  var total = 0.0, sum = Vector { east: 0.0, north: 0.0 }, sum_of_squares = 0.0
-  for square in 0..400 * 400 {
-    place = (Vector { east: F64(square % 400), north: F64(square / 400) } - 199.5) * (reach / 200.0)
-    var weight = (-(place.length() / 2042.7).powi(2) / 2.0).exp()
-    for taken in sightings {
-      offset = place - taken.from.vector()
-      degrees = offset.east.atan2(offset.north).to_degrees() - F64(taken.bearing) / 10.0
-      miss = (degrees + 180.0).floor_mod(360.0) - 180.0
-      deviation = 3.0.hypot((10.0 / offset.length()).to_degrees())
-      weight *= (-(miss / deviation).powi(2) / 2.0).exp() / deviation
-    }
+// A slow model, which adds up squares of the valley one by one.
+data Grid {
+  sightings: [Sighting],
+  total: F64 = 0.0,
+  sum: Vector = Vector { east: 0.0, north: 0.0 },
+  sum_of_squares: F64 = 0.0,
+}
 
-    total += weight
-    sum = sum + place * weight
-    sum_of_squares += place.dot(place) * weight
+fn Grid.add(edit self, place: Vector, width: F64) {
+  var weight = width * width * (-(place.length() / 2042.7).powi(2) / 2.0).exp()
+  for taken in @sightings {
+    offset = place - taken.from.vector()
+    degrees = offset.east.atan2(offset.north).to_degrees() - F64(taken.bearing) / 10.0
+    miss = (degrees + 180.0).floor_mod(360.0) - 180.0
+    deviation = 3.0.hypot((10.0 / offset.length()).to_degrees())
+    weight *= (-(miss / deviation).powi(2) / 2.0).exp() / deviation
   }
 
-  mean = sum / total
-  (mean, 2.4477 * (sum_of_squares / total - mean.dot(mean)).sqrt())
+  @total += weight
+  @sum = @sum + place * weight
+  @sum_of_squares += place.dot(place) * weight
+}
+
+// The mean of the places where the target may be, and the size of their ellipse in meters.
+fn Grid.fix(self) -> (Vector, F64) {
+  mean = @sum / @total
+  (mean, 2.4477 * (@sum_of_squares / @total - mean.dot(mean)).sqrt())
+}
+
+// By a grid that's 400 squares across.
+fn modeled_fix(sightings: [Sighting], reach: F64) -> (Vector, F64) {
+  var grid = Grid { sightings }
+  width = reach / 200.0
+  for square in 0..400 * 400 {
+    grid.add((Vector { east: F64(square % 400), north: F64(square / 400) } - 199.5) * width, width)
+  }
+
+  grid.fix()
+}
+
+// By grids that are 120 squares across, each of which fills the middle half of the next. That suits
+// an ellipse of any size.
+fn modeled_fix_around(middle: Vector, sightings: [Sighting]) -> (Vector, F64) {
+  var grid = Grid { sightings }
+  for level in 0..8 {
+    width = 2.0.powi(level + 1)
+    for square in 0..120 * 120 {
+      at = Vector { east: F64(square % 120), north: F64(square / 120) } - 59.5
+      is_filled = level > 0 and max(at.east.abs(), at.north.abs()) < 30.0
+      if not is_filled { grid.add(middle + at * width, width) }
+    }
+  }
+
+  grid.fix()
 }
 
 test "a survey agrees with a plain grid" {
@@ -188,6 +233,19 @@ test "a survey agrees with a plain grid" {
   (position, size) = modeled_fix(sightings, reach)
   expect fix.is_within(size / 100.0, position.east, position.north)
   expect (F64(fix.error_ellipse().size()) / 1000.0).is_near(size, size / 100.0)
+}
+
+test "anywhere in the circle, bearings that agree give the plain grid's average" {
+  set_time_limit(120s)
+  var rng = random.new(each(0..4))
+  for _ in 0..100 {
+    truth = field.place_within(5000, valley.center, edit rng)
+    sightings = agreeing_sightings(valley, truth, edit rng)
+    fix = triangulate(valley, sightings)
+    (position, size) = modeled_fix_around(truth.vector(), sightings)
+    expect fix.is_within(size / 20.0, position.east, position.north)
+    expect (F64(fix.error_ellipse().size()) / 1000.0).is_near(size, size / 20.0)
+  }
 }
 
 // The ground between them ends sharply at the far team, somewhere between two rings.
