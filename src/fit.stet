@@ -9,15 +9,19 @@ const least_gain = 1e-5  // A step isn't worth trying if it would gain a smaller
 const rays_to_follow = 3
 const ranges_to_try = 12
 
+// Bearings contradict each other if they're off by over three times their error.
+const max_honest_misfit = 9.0
+
 // A sighting, in the form that's quickest to weigh.
 data Ray { from: Vector, ahead: Vector }
 
-// What a position is judged by.
-data Evidence { search: Search, rays: List<Ray> }
+// What a position is judged by. The search circle counts as having this radius, and each bearing's
+// variance is multiplied by `misfit`.
+data Evidence { search: Search, rays: List<Ray>, radius: F64, misfit: F64 }
 
-fn Evidence.new(search: Search, sightings: [Sighting]) -> Evidence {
+fn Evidence.of_bearings_alone(search: Search, sightings: [Sighting]) -> Evidence {
   rays = sightings.map(it => Ray { from: it.from.vector(), ahead: heading(it.bearing) })
-  Evidence { search, rays }
+  Evidence { search, rays, radius: F64.infinity(), misfit: 1.0 }
 }
 
 // How well a position fits. `cost` is the sum of the squared errors in standard deviations, and
@@ -35,9 +39,13 @@ fn Trial.step(self) -> Vector { @ellipse.solve(@pull) }
 
 // A trial that counts only the search circle.
 fn Evidence.try_circle(self, position: Vector) -> Trial {
-  ellipse = Ellipse.circle(F64(@search.radius))
+  // Once bearings contradict each other, the circle is trusted no more than they are.
+  doubt = if @misfit > max_honest_misfit { @misfit } else { 1.0 }
   to_center = @search.center.vector() - position
-  pull = ellipse.weigh(to_center)
+  pull = Ellipse.circle(@radius).inflated(doubt).weigh(to_center)
+
+  // This only sets the length of a step, which has to be finite where the bearings say nothing.
+  ellipse = Ellipse.circle(min(@radius, F64(max_radius))).inflated(doubt)
   Trial { position, ellipse, cost: pull.dot(to_center), pull }
 }
 
@@ -50,7 +58,7 @@ fn Evidence.try_position(self, position: Vector) -> Trial {
     // Within a few stances of the team, coming closer makes up for it too.
     angle = sight.along.angle_to(ray.ahead)
     slope = sight.across - sight.along * (angle * stance_error * stance_error / sight.variance)
-    trial.add(slope, sight.range * angle, sight.variance)
+    trial.add(slope, sight.range * angle, sight.variance * @misfit)
   }
 
   trial
@@ -75,7 +83,7 @@ fn Evidence.best_along(self, ray: Ray) -> Vector {
 
 // Where the bearings cross, if they're taken as whole lines that are equally good.
 fn Evidence.crossing(self) -> Vector {
-  var trial = @try_circle(@search.center.vector())
+  var trial = @try_circle(@rays.first()?.from else @search.center.vector())
   for ray in @rays {
     across = ray.ahead.turned_right()
     trial.add(across, across.dot(ray.from - trial.position), stance_error * stance_error)

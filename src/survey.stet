@@ -31,20 +31,19 @@ data Crest { angle: F64, log_weight: F64 }
 type Survey {
   evidence: read Evidence,
   pole: Ray,  // The rings are around this one's team.
-  misfit: F64,
   patches: List<Patch> = [],
   heaviest: F64 = -F64.infinity(),
   patches_left: Size,  // The survey can afford to weigh this many more.
 }
 
 // Returns the mean of the places where the target may be, and their ellipse. `best` is the position
-// that fits best, and every variance is multiplied by `misfit`.
-fn survey(evidence: Evidence, best: Trial, misfit: F64) -> (Vector, Ellipse) {
+// that fits best.
+fn survey(evidence: Evidence, best: Trial) -> (Vector, Ellipse) {
   pole = evidence.rays.min_by(ray => (ray.from - best.position).length())
     else return (best.position, best.ellipse)
 
   patches_left = max_work / (evidence.rays.size + work_per_patch)
-  var ground = Survey { evidence, pole, misfit, patches_left }
+  var ground = Survey { evidence, pole, patches_left }
   ground.weigh_rings(best)
   ground.mean_and_ellipse()
 }
@@ -56,7 +55,7 @@ fn survey(evidence: Evidence, best: Trial, misfit: F64) -> (Vector, Ellipse) {
 fn Survey.weigh_rings(edit self, best: Trial) {
   offset = best.position - @pole.from
   start_angle = @pole.ahead.angle_to(offset)
-  range_error = (best.ellipse.variance_along(@pole.turned(start_angle)) * @misfit).sqrt()
+  range_error = best.ellipse.variance_along(@pole.turned(start_angle)).sqrt()
   growth = min(patch_spacing * range_error / offset.length().hypot(stance_error), max_ring_growth)
   start = ((offset.length() / stance_error).asinh() / growth).floor() + 0.5
 
@@ -80,7 +79,7 @@ fn Survey.weigh_ring(edit self, range: F64, guess: F64) -> Crest {
   trial = @evidence.try_position(@pole.from + along * range)
   sharpness = trial.ellipse.weigh(across).dot(across)
   aim = guess + trial.pull.dot(across) / sharpness / range
-  angle_error = (@misfit / sharpness).sqrt() / range
+  angle_error = 1.0 / sharpness.sqrt() / range
 
   half_ring = max((pi / (patch_spacing * angle_error)).ceil(), min_patches_per_half_ring)
   width = pi / half_ring
@@ -114,11 +113,11 @@ fn Survey.add_patch(edit self, position: Vector, log_area: F64) -> F64 {
 
 // How likely it is that a target would be here and give these bearings, apart from a constant.
 fn Survey.log_likelihood(self, position: Vector) -> F64 {
-  var cost = @evidence.try_circle(position).cost / @misfit
+  var cost = @evidence.try_circle(position).cost
   for ray in @evidence.rays {
     offset = position - ray.from
     range_squared = offset.dot(offset)
-    variance = @evidence.search.variance_across(range_squared) * @misfit
+    variance = @evidence.search.variance_across(range_squared) * @evidence.misfit
     precision = range_squared / variance  // in 1/rad²
 
     // Next to a team any bearing fits, but for that reason each is unlikely: 1 in 2π per radian.

@@ -387,7 +387,7 @@ test "in whole searches, predictions are about as good as README.md says" {
   set_time_limit(120s)
   [first, second, third, later] = measure_predictions(400, 150) else panic("there are four")
   expect 60 <= first.low and first.high <= 72
-  expect 75 <= second.low and 120 <= second.median <= 150 and second.high <= 1100
-  expect 62 <= third.low and 95 <= third.median <= 105 and third.high <= 230
-  expect 78 <= later.low and 92 <= later.median <= 100 and later.high <= 130
+  expect 75 <= second.low and 120 <= second.median <= 150 and second.high <= 650
+  expect 75 <= third.low and 95 <= third.median <= 105 and third.high <= 270
+  expect 80 <= later.low and 92 <= later.median <= 100 and later.high <= 145
 }

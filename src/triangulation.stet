@@ -11,8 +11,9 @@ import ./geometry { Bearing, Place, Vector, heading, radians }
 // bearing from next to the target from counting as infinitely precise.
 const stance_error = 10.0
 
-// In meters. The limit keeps an ellipse's axes close enough in size for an F64.
-pub type Radius = Int where 1 <= it <= 100_000
+const max_radius = 100_000  // This keeps an ellipse's axes close enough in size for an F64.
+
+pub type Radius = Int where 1 <= it <= max_radius  // In meters.
 
 // A standard deviation, in tenths of a degree.
 pub type BearingError = Int where 1 <= it <= 450
@@ -37,16 +38,17 @@ pub fn Fix.size_after_bearing(self, search: Search, from: Place) -> Millimeters 
 }
 
 pub fn triangulate(search: Search, sightings: [Sighting]) -> Fix {
-  evidence = Evidence(search, sightings)
-  best = evidence.best_fit()
+  // Whether the bearings disagree is between them, and being far from the center doesn't count.
+  // They agree if there's a place that they miss by no more than their error, on average.
+  bearings = Evidence.of_bearings_alone(search, sightings)
+  misfit = max(bearings.best_fit().cost / F64(max(sightings.size, 1)), 1.0)
 
-  // Each bearing adds 1 to the expected cost.
-  expected_cost = F64(max(sightings.size, 1))
-  misfit = max(best.cost / expected_cost, 1.0)
+  evidence = Evidence { ..bearings, radius: F64(search.radius), misfit }
+  best = evidence.best_fit()
 
   // The best fit isn't the fix. It's often at a team's feet, where any bearing fits, when nearly
   // all of the ground that fits is far ahead.
-  (position, ellipse) = survey(evidence, best, misfit) catch _ {
+  (position, ellipse) = survey(evidence, best) catch _ {
     // Only a great many bearings that contradict each other take that long, and they say nothing.
     (best.position, Ellipse.circle(F64(search.radius)).inflated(misfit))
   }
