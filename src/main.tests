@@ -840,6 +840,11 @@ test "bearings that close a target at the center of its circle close it at the e
   expect_to_close_at(north: each(0, 3300, 4500, 4900), radius: 5000)
 }
 
+test "bearings that cross well close a target that's far outside its circle" {
+  (north, radius) = each((5000, 1000), (4000, 2000), (4000, 500))
+  expect_to_close_at(north, radius)
+}
+
 // ## Removing
 
 test "removing a target that can't be heard frees the teams for the others" {
