@@ -26,6 +26,14 @@ pub fn place_within(meters: Int, center: Place, edit rng: random.Rng) -> Place {
   }
 }
 
+// It's behind `from` if `meters` is negative.
+pub fn place_at(from: Place, bearing: Bearing, meters: Int) -> Place {
+  Vector { east, north } = from.vector() + geometry.heading(bearing) * F64(meters)
+  Place { east: rounded(east), north: rounded(north) }
+}
+
+fn rounded(value: F64) -> Int { value.round().to_int() else panic("it's finite") }
+
 // Where one to four teams stand: in a huddle or far apart, around the target or away from it, and
 // perhaps along a road.
 pub fn any_posts(target: Place, edit rng: random.Rng) -> List<Place> {
@@ -47,7 +55,7 @@ pub fn noisy_bearing(from: Place, truth: Vector, edit rng: random.Rng) -> Bearin
 pub fn bearing_with_error(from: Place, truth: Vector, error: F64) -> Bearing {
   offset = truth - from.vector()
   tenths = offset.east.atan2(offset.north).to_degrees() * 10.0 + error
-  (tenths.round().to_int() else panic("an angle is finite")).floor_mod(3600)
+  rounded(tenths).floor_mod(3600)
 }
 
 // Whether an ellipse holds a place, going by the figures that a user sees.

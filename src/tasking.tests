@@ -348,13 +348,39 @@ test "in whole searches, the ellipse holds the target 9 times in 10 or better, a
   expect coverage.by_bearings.sum(tally => tally.seen) <= 8 * 400
 }
 
+// Runs searches by one team for a target that's 4 km from its circle's center. Returns the number
+// of bearings that they took, and how often the closing ellipse held the target.
+fn measure_lost_hikers(searches: Int, radius: Radius) -> (Spread, Tally) {
+  var rng = random.new(8), bearings = List<Int>(), at_closing = Tally {}
+  for _ in 0..searches {
+    var tasking = Tasking()
+    for number in 0..150 { tasking.add_point(number, field.any_place(edit rng)) }
+    tasking.add_target(0, search_at(0, 0, radius), 200)
+    truth = geometry.heading(rng.below(3600)) * 4000.0
+    search_until_done(edit tasking, 1, [truth], edit rng, _ => {})
+
+    target = tasking.targets[0]
+    bearings.push(target.bearings.size)
+    if target.status() is :closed { at_closing.count(target, truth) }
+  }
+
+  (Spread.of(bearings), at_closing)
+}
+
+test "a circle that's too small costs a search only a bearing or two" {
+  set_time_limit(120s)
+  (bearings, at_closing) = measure_lost_hikers(200, radius: each(500, 2000))
+  expect bearings.median <= 5 and bearings.high <= 7
+  expect at_closing.seen == 200 and at_closing.percent() >= 90.0
+}
+
 // ## How far to trust a prediction
 
-// The size that a bearing left, in percent of its prediction. 9 in 10 are from `low` to `high`.
+// 9 in 10 are from `low` to `high`.
 data Spread { low: Int, median: Int, high: Int }
 
-fn Spread.of(percents: [Int]) -> Spread {
-  sorted = percents.sorted()
+fn Spread.of(figures: [Int]) -> Spread {
+  sorted = figures.sorted()
   Spread {
     low: sorted[sorted.size / 20],
     median: sorted[sorted.size / 2],
@@ -362,8 +388,9 @@ fn Spread.of(percents: [Int]) -> Spread {
   }
 }
 
-// Runs searches by one team, and returns the spread for a target's first bearing, its second, its
-// third and its later ones. README.md's figures come from 2,000 searches.
+// Runs searches by one team, and returns the size that a bearing left, in percent of its
+// prediction. That's for a target's first bearing, its second, its third and its later ones.
+// README.md's figures come from 2,000 searches.
 fn measure_predictions(searches: Int, points: Int) -> List<Spread> {
   var rng = random.new(5), percents = List.filled(4, List<Int>())
   for _ in 0..searches {

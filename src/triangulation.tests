@@ -162,6 +162,49 @@ test "how far bearings disagree doesn't depend on where the search circle is" (s
   expect triangulate(elsewhere, sightings).misfit == misfit
 }
 
+test "bearings that cross well outweigh any circle that's too small" (seed: u32) {
+  var rng = random.new(seed)
+  bearing_error = [1, 10, 30, 60][rng.below(4)]
+  truth = field.any_place(edit rng)
+  first = rng.below(3600)
+  second = (first + 600 + rng.below(601) + 1800 * rng.below(2)) % 3600
+  sightings = [first, second].map(bearing => {
+    Sighting { from: field.place_at(truth, bearing, -500 - rng.below(1000)), bearing }
+  })
+
+  distance = 3000 + rng.below(10.pow(rng.below(7)))
+  center = field.place_at(truth, rng.below(3600), distance)
+  radius = 1 + rng.below([10, 500, 2500][rng.below(3)])
+  fix = triangulate(Search { center, radius, bearing_error }, sightings)
+
+  right = triangulate(Search { center: truth, radius: 10_000, bearing_error }, sightings)
+  size = right.error_ellipse().size()
+  expect fix.is_within(F64(size) / 1000.0 / 5.0, right.position.east, right.position.north)
+  expect (fix.error_ellipse().size() - size).abs() <= size / 10
+}
+
+// A circle that was only widened would take in so much far ground that it lengthened the ellipse.
+test "rough bearings that cross well outweigh a circle that's hundreds of kilometers off" {
+  search = Search {
+    center: Place { east: 589_641, north: 443_584 },
+    radius: 1253,
+    bearing_error: 60,
+  }
+
+  fix = triangulate(search, [sighting(-4401, -5231, 126), sighting(-4610, -3970, 742)])
+  expect fix.is_within(150.0, -4086.0, -3822.0) and fix.error_ellipse().size() <= 600_000
+}
+
+test "a bearing that rules out the whole circle isn't bent to fit it" (seed: u32) {
+  var rng = random.new(seed)
+  radius = 1 + rng.below(2000)
+  outward = rng.below(3600)
+  from = field.place_at(valley.center, outward, 4500 + rng.below(5000))
+  bearing = (outward + 2700 + rng.below(1801)) % 3600
+  fix = triangulate(Search { ..valley, radius }, [Sighting { from, bearing }])
+  expect heading(bearing).angle_to(fix.position - from.vector()).abs() <= radians(30)
+}
+
 // ## The survey
 
 // A slow model, which adds up squares of the valley one by one.
