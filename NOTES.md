@@ -23,14 +23,16 @@
 17. Choosing a point takes under a second, even when most targets are stalled.
 18. Changing a goal never loses a bearing or a silence, and changes no other target.
 19. A target's line shows the last goal that was accepted for it.
-20. Bearings that agree with each other aren't treated as disagreeing.
+20. Bearings that agree with each other aren't treated as disagreeing, and once they cross well, they outweigh the search circle.
 
 ## Other rules
 - A point's "predicted worst ellipse" is the one that the team's target would have after a bearing from that point.
 - A prediction supposes that the target is at its position so far.
 - Ellipses are compared by √(major² + minor²) of their semi-axes, and a tie is to the millimeter. So after two bearings that are mirror images, points that are mirror images often don't tie.
 - Bearings agree if there's a place that they miss by no more than `error`, as a root mean square, wherever the search circle is. Otherwise each counts as having the error that they show. If that's over three times `error`, they contradict each other, and the circle is enlarged as much.
-- The search circle counts as knowing the range. So one bearing can close a target whose goal is larger than its radius, and with any smaller goal it takes bearings that cross.
+- To outweigh the circle, two bearings' lines have to cross at 60°, or at ten times `error` if that's less. With an `error` over 15°, no crossing is enough. If they put the target outside the circle, it's doubled until the target is well inside, and if they put it beyond twice the radius, the circle is set aside.
+- Other bearings only get the circle doubled if they rule out all the ground within twice its radius. Either way it's worked out afresh each time, so removing a bearing brings back the circle that was given.
+- The search circle counts as knowing the range, unless the target is beyond twice its radius. So one bearing can close a target whose goal is larger than its radius, and with any smaller goal it takes bearings that cross.
 - A prediction counts only the bearings that have been reported, so two teams may be sent to neighboring points.
 - A team that gives a point up and asks again is usually sent back there, unless it has reported a bearing, a silence or a block.
 - Whether a point can help is judged when the team is sent. If that changes while it's out, as when another team reports from the same place, it keeps the point, and a repeat or a sign-in still gets that `GO` line.

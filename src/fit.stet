@@ -15,13 +15,13 @@ const max_honest_misfit = 9.0
 // A sighting, in the form that's quickest to weigh.
 data Ray { from: Vector, ahead: Vector }
 
-// What a position is judged by. The search circle counts as having this radius, and each bearing's
-// variance is multiplied by `misfit`.
-data Evidence { search: Search, rays: List<Ray>, radius: F64, misfit: F64 }
+// What a position is judged by. The search circle counts as having this center and radius, and each
+// bearing's variance is multiplied by `misfit`.
+data Evidence { search: Search, rays: List<Ray>, center: Vector, radius: F64, misfit: F64 }
 
 fn Evidence.of_bearings_alone(search: Search, sightings: [Sighting]) -> Evidence {
   rays = sightings.map(it => Ray { from: it.from.vector(), ahead: heading(it.bearing) })
-  Evidence { search, rays, radius: F64.infinity(), misfit: 1.0 }
+  Evidence { search, rays, center: search.center.vector(), radius: F64.infinity(), misfit: 1.0 }
 }
 
 // How well a position fits. `cost` is the sum of the squared errors in standard deviations, and
@@ -41,7 +41,7 @@ fn Trial.step(self) -> Vector { @ellipse.solve(@pull) }
 fn Evidence.try_circle(self, position: Vector) -> Trial {
   // Once bearings contradict each other, the circle is trusted no more than they are.
   doubt = if @misfit > max_honest_misfit { @misfit } else { 1.0 }
-  to_center = @search.center.vector() - position
+  to_center = @center - position
   pull = Ellipse.circle(@radius).inflated(doubt).weigh(to_center)
 
   // This only sets the length of a step, which has to be finite where the bearings say nothing.
@@ -69,21 +69,23 @@ fn Evidence.try_position(self, position: Vector) -> Trial {
 fn Evidence.best_fit(self) -> Trial {
   var best = @descend(@crossing())
   for ray in @rays.first_items(rays_to_follow) {
-    trial = @descend(@best_along(ray))
+    along = List.filled_by(ranges_to_try, i => ray.from + ray.ahead * 4.0.powi(i))
+    trial = @descend(@best_of(along))
     if trial.cost < best.cost { best = trial }
   }
 
   best
 }
 
-fn Evidence.best_along(self, ray: Ray) -> Vector {
-  positions = List.filled_by(ranges_to_try, i => ray.from + ray.ahead * 4.0.powi(i))
-  positions.min_by(position => @try_position(position).cost) else ray.from
+fn Evidence.best_of(self, positions: [Vector]) -> Vector {
+  require not positions.is_empty()
+
+  positions.min_by(position => @try_position(position).cost) else panic("there's a position")
 }
 
 // Where the bearings cross, if they're taken as whole lines that are equally good.
 fn Evidence.crossing(self) -> Vector {
-  var trial = @try_circle(@rays.first()?.from else @search.center.vector())
+  var trial = @try_circle(@rays.first()?.from else @center)
   for ray in @rays {
     across = ray.ahead.turned_right()
     trial.add(across, across.dot(ray.from - trial.position), stance_error * stance_error)

@@ -235,6 +235,13 @@ test "two teams that face each other close a target between them only with a bea
   expect target.status() is :open
 }
 
+test "a small circle doesn't give the range of a target that's far outside it" {
+  var target = Target(Search { ..valley, radius: 150 }, 200)
+  target.record(Place { east: 0, north: 3950 }, 0)
+  target.record(Place { east: 0, north: 4050 }, 1800)
+  expect target.status() is :open
+}
+
 // ## Changing a goal
 
 // A target that has had this goal from the start. It's none if it would close too soon to take

@@ -13,6 +13,16 @@ const stance_error = 10.0
 
 const max_radius = 100_000  // This keeps an ellipse's axes close enough in size for an F64.
 
+// The search circle's cost for a place on its rim, and for one that's twice as far from its center.
+const rim_cost = 6.0
+const twice_rim_cost = 24.0
+
+const max_doublings = 30  // The smallest circle then covers the whole map.
+
+// In tenths of a degree, as is the error.
+const good_crossing = 600
+const max_error_to_cross_well = 150
+
 pub type Radius = Int where 1 <= it <= max_radius  // In meters.
 
 // A standard deviation, in tenths of a degree.
@@ -38,28 +48,80 @@ pub fn Fix.size_after_bearing(self, search: Search, from: Place) -> Millimeters 
 }
 
 pub fn triangulate(search: Search, sightings: [Sighting]) -> Fix {
-  // Whether the bearings disagree is between them, and being far from the center doesn't count.
-  // They agree if there's a place that they miss by no more than their error, on average.
-  bearings = Evidence.of_bearings_alone(search, sightings)
-  misfit = max(bearings.best_fit().cost / F64(max(sightings.size, 1)), 1.0)
-
-  evidence = Evidence { ..bearings, radius: F64(search.radius), misfit }
-  best = evidence.best_fit()
+  (evidence, best) = reconcile(search, sightings)
+  misfit = evidence.misfit
 
   // The best fit isn't the fix. It's often at a team's feet, where any bearing fits, when nearly
   // all of the ground that fits is far ahead.
   (position, ellipse) = survey(evidence, best) catch _ {
     // Only a great many bearings that contradict each other take that long, and they say nothing.
-    (best.position, Ellipse.circle(F64(search.radius)).inflated(misfit))
+    (best.position, Ellipse.circle(evidence.radius).inflated(misfit))
   }
 
   Fix { position, ellipse: ellipse.inflated(1.0 / misfit), misfit }
 }
 
+// Decides how far to trust the bearings and the search circle, and finds the best fit by that.
+fn reconcile(search: Search, sightings: [Sighting]) -> (Evidence, Trial) {
+  // Whether the bearings disagree is between them, and being far from the center doesn't count.
+  // They agree if there's a place that they miss by no more than their error, on average.
+  bearings = Evidence.of_bearings_alone(search, sightings)
+  alone = bearings.best_fit()
+  misfit = max(alone.cost / F64(max(sightings.size, 1)), 1.0)
+
+  // What the circle adds to the cost of the best fit says how far outside it they put the target.
+  var evidence = Evidence { ..bearings, radius: F64(search.radius), misfit }
+  var best = evidence.best_fit()
+  cost_alone = alone.cost / misfit
+  has_range = search.has_range_from(sightings)
+
+  // The circle is plainly in the wrong place, so it's moved to theirs, and made too wide to matter.
+  if has_range and best.cost - cost_alone > twice_rim_cost {
+    evidence.center = alone.position
+    for ray in evidence.rays {
+      evidence.radius = max(evidence.radius, 5.0 * (ray.from - alone.position).length())
+    }
+
+    moved_best = evidence.descend(alone.position)
+    return (evidence, moved_best)
+  }
+
+  // Otherwise one that's too small is widened, so that it doesn't drag the fix off the bearings.
+  // While it's all that gives the range, it's only doubted if they leave no other choice.
+  limit = if has_range { rim_cost } else { twice_rim_cost }
+  if best.cost - cost_alone > limit {
+    for _ in 0..max_doublings {
+      evidence.radius *= 2.0
+      best = evidence.descend(evidence.best_of([best.position, alone.position]))
+      if best.cost - cost_alone <= limit / 2.0 { break }
+    }
+  }
+
+  (evidence, best)
+}
+
+// Two of the bearings cross at an angle that their errors can't account for.
+fn Search.has_range_from(self, sightings: [Sighting]) -> Bool {
+  @bearing_error <= max_error_to_cross_well
+    and any_cross_at(sightings, min(10 * @bearing_error, good_crossing))
+}
+
+// Whether the lines of any two bearings cross at this angle or more. Comparing every pair would be
+// too slow, so this measures how far they fan out to either side of the first.
+fn any_cross_at(sightings: [Sighting], angle: Int) -> Bool {
+  require 0 < angle <= 600
+
+  first = sightings.first() else return false
+  turns = sightings.map(it => (it.bearing - first.bearing + 900).floor_mod(1800) - 900)
+  (turns.max() else 0) - (turns.min() else 0) >= angle
+}
+
 // Bearings shorten an ellipse just by ruling out the ground behind each team, but only their
 // crossing measures the range. This stretches the ellipse to the length that the crossing leaves.
 pub fn Fix.with_measured_range(self, search: Search, sightings: [Sighting]) -> Fix {
-  var measured = Ellipse.circle(F64(search.radius))
+  // The circle doesn't give the range of a target that's far outside it.
+  distance = (@position - search.center.vector()).length()
+  var measured = Ellipse.circle((distance / 2.0).clamp(F64(search.radius), F64(max_radius)))
   for sighting in sightings {
     // The direction is the one reported. Lines of sight to a fix among the teams cross anyhow.
     across = heading(sighting.bearing).turned_right()
