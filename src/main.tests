@@ -397,6 +397,49 @@ test "a NEXT that's still arriving when the GO is sent is a new request" {
   })
 }
 
+// Ann has the only point.
+fn send_ann_south() {
+  load([hiker, "POINT 1 0 -900"])
+  expect send_out("ann") == go_south
+}
+
+// Ann connects again, and sends these lines in one write with her sign-in.
+fn sign_in_again_with(lines: Str) -> Text { send("ann-again", "TEAM {token_of("ann")}\n{lines}") }
+
+test "a NEXT that's sent with a sign-in is a repeat, even after a restart, and a later one is new" {
+  with_server(() => {
+    send_ann_south()
+    if each(false, true) { restart() }
+    line_up(["bob"])
+    expect sign_in_again_with("NEXT") == "{go_south}\n{go_south}"
+    expect receive("bob") == ""
+    expect send("base", "POINTS") == "OK 1\n1 0 -900 held ann"
+
+    expect send("ann-again", "NEXT") == ""
+    expect receive("bob") == go_south
+  })
+}
+
+test "a NEXT that's sent with a sign-in is new if the team has no point, or has just reported" {
+  with_server(() => {
+    send_ann_south()
+    line_up(["bob"])
+    if each(true, false) {
+      expect sign_in_again_with("GIVEUP\nNEXT") == "{go_south}\nOK"
+      expect receive("bob") == go_south
+      return
+    }
+
+    expect sign_in_again_with("SILENT 1 1\nNEXT") == "{go_south}\nOK {no_bearings}"
+    expect send("base", "POINTS") == "OK 1\n1 0 -900 free"
+    expect send("cat", "TEAM {token_of("cat")}\nNEXT") == "OK"
+    for number, team in ["bob", "ann-again", "cat"] {
+      load(["POINT {number + 2} 0 950"])
+      expect receive(team) == "GO {number + 2} 0 950 1"
+    }
+  })
+}
+
 // ## The line, against a plain list
 
 type Team = ann | bob | cat | dan
