@@ -454,8 +454,11 @@ table Typed | line: Str {
   blocked   | "BLOCKED 0"
 }
 
+type FewLines = List<Typed> where it.size <= 3
+
 type Action =
   | types(Team, Typed)
+  | connects_again(Team, typed: FewLines)
   | hang_up(Team)
   | add_point
   | remove_point
@@ -545,10 +548,15 @@ fn Model.send_teams(edit self) {
 }
 
 // If two waiting teams had each typed more than repeats, they could race to join the line again.
-fn Model.could_race(self, team: Team, typed: Typed) -> Bool {
-  @line.has(team) and typed is not :next and Team.all.any(other => {
+fn Model.could_race(self, team: Team, typed: [Typed]) -> Bool {
+  typed.any(line => line is not :next) and Team.all.any(other => {
     other != team and @unanswered[Int(other)].any(earlier => earlier is not :next)
   })
+}
+
+// The reply to its sign-in.
+fn Model.greeting(self, team: Team) -> Text {
+  @holders.find(team).map(point => @orders_for(point)) else "OK"
 }
 
 fn place_of(point: Int) -> Text { "0 {1000 * (point + 1)}" }
@@ -563,17 +571,29 @@ fn expect_agreement(actions: [Action]) {
     load([hiker, "TARGET 2 0 0 100 30 1"])
     for team in Team.all { expect connect_team(team.name) == "OK" }
 
-    for action in actions {
+    var connections = Team.all.map(team => Text(team.name))
+    for step, action in actions {
       var heard = List.filled(Team.all.size, Text(""))
       match action {
-        :types(team, typed) if model.could_race(team, typed) => {}
+        :types(team, typed) if model.line.has(team) and model.could_race(team, [typed]) => {}
         :types(team, typed) => {
-          heard[Int(team)] = send(team.name, typed.line)
+          heard[Int(team)] = send(connections[Int(team)], typed.line)
           model.unanswered[Int(team)].push(typed)
           model.answer(team, were_typed_before_go: false)
         }
+        :connects_again(team, typed) if model.could_race(team, typed) => {}
+        :connects_again(team, typed) => {
+          earlier = replace(edit connections[Int(team)], "{team.name}-{step}")
+          lines = typed.map(it => "\n{it.line}").join("")
+          heard[Int(team)] = send(connections[Int(team)], "TEAM {token_of(team.name)}{lines}")
+          hang_up(earlier)
+          model.leave(team)
+          model.replies[Int(team)].push(model.greeting(team))
+          model.unanswered[Int(team)] = typed
+          model.answer(team, were_typed_before_go: true)
+        }
         :hang_up(team) => {
-          hang_up(team.name)
+          hang_up(replace(edit connections[Int(team)], team.name))
           wait(1s)
           expect connect_team(team.name) == "OK"
           model.release(team)
@@ -601,15 +621,15 @@ fn expect_agreement(actions: [Action]) {
           connect_base()
           for team in Team.all {
             model.leave(team)
-            orders = model.holders.find(team).map(point => model.orders_for(point))
-            expect connect_team(team.name) == (orders else "OK")
+            connections[Int(team)] = team.name
+            expect connect_team(team.name) == model.greeting(team)
           }
         }
       }
 
       model.send_teams()
       for team in Team.all {
-        lines = heard[Int(team)].lines() + receive(team.name).lines()
+        lines = heard[Int(team)].lines() + receive(connections[Int(team)]).lines()
         expect lines.map(line => Text(line.cut_text(" open ").0)) == model.replies[Int(team)]
         model.replies[Int(team)].clear()
       }
@@ -630,6 +650,13 @@ test "whatever a team types while it waits, the line agrees with a plain list" {
   line: List<Action> = [:types(:ann, :next), :types(:bob, :next)]
   typed = List.filled_by(3, _ => Action.types(:ann, each(Typed.all)))
   expect_agreement(line + typed + [:add_point, :add_point, :types(:ann, :next), :retry, :unblock])
+}
+
+test "whatever a team sends with its sign-in, the line agrees with a plain list" {
+  set_time_limit(120s)
+  line: List<Action> = [:add_point, :types(:ann, :next), :types(:bob, :next)]
+  sign_in = Action.connects_again(:ann, List.filled_by(3, _ => each(Typed.all)))
+  expect_agreement(line + [sign_in, :add_point, :types(:ann, :next), :retry, :unblock])
 }
 
 // ## Bearings
