@@ -15,7 +15,7 @@
 9. When teams go where they're sent, with honest errors, the ellipse holds the target about 9 times in 10 or better, however few bearings it has.
 10. A report takes under a second.
 11. A target's ellipse, and whether it's closed, come from just the bearings that are listed for it and the goal that it has now. A removed bearing or an earlier goal leaves no trace, even after a restart.
-12. Asking again while it waits never costs a team its turn or its point.
+12. Asking again while it waits never costs a team its turn or its point, and asking together with its sign-in never costs it its point.
 13. A target's number isn't used again while a team is still out for the old one.
 14. No team is sent to a point that can't help the target it's sent for.
 15. The first team in line isn't kept waiting while a free point can help an open target.
@@ -48,7 +48,7 @@
 - A closed target takes no more bearings, and only reopens if one is removed or its goal is lowered. One whose search circle already meets its goal starts closed.
 - A team is idle from when the server reads its `NEXT`, or if it's slow to take its earlier replies, from when those have been sent.
 - A team whose laptop stops taking a long reply, such as a listing, for three minutes counts as a dead link.
-- A team that connects again goes to the back of the line when it asks, since a `NEXT` only repeats one on the same connection.
+- A team that connects again while it's waiting goes to the back of the line when it asks.
 - A `NEXT` arrives when its line ends. One that arrives after the first `GO` is new, even if a repeat is still to be answered.
 - A bearing or a silence that got `ERR down` doesn't count as accepted, so a repeat behind it keeps the point for the team to report again.
 - While the disk is full, teams can't sign in, and those in line keep their places.

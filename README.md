@@ -64,7 +64,7 @@ A point *can help* an open target if it isn't blocked, and the target has neithe
 
 A hill can hide a transmitter that's close by, so a silence says nothing about where the target is. Like a bearing, it belongs to the target and the place. It outlasts its point, stays when the target closes or reopens, and goes when the target is removed. A block is only of that point, and not of others at its place.
 
-A `NEXT` that reaches the server before the team's `GO` is sent is a repeat. It's answered in its turn with the same `GO` line, and the team keeps its point. But it's a new request if by then the team has had a bearing or a silence accepted there, or no longer has the point. So is any `NEXT` that arrives after the `GO` is sent, even if it was typed before the team saw that, and any that's behind more than a megabyte of unanswered lines. A new request returns the point, and another team may be sent there, so go by the last reply.
+A `NEXT` that reaches the server before the team's `GO` is sent is a repeat. That includes the `GO` that answers a sign-in, so a laptop can send `TEAM` and `NEXT` together. A repeat is answered in its turn with the same `GO` line, and the team keeps its point. But it's a new request if by then the team has had a bearing or a silence accepted there on this connection, or no longer has the point. So is any `NEXT` that arrives after the `GO` is sent, even if it was typed before the team saw that, and any that's behind more than a megabyte of unanswered lines. A new request returns the point, and another team may be sent there, so go by the last reply.
 
 While a team that was sent for a removed target still has that point, a `TARGET` with that number gets `ERR busy`, so that the team's bearing can't count for another transmitter. Other numbers can be used meanwhile. This doesn't cover a team that was sent for another target, which may report on any number. So it's safest to give each transmitter a number of its own.
 

@@ -1,5 +1,6 @@
-// Waiting is silent, so a team may well type NEXT again. Its lines are only read after its GO, so
-// this keeps track of which ones had arrived before that.
+// Waiting is silent, so a team may well type NEXT again, and a laptop may send one with its
+// sign-in. Those lines are only read after its GO, so this keeps track of which had arrived before
+// that.
 import server/listener
 
 // In bytes. It's well over what the system holds for a connection that isn't being read, and keeps
@@ -19,7 +20,7 @@ pub fn Repeats.begin(edit self, edit connection: listener.Connection) {
   // Otherwise the time in line would count toward the limit on reading one request.
   connection.mark_idle()
 
-  // The wait in line stops reading while the team's point is being saved.
+  // Nothing is read while the team's point or its sign-in is being saved.
   while connection.buffered_size() < max_read_ahead and Net.peek(connection.socket) is :has_input {
     // A team that has only closed its sending side still gets its replies.
     connection.fill_buffer() catch :closed { break }

@@ -59,7 +59,8 @@ pub fn handle_connection(edit connection: listener.Connection, tokens: Tokens) {
   match greeting.role {
     :coordinator => {
       connection.send("OK\n")
-      serve_requests(edit connection, :coordinator)
+      var repeats = Repeats()
+      serve_requests(edit connection, edit repeats, :coordinator)
     }
     :team => serve_team(edit connection, name)
   }
@@ -75,8 +76,20 @@ fn serve_team(edit connection: listener.Connection, team: Str) {
     return connection.send("ERR down\n")
   }
 
+  // If the team still has a point, the reply is a GO like any other.
+  var repeats = Repeats()
+  if is_go(reply) { repeats.begin(edit connection) }
+  send_reply(edit connection, reply)
+  serve_requests(edit connection, edit repeats, :team(presence.session))
+}
+
+fn is_go(reply: Str) -> Bool { reply.starts_with("GO ") }
+
+fn send_reply(edit connection: listener.Connection, reply: Str) {
   connection.send("{reply}\n")
-  serve_requests(edit connection, :team(presence.session))
+
+  // A NEXT that arrives from now on is a new request, so a GO can't be held back for a batch.
+  if is_go(reply) { connection.flush() }
 }
 
 // Keepalive only checks a link that has nothing to deliver. Without a limit, the system would go on
@@ -95,7 +108,7 @@ fn begin_session(session: Session) -> Text {
 
 type Caller = coordinator | team(Session)
 
-fn serve_requests(edit connection: listener.Connection, caller: Caller) {
+fn serve_requests(edit connection: listener.Connection, edit repeats: Repeats, caller: Caller) {
   // What's carried out is the line that was just read.
   claim before respond(_, _, asking, request) {
     asking == caller
@@ -108,7 +121,6 @@ fn serve_requests(edit connection: listener.Connection, caller: Caller) {
 
   // A team may walk for hours between requests, and it's the system that finds a dead link.
   connection.idle_timeout = forever
-  var repeats = Repeats()
   loop {
     connection.mark_idle()  // A shutdown doesn't wait for a connection that is between requests.
     request_line = connection.read_line(max_line_size)
@@ -125,10 +137,7 @@ fn serve_requests(edit connection: listener.Connection, caller: Caller) {
       }
     }
 
-    connection.send("{reply}\n")
-
-    // A NEXT that arrives from now on is a new request, so a GO can't be held back for a batch.
-    if reply.starts_with("GO ") { connection.flush() }
+    send_reply(edit connection, reply)
   }
 }
 
