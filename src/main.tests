@@ -1462,6 +1462,22 @@ test "a goal that one bearing's ellipse meets doesn't close a target whose range
   })
 }
 
+test "once bearings cross at right angles, a goal of the size shown closes their target" {
+  with_server(() => {
+    load([hiker])
+    _ = report_from("0 -100", 0)
+    answer = report_from("-3000 0", 900)
+    expect answer.status == "open" and 285.0 <= answer.size <= 395.0
+
+    line = send("base", "TARGETS").trim_prefix("OK 1\n1 open ")
+    size = answer.size
+    for (goal, status) in [(size, "closed"), (size - 1.0, "open"), (400.0, "closed")] {
+      expect send("base", "GOAL 1 {goal}")
+        == "OK 1 {status} {line.replace("goal 200", "goal {goal}")}"
+    }
+  })
+}
+
 test "a bearing that races with a higher goal is either refused or counted" {
   with_server(() => {
     close_on_two_bearings()
