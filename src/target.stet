@@ -170,9 +170,22 @@ pub spec fn Target.has_taken_goal(self, before: Target, goal: Radius) -> Bool {
     }
 }
 
+// The lines of two of its bearings cross at 60° or more.
+spec fn Target.has_good_crossing(self) -> Bool {
+  any _, one in @bearings {
+    any _, other in @bearings { 600 <= (one - other).floor_mod(1800) <= 1200 }
+  }
+}
+
 // The target may close or reopen.
 pub fn Target.set_goal(edit self, goal: Radius) {
   claim @has_taken_goal(old self, goal)
+
+  // Once bearings cross well, no goal moves the ellipse, so any that's at least its size closes it.
+  // That leaves out a fix that an earlier release saved, which may be worked out afresh.
+  claim if (old self).has_good_crossing() and (old self).is_fixed_by_its_bearings() {
+    identical(@fix, old @fix) and @is_within_goal() == (old @size <= goal * 1000)
+  }
 
   was_closed = @status() is :closed
   @goal = goal

@@ -307,6 +307,33 @@ test "raising its goal doesn't close a target between two teams that face each o
   expect target.status() is :open
 }
 
+test "once two bearings cross at 60° or more, a goal changes nothing but whether it's closed" (
+  seed: u32,
+) {
+  var rng = random.new(seed)
+  var target = Target(if rng.below(2) == 0 { valley } else { any_search(edit rng) }, 1)
+  truth = field.any_place(edit rng)
+  first = rng.below(3600)
+  crossing = [600, 1200, 600 + rng.below(601)][rng.below(3)] + 1800 * rng.below(2)
+  for bearing in [first, (first + crossing) % 3600] {
+    if target.status() is :closed { return }
+    target.record(field.place_at(truth, bearing, -2 - any_magnitude(5, edit rng)), bearing)
+  }
+
+  // Any others may be wild.
+  while target.status() is :open and rng.below(3) == 0 {
+    from = field.any_place(edit rng)
+    if not target.bearings.has(from) { target.record(from, rng.below(3600)) }
+  }
+
+  Target { fix, size, .. } = copy target
+  shown = size.ceil_div(1000)
+  for meters in [shown, shown - 1, 100_000, 1, shown + 1] {
+    target.set_goal(Radius.of(meters) else continue)
+    expect target.fix == fix and (target.status() is :closed) == (meters >= shown)
+  }
+}
+
 // ## Silences
 
 type Nearby = Int where -2 <= it <= 2
