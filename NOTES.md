@@ -1,7 +1,7 @@
 # Notes
 
 ## Open questions about the spec
-- Should `GOAL` close a target whose bearings leave its range unknown? Its ticket says that a target whose size is within the new goal closes at once, but rule 8 forbids that, and is kept. The ellipse is first stretched, as for any closing, and the target stays open if it's then over the goal. So after one bearing leaves `size 3595` in a circle of 5,000 m, `GOAL 1 4000` leaves it open, with a size just over 5,000.
+- Should a goal of the size shown always close a well-crossed target that an earlier release saved? Rule 21 says so, but rule 11 is kept, so the `GOAL` works its ellipse out afresh first. That's nearly always no larger. If it is, the target stays open until it's given a goal of the new size.
 
 ## Rules that must always hold
 1. Teams are served in the order they became idle.
@@ -24,6 +24,7 @@
 18. Changing a goal never loses a bearing or a silence, and changes no other target.
 19. A target's line shows the last goal that was accepted for it.
 20. Bearings that agree with each other aren't treated as disagreeing, and once they cross well, they outweigh the search circle.
+21. Once two bearings cross at 60° or more, a goal of at least the size shown closes the target.
 
 ## Other rules
 - A point's "predicted worst ellipse" is the one that the team's target would have after a bearing from that point.
@@ -41,7 +42,7 @@
 - A point returns to the pool when its team moves on, too, so it can be visited again for another target.
 - Of open targets whose ellipses are the same size, the one with the lowest number is the worst.
 - Teams aren't told of removals or new goals. A team keeps its point when its target closes or is removed, until it asks for another, gives up or disconnects.
-- An ellipse that would close its target is first stretched to the length that the crossing of its bearings leaves. So teams that only face each other along one line don't close a target between them. A new goal can bring that stretch on or take it off, and so change the size.
+- Unless two of its bearings' lines cross at 60° or more, an ellipse that would close its target is first stretched to the length that the crossing of its bearings leaves. So teams that only face each other along one line don't close a target between them. A new goal can bring that stretch on or take it off, and so change the size.
 - If thousands of bearings contradict each other too much to work through in time, the ellipse is the search circle, enlarged by their disagreement and centered on the best fit.
 - An open target from the first release closes on loading, if its new ellipse meets its goal.
 - A target that an earlier release saved otherwise keeps its ellipse until its bearings change or it's given a goal. If it's closed, it also keeps it through any goal that it still meets. Otherwise it's the new ellipse that says whether it's closed.

@@ -70,7 +70,7 @@ While a team that was sent for a removed target still has that point, a `TARGET`
 
 A target's line has its position, its size and goal, the semi-axes of its 95% ellipse, the major axis's direction and its number of bearings. The size is √(major² + minor²).
 
-After a `GOAL`, a target has the ellipse that its bearings would give if it had always had that goal. So one whose size is within the new goal closes, unless its bearings don't cross well enough to give its range. An ellipse that would close its target is first stretched to the length that their crossing leaves, and if it's then over the goal, the target stays open with that larger size. After the first bearing above, `GOAL 1 4000` gives `open` with `size 5019`, and `GOAL 1 200` brings back `size 3595`.
+After a `GOAL`, a target has the ellipse that its bearings would give if it had always had that goal. Once the lines of any two of its bearings cross at 60° or more, its size doesn't depend on its goal, so any goal of at least that size closes it. Until then, an ellipse that would close its target is first stretched to the length that their crossing leaves, and if it's then over the goal, the target stays open with that larger size. After the first bearing above, `GOAL 1 4000` gives `open` with `size 5019`, and `GOAL 1 200` brings back `size 3595`.
 
 A request that's refused gets `ERR word`, and changes nothing. src/refusal.stet explains each word but `down`, which means that the request may or may not have been saved. It's safe to send that request again. The server closes the connection after a failed sign-in and after `ERR replaced`. It also does after `BYE draining` (it's stopping), `BYE idle`, `BYE full` and `BYE too_long`.
 

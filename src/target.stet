@@ -57,7 +57,7 @@ spec fn is_within(fix: Fix, meters: Int) -> Bool {
 }
 
 // The fix is triangulated from every bearing. If that would meet the goal, it's stretched to the
-// length that their crossing leaves.
+// length that their crossing leaves, unless they cross well.
 spec fn Target.is_fixed_by_its_bearings(self) -> Bool {
   surveyed = triangulation.triangulate(@search, @sightings())
   if is_within(surveyed, @goal) {
@@ -193,7 +193,7 @@ pub fn Target.set_goal(edit self, goal: Radius) {
   // A new fix could reopen a target that an earlier release closed, though it meets this goal.
   if was_closed and @status() is :closed { return }
 
-  // The goal decides whether the fix is stretched, so the old size can't say whether it's met.
+  // The goal can decide whether the fix is stretched, so the old size can't say whether it's met.
   @update_fix()
 }
 

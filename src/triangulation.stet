@@ -106,10 +106,20 @@ fn Search.has_range_from(self, sightings: [Sighting]) -> Bool {
     and any_cross_at(sightings, min(10 * @bearing_error, good_crossing))
 }
 
-// Whether the lines of any two bearings cross at this angle or more. Comparing every pair would be
-// too slow, so this measures how far they fan out to either side of the first.
+// The lines of two of them cross at this angle or more.
+pub spec fn has_crossing(sightings: [Sighting], angle: Int) -> Bool {
+  any one in sightings {
+    any other in sightings {
+      angle <= (one.bearing - other.bearing).floor_mod(1800) <= 1800 - angle
+    }
+  }
+}
+
+// Comparing every pair would be too slow, so this measures how far the lines fan out to either side
+// of the first.
 fn any_cross_at(sightings: [Sighting], angle: Int) -> Bool {
   require 0 < angle <= 600
+  claim result == has_crossing(sightings, angle)
 
   first = sightings.first() else return false
   turns = sightings.map(it => (it.bearing - first.bearing + 900).floor_mod(1800) - 900)
@@ -117,8 +127,13 @@ fn any_cross_at(sightings: [Sighting], angle: Int) -> Bool {
 }
 
 // Bearings shorten an ellipse just by ruling out the ground behind each team, but only their
-// crossing measures the range. This stretches the ellipse to the length that the crossing leaves.
+// crossing measures the range. This stretches the ellipse to the length that the crossing leaves,
+// unless two of them cross well enough to leave no doubt.
 pub fn Fix.with_measured_range(self, search: Search, sightings: [Sighting]) -> Fix {
+  claim if has_crossing(sightings, 600) { identical(result, self) }
+
+  if any_cross_at(sightings, good_crossing) { return self }
+
   // The circle doesn't give the range of a target that's far outside it.
   distance = (@position - search.center.vector()).length()
   var measured = Ellipse.circle((distance / 2.0).clamp(F64(search.radius), F64(max_radius)))
