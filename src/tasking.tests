@@ -164,6 +164,35 @@ test "a tasking from before there were silences and blocks opens with none" {
   expect bytes.try_decode<Tasking>(saved) == fresh
 }
 
+// The last release that judged bearings by their distance from the center saved this. Target 1 is
+// 38 km out, 2 was stretched for its goal of 350, and 3 has four bearings with errors of 15°.
+const tasking_with_earlier_fixes = [
+  "hO40U9tW6Bf8YGBgZgGHAACDHZwwGX6aqCPX/PoCgSpYYINJMEXdV/jidWHqDnc9mkCC60lvcuLaahH9BXziQOLCWWPN",
+  "Wt2OQIMn8A35mvviGndAjxBelD7iXNQSuDLwjz7idMHAkUmzHT4YyIMIQQlBiu6C60lvcgAAGYgTGB5kgutJb3IYgjht",
+  "GQ0OgutJb3IZfAE4WRghG+oIXxAChwAAgx2cMBl+mqgj1/z6AoEqWGCDSTBF3Vf44gAAAAAAAPA/gutJb3LiyhHl+IRI",
+  "YkDidTtS5goh0D+DJ/AN+Zr74lMWfs7BPQU/4nojxwchtWo/4hDZ5nHsMtq+GV4BgwhBCUGK7oLrSW9yAAAZiBMYHmSC",
+  "60lvcjhjAACC60lvcgA5twsZhAMatecFA4cAAIMdnDAZfpqoI9f8+gKBKlhgg0kwRd1X+OJ+BZIWJK/6P4LrSW9y4hRB",
+  "L+g2yZdA4mn1bgxS8LLAgyfwDfma++L9uE3LEZKvPuIQbk2vsHHAPuLCgaSEfTWJPhjIgwhBCUGK7oLrSW9yAAAZiBMY",
+  "lmiC60lvchn1AhlWCBm7CoLrSW9yOYIGOT4PGeUMgutJb3IZqAEZywoZEguC60lvcjkKDDnmERnuDRrAFD0=",
+]
+
+test "an earlier release's ellipses open as they were, and a goal works them out afresh" {
+  saved = codec.from_base64(tasking_with_earlier_fixes.join("")) else panic("it's base64")
+  var tasking = bytes.try_decode<Tasking>(saved) else panic("it doesn't open")
+  expect tasking.targets.values().map(target => target.size) == [274_663_658, 386_997, 4_003_008]
+
+  tasking.set_goal(1, 200)
+  expect tasking.targets[1].size / 1000 == 3150
+  tasking.set_goal(2, 350)
+  expect tasking.targets[2].status() is :closed and tasking.targets[2].size / 1000 == 290
+
+  // This one grows, so its old size doesn't close it, though its bearings cross well.
+  tasking.set_goal(3, 4004)
+  expect tasking.targets[3].status() is :open
+  tasking.set_goal(3, tasking.targets[3].size.ceil_div(1000))
+  expect tasking.targets[3].status() is :closed
+}
+
 // ## Whole searches
 
 // A model of the prediction, in meters, for a bearing error of 3°. It works from the axes that
