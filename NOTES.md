@@ -31,7 +31,7 @@
 - A prediction supposes that the target is at its position so far.
 - Ellipses are compared by √(major² + minor²) of their semi-axes, and a tie is to the millimeter. So after two bearings that are mirror images, points that are mirror images often don't tie.
 - Bearings agree if there's a place that they miss by no more than `error`, as a root mean square, wherever the search circle is. Otherwise each counts as having the error that they show. If that's over three times `error`, they contradict each other, and the circle is enlarged as much.
-- To outweigh the circle, two bearings' lines have to cross at 60°, or at ten times `error` if that's less. With an `error` over 15°, no crossing is enough. If they put the target outside the circle, it's doubled until the target is well inside, and if they put it beyond twice the radius, the circle is set aside.
+- To outweigh the circle, two bearings' lines have to cross at 60°, or at ten times `error` if that's less. That doesn't apply with an `error` over 15°. If they put the target outside the circle, it's doubled until the target is well inside, and if they put it beyond twice the radius, the circle is set aside.
 - Other bearings only get the circle doubled if they rule out all the ground within twice its radius. Either way it's worked out afresh each time, so removing a bearing brings back the circle that was given.
 - The search circle counts as knowing the range, unless the target is beyond twice its radius. So one bearing can close a target whose goal is larger than its radius, and with any smaller goal it takes bearings that cross.
 - A prediction counts only the bearings that have been reported, so two teams may be sent to neighboring points.
@@ -43,7 +43,7 @@
 - Of open targets whose ellipses are the same size, the one with the lowest number is the worst.
 - Teams aren't told of removals or new goals. A team keeps its point when its target closes or is removed, until it asks for another, gives up or disconnects.
 - Unless two of its bearings' lines cross at 60° or more, an ellipse that would close its target is first stretched to the length that the crossing of its bearings leaves. So teams that only face each other along one line don't close a target between them. A new goal can bring that stretch on or take it off, and so change the size.
-- If thousands of bearings contradict each other too much to work through in time, the ellipse is the search circle, enlarged by their disagreement and centered on the best fit.
+- If thousands of bearings contradict each other too much to work through in time, or rough ones are hundreds of kilometers outside the circle, the ellipse is the search circle, enlarged as above and centered on the best fit.
 - An open target from the first release closes on loading, if its new ellipse meets its goal.
 - A target that an earlier release saved otherwise keeps its ellipse until its bearings change or it's given a goal. If it's closed, it also keeps it through any goal that it still meets. Otherwise it's the new ellipse that says whether it's closed.
 - A closed target takes no more bearings, and only reopens if one is removed or its goal is lowered. One whose search circle already meets its goal starts closed.

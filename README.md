@@ -76,28 +76,30 @@ A request that's refused gets `ERR word`, and changes nothing. src/refusal.stet 
 
 A team that disconnects returns its point, and a link that goes dead counts as that after two or three minutes. If the team is sent to a point meanwhile, that time counts from its `GO`. After the server restarts, a team has ten minutes to sign in and keep its point.
 
-To move to a new build, stop the old one with SIGTERM first, since a build won't run the log that another left in a crash. Don't force it with `DATA_NEW_RULES=1`, since teams in that log could be sent elsewhere, and their bearings lost. Data from before there were silences and blocks opens with none, and those builds can't read it afterward, so keep a copy if you may go back. Data from before there was `GOAL` opens as it was. A tasking from the first release opens with new ellipses for its open targets, and that release can't read it afterward. Its closed targets stay closed, and one that closed on almost parallel bearings may be kilometers off. It keeps that ellipse through any goal that it meets. To have it worked out afresh, give it a goal below its size, and then the goal that you want.
+To move to a new build, stop the old one with SIGTERM first, since a build won't run the log that another left in a crash. Don't force it with `DATA_NEW_RULES=1`, since teams in that log could be sent elsewhere, and their bearings lost. Data from before there were silences and blocks opens with none, and those builds can't read it afterward, so keep a copy if you may go back. Later data opens as it was, with the ellipses that its release gave, even wrong ones. To have an open target's worked out afresh, send a `GOAL` with the goal that it has. A tasking from the first release opens with new ellipses for its open targets, and that release can't read it afterward. Its closed targets stay closed, and one that closed on almost parallel bearings may be kilometers off. It keeps that ellipse through any goal that it meets. To have it worked out afresh, give it a goal below its size, and then the goal that you want.
 
 ## How far to trust an ellipse
-The position is the average of all the places where the target may be, each counted by how well it fits the search circle and the bearings, and the ellipse is their spread. That allows 10 m of error in where a team stands, and the ellipse grows when the bearings disagree. One bearing, or several that are almost parallel, gives a long ellipse ahead of the teams, and the position is then only its middle.
+The position is the average of all the places where the target may be, each counted by how well it fits the search circle and the bearings, and the ellipse is their spread. That allows 10 m of error in where a team stands, and the ellipse grows when the bearings disagree with each other. One bearing, or several that are almost parallel, gives a long ellipse ahead of the teams, and the position is then only its middle.
+
+Bearings that cross well outweigh a search circle that's too small. With an `error` of 3°, that takes two that cross at 30°. For a beacon 4 km from the center, one team with 150 points needed a median of 5 bearings with a radius of 500 or 2,000, and 4 with 5,000. To measure that again, run `stet eval src/tasking.stet 'measure_lost_hikers(2000, 500)'`.
 
 This is how often in 100 the ellipse held the target, in 2,000 simulated searches for each row. They used `TARGET 1 0 0 5000 30 200`, points at random in a square 10 km across, teams that went where they were sent, and honest errors of 3°. The target was normally distributed, and in its circle 19 times in 20.
 
 | Points | Teams | After 1 bearing | 2 | 3 | 4 | 5 or more | On closing | Worst miss on closing |
 |-|-|-|-|-|-|-|-|-|
-| 60 | 1 | 93 | 96 | 97 | 97 | 99 | 97 | 240 m |
-| 60 | 3 | 94 | 96 | 97 | 97 | 98 | 97 | 246 m |
-| 150 | 1 | 93 | 96 | 97 | 98 | 99 | 97 | 220 m |
-| 150 | 3 | 94 | 95 | 96 | 97 | 98 | 97 | 192 m |
-| 400 | 1 | 93 | 96 | 97 | 99 | 100 | 97 | 194 m |
-| 400 | 3 | 93 | 95 | 96 | 96 | 97 | 97 | 266 m |
+| 60 | 1 | 94 | 94 | 96 | 96 | 94 | 96 | 272 m |
+| 60 | 3 | 92 | 94 | 94 | 95 | 95 | 95 | 225 m |
+| 150 | 1 | 93 | 95 | 96 | 95 | 94 | 96 | 198 m |
+| 150 | 3 | 93 | 94 | 95 | 96 | 96 | 96 | 292 m |
+| 400 | 1 | 93 | 95 | 96 | 97 | 98 | 97 | 195 m |
+| 400 | 3 | 94 | 94 | 95 | 96 | 96 | 97 | 240 m |
 
 To measure a row again, run `stet eval src/tasking.stet 'measure_coverage(2000, 60, 1)'`.
 
 An ellipse can't be trusted when:
-- **The target is outside its search circle, and no bearings cross well yet.** Until they do, the range comes from the circle. With targets anywhere in the square, the first ellipse held about 78 in 100, and with targets 6 km from the center, almost none. Both held about 97 or more on closing. If in doubt, give a larger radius.
-- **The bearings are worse than `error` says.** With twice the error, as few as 65 in 100 held along the way, and about 75 on closing. Errors that bearings share, such as a compass that's off, aren't allowed for at all.
-- **A bearing is wild,** such as a reflection, or one read off the wrong end of the antenna. That usually leaves a large ellipse, which may be in the wrong place, until the bearing is replaced or removed. But one that happens to cross the others can close the target there, at once or after more bearings. The server can't tell which bearing is wrong, so it's for the coordinator to find it with `BEARINGS`, and remove it.
+- **The target is outside its search circle, and no bearings cross well yet.** Until they do, the range comes from the circle. With targets anywhere in the square, the first ellipse held about 79 in 100, and with targets 6 km from the center, almost none. Both held about 96 on closing. If in doubt, give a larger radius.
+- **The bearings are worse than `error` says.** With twice the error, as few as 57 in 100 held along the way, and from 71 to 78 on closing. Errors that bearings share, such as a compass that's off, aren't allowed for at all.
+- **A bearing is wild,** such as a reflection, or one read off the wrong end of the antenna. That usually leaves a large ellipse, which may be in the wrong place, until the bearing is replaced or removed. But one that happens to cross the others can close the target there, even outside its circle, at once or after more bearings. The server can't tell which bearing is wrong, so it's for the coordinator to find it with `BEARINGS`, and remove it.
 
 ## How far to trust a prediction
 A point is chosen by the size that's predicted for it, which supposes that the target is exactly at its position so far. That's a poor guess until bearings cross, so the chosen point may not be the one that would really have helped most. A prediction never closes a target or changes its ellipse.
@@ -106,17 +108,17 @@ This is the size that a bearing really left, as a percentage of its prediction, 
 
 | Points | 1st bearing | 2nd | 3rd | Later |
 |-|-|-|-|-|
-| 60 | 66 (61 to 72) | 116 (77 to 899) | 98 (68 to 151) | 98 (87 to 112) |
-| 150 | 66 (62 to 69) | 136 (81 to 963) | 99 (69 to 199) | 96 (82 to 120) |
-| 400 | 65 (63 to 68) | 162 (83 to 1,032) | 102 (76 to 292) | 95 (79 to 144) |
+| 60 | 66 (61 to 72) | 113 (77 to 450) | 99 (82 to 161) | 99 (90 to 109) |
+| 150 | 66 (62 to 69) | 133 (80 to 542) | 100 (81 to 231) | 99 (85 to 128) |
+| 400 | 65 (63 to 68) | 153 (84 to 599) | 103 (83 to 300) | 99 (81 to 170) |
 
 To measure a row again, run `stet eval src/tasking.stet 'measure_predictions(2000, 60)'`.
 
-So a second bearing can leave ten times what was predicted, since the team is sent close to the middle of a long ellipse, and the target may be at either end. Even one that points straight at the position can be well off. After a bearing of 0 from `0 -1000`, one from `-700 -700` is predicted to leave 1,935 m and leaves 2,204 m, and one from `0 3000` is predicted to leave 3,604 m and leaves 1,991 m. In the cases tested where two bearings already cross well, such a bearing comes within 1% of its prediction.
+So a second bearing can leave six times what was predicted, since the team is sent close to the middle of a long ellipse, and the target may be at either end. Even one that points straight at the position can be well off. After a bearing of 0 from `0 -1000`, one from `-700 -700` is predicted to leave 1,935 m and leaves 2,204 m, and one from `0 3000` is predicted to leave 3,604 m and leaves 1,991 m. In the cases tested where two bearings already cross well, such a bearing comes within 1% of its prediction.
 
 ## What's proved
 These rules are proved for what the server decides and records. Three jobs that they all rely on are only tested:
-- **Working out an ellipse or a prediction.** No proof says that a position or a size is right, or that a target stays open while its range is unknown. REVIEWS.md has honest bearings that give a wrong position.
+- **Working out an ellipse or a prediction.** No proof says that a position or a size is right, or that a target stays open while its range is unknown.
 - **Reading the coordinator's lines,** such as the numbers in a `TARGET` or a `GOAL`.
 - **Writing and sending replies.** That includes the numbers in a `GO` line or a target's line, the listings, and which word a refusal gets.
 
@@ -135,14 +137,15 @@ These rules are proved for what the server decides and records. Three jobs that 
 **Bearings and silences**
 - A bearing is recorded exactly when it's from the team that's now sent to that point, and its target is open. Only 0 to 3599 is read as a bearing.
 - A bearing can be removed exactly when the target has one from that place.
-- When a bearing is recorded or removed, the target keeps its other bearings, its search circle and its goal, and no other target, point or team's assignment changes. Its ellipse is worked out afresh from just its search circle, its `error` and the bearings that it now has, and is stretched if it would close the target.
+- When a bearing is recorded or removed, the target keeps its other bearings, its search circle and its goal, and no other target, point or team's assignment changes. Its ellipse is worked out afresh from just its search circle, its `error` and the bearings that it now has, and may be stretched if it would close the target.
 - A silence is recorded exactly when a bearing would be, unless the target has a bearing from that place. It stays until a bearing from there replaces it, the target is removed, or a `RETRY` forgets it.
 - A silence or a block, or undoing one, never changes an ellipse, and never closes or reopens a target.
 
 **Goals and closing**
 - A target has the last goal that was accepted for it, from `TARGET` or `GOAL`.
 - A new goal is accepted exactly when its target is there. The target keeps its bearings, its silences and its search circle, and no other target, point or team's assignment changes.
-- A closed target that meets its new goal keeps its ellipse. Any other is worked out afresh, as after a bearing, so it may be stretched and stay open, even if its old size was within the new goal. That an earlier goal leaves no trace, and that repeating a `GOAL` changes nothing, are only tested.
+- A closed target that meets its new goal keeps its ellipse. Any other is worked out afresh, as after a bearing, so unless its bearings cross well, it may be stretched and stay open, even if its old size was within the new goal. That an earlier goal leaves no trace, and that repeating a `GOAL` changes nothing, are only tested.
+- Once the lines of two of a target's bearings cross at 60° or more, a new goal leaves its ellipse as it is, and closes it exactly when the goal is at least its size. That leaves out an ellipse that an earlier release saved.
 - A target is closed exactly when its size is within its goal. Rounding the size to whole meters never hides which it is.
 - A closed target stays as it is until it's removed, loses a bearing or is given a goal. That holds even when a tasking from the first release is opened.
 
@@ -164,5 +167,6 @@ The proofs suppose that memory doesn't run out, and that `server/state_machine` 
 Anything else is only tested. That includes:
 - that confirmed changes survive crashes and disk faults
 - how often an ellipse holds its target, and how close a prediction comes
+- that bearings which agree give the average that's described above, and outweigh a circle that's too small
 - that a report, a bearing's removal or a change of goal takes under a second, with up to 10,000 bearings on a target (slow/many_bearings.py)
 - that choosing a point takes under a second, with 10,000 points and 999 targets that are silent from them all (slow/many_silences.py)

@@ -54,7 +54,8 @@ pub fn triangulate(search: Search, sightings: [Sighting]) -> Fix {
   // The best fit isn't the fix. It's often at a team's feet, where any bearing fits, when nearly
   // all of the ground that fits is far ahead.
   (position, ellipse) = survey(evidence, best) catch _ {
-    // Only a great many bearings that contradict each other take that long, and they say nothing.
+    // Only bearings that say next to nothing take that long: a great many that contradict each
+    // other, or rough ones in a circle that has grown to hundreds of kilometers.
     (best.position, Ellipse.circle(evidence.radius).inflated(misfit))
   }
 
