@@ -1,30 +1,19 @@
 # Notes
 
-## Open questions about the spec
-- Should a goal of the size shown always close a well-crossed target that an earlier release saved? Rule 21 says so, but rule 11 is kept, so the `GOAL` works its ellipse out afresh first. That's nearly always no larger. If it is, the target stays open until it's given a goal of the new size.
-
 ## Rules that must always hold
 1. Teams are served in the order they became idle.
 2. No point is given to two teams at once.
-3. A team is sent for the worst of the open targets that a free point can help. Of the free points that can help it, the team goes to the one that most shrinks its ellipse, and a tie goes to the lowest point number. A point *can help* an open target if it isn't blocked, and the target has neither a bearing nor a silence from its place.
-4. A bearing counts only if it's from the team that's now sent to that point, and is from 0 to 3599 tenths of a degree.
-5. A target closes once its ellipse is small enough, and not before.
-6. A team that disconnects or gives up returns its point to the pool, and a dead link keeps one for about three minutes at most.
-7. Nothing that the server has confirmed is lost in a restart.
-8. A target doesn't close while its bearings leave its range unknown.
-9. When teams go where they're sent, with honest errors, the ellipse holds the target about 9 times in 10 or better, however few bearings it has.
-10. A report takes under a second.
-11. A target's ellipse, and whether it's closed, come from just the bearings that are listed for it and the goal that it has now. A removed bearing or an earlier goal leaves no trace, even after a restart.
-12. Asking again while it waits never costs a team its turn or its point, and asking together with its sign-in never costs it its point.
-13. A target's number isn't used again while a team is still out for the old one.
-14. No team is sent to a point that can't help the target it's sent for.
-15. The first team in line isn't kept waiting while a free point can help an open target.
-16. A silence or a block never changes an ellipse, and never closes or reopens a target.
-17. Choosing a point takes under a second, even when most targets are stalled.
-18. Changing a goal never loses a bearing or a silence, and changes no other target.
-19. A target's line shows the last goal that was accepted for it.
-20. Bearings that agree with each other aren't treated as disagreeing, and once they cross well, they outweigh the search circle.
-21. Once two bearings cross at 60° or more, a goal of at least the size shown closes the target.
+3. The first team in line is sent out exactly when a free point can help an open target. It's sent for the worst of the targets that can be helped. Of the free points that can help that target, it goes to the one that most shrinks its ellipse, and a tie goes to the lowest point number. A point *can help* an open target if it isn't blocked, and the target has neither a bearing nor a silence from its place.
+4. Asking again while it waits never costs a team its turn or its point, and asking together with its sign-in never costs it its point.
+5. A team that disconnects or gives up returns its point to the pool, and a dead link keeps one for about three minutes at most.
+6. A bearing counts only if it's from the team that's now sent to that point, and is from 0 to 3599 tenths of a degree.
+7. A target's number isn't used again while a team is still out for the old one.
+8. A target's ellipse, and whether it's closed, come from just its search, the bearings that are listed for it and the last goal that was accepted for it, which its line shows. So a silence or a block changes neither, and a removed bearing or an earlier goal leaves no trace, even after a restart. Changing a goal never loses a bearing or a silence, and changes no other target.
+9. A target closes once its ellipse is small enough, and not before, nor while its bearings leave its range unknown. Once two bearings cross at 60° or more, a goal of at least the size shown closes it. But where a `GOAL` works an earlier release's ellipse out afresh, the new size decides, even if that leaves the target open.
+10. When teams go where they're sent, with honest errors, the ellipse holds the target about 9 times in 10 or better, however few bearings it has.
+11. Bearings that agree with each other aren't treated as disagreeing, and once they cross at an angle that their errors can't account for, they outweigh the search circle.
+12. Nothing that the server has confirmed is lost in a restart.
+13. A report takes under a second, and so does choosing a point, even when most targets are stalled.
 
 ## Other rules
 - A point's "predicted worst ellipse" is the one that the team's target would have after a bearing from that point.
