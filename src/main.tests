@@ -2,7 +2,7 @@
 import sim
 import tasks
 import server/scenarios {
-  checkpoint, close, kill, power_loss, send_sigterm, set_disk_fault, start, wait, write_bytes,
+  checkpoint, power_loss, send_sigterm, set_disk_fault, start, wait, write_bytes,
 }
 import ./ellipse { Axes }
 import ./field
@@ -10,50 +10,12 @@ import ./geometry { Bearing, Place, Vector }
 import ./report
 import ./tasking { Tasking }
 import ./triangulation { Search, Sighting }
+import ./scenarios/helpers {
+  Team, connect_base, connect_team, hang_up, line_up, load, receive, restart, send, send_out,
+  token_of, with_server,
+}
 
 with scenarios
-
-fn token_of(name: Str) -> Text { "{name}-0123456789abcdef" }
-
-// Starts the server, and signs a coordinator in on the connection "base".
-fn with_server(scenario: fn()) {
-  teams = ["ann", "bob", "cat", "dan"].map(name => "{name}:{token_of(name)}").join(",")
-  coordinators = "COORDINATORS=base:{token_of("base")}"
-  scenarios.run(
-    main,
-    settings: ["--listen", "127.0.0.1:8090", coordinators, "TEAMS={teams}"],
-    () => {
-      connect_base()
-      scenario()
-    },
-  )
-}
-
-// Closes the named connection, whether or not it's open.
-fn hang_up(connection: Str) {
-  _ = write_bytes(connection, "", 1ms)
-  close(connection)
-}
-
-fn connect_base() {
-  hang_up("base")
-  expect send("base", "COORDINATOR {token_of("base")}") == "OK"
-}
-
-// Signs a team in on a new connection that's named after it, and returns the reply.
-fn connect_team(name: Str) -> Text {
-  hang_up(name)
-  send(name, "TEAM {token_of(name)}")
-}
-
-// Sends a request on the named connection, which stays open. Returns what arrives within a second.
-fn send(connection: Str, request: Str) -> Text {
-  write_bytes(connection, "{request}\n", 1s).bytes().utf8_lossy().trim_end()
-}
-
-fn receive(connection: Str) -> Text {
-  write_bytes(connection, "", 1s).bytes().utf8_lossy().trim_end()
-}
 
 test "points are listed by number, and survive a power failure" {
   with_server(() => {
@@ -118,21 +80,8 @@ test "a client may be silent for hours once it has signed in, and not before" {
 
 // ## The line
 
-// Has the coordinator send each request, which must be accepted.
-fn load(requests: [Str]) {
-  for request in requests { expect send("base", request).starts_with("OK") }
-}
-
 const hiker = "TARGET 1 0 0 5000 30 200"
 const collar = "TARGET 2 0 0 1000 30 200"
-
-// Signs each team in, and has it ask for a point when there's none to be had.
-fn line_up(teams: [Str]) {
-  for team in teams {
-    expect connect_team(team) == "OK"
-    expect send(team, "NEXT") == ""
-  }
-}
 
 test "idle teams are served in the order that they asked, and the first gets the best point" {
   with_server(() => {
@@ -442,8 +391,6 @@ test "a NEXT that's sent with a sign-in is new if the team has no point, or has 
 
 // ## The line, against a plain list
 
-type Team = ann | bob | cat | dan
-
 // Reports are from point 0. A silence there leaves that point to a small second target, until it
 // has a bearing on that.
 table Typed | line: Str {
@@ -660,12 +607,6 @@ test "whatever a team sends with its sign-in, the line agrees with a plain list"
 }
 
 // ## Bearings
-
-// Signs a team in, has it ask for a point, and returns the reply.
-fn send_out(team: Str) -> Text {
-  expect connect_team(team) == "OK"
-  send(team, "NEXT")
-}
 
 test "a bearing is accepted only from the team that's now sent to that point" {
   with_server(() => {
@@ -1574,18 +1515,6 @@ test "a team that hangs up just as its turn comes doesn't strand the point" {
 }
 
 // ## Restarts and faults
-
-// Ends the server in each way that it can end, and starts it again.
-fn restart() {
-  match each("sigterm", "kill", "power") {
-    "sigterm" => send_sigterm()
-    "kill" => kill()
-    else => power_loss()
-  }
-
-  start([])
-  connect_base()
-}
 
 test "after a restart, a team has its point and its bearings, and nobody else is given the point" {
   with_server(() => {
