@@ -4,8 +4,6 @@ import tasks
 import server/scenarios {
   checkpoint, power_loss, send_sigterm, set_disk_fault, start, wait, write_bytes,
 }
-import ./ellipse { Axes }
-import ./field
 import ./geometry { Bearing, Place, Vector }
 import ./report
 import ./tasking { Tasking }
@@ -13,6 +11,10 @@ import ./triangulation { Search, Sighting }
 import ./scenarios/helpers {
   Team, connect_base, connect_team, hang_up, line_up, load, receive, restart, send, send_out,
   token_of, with_server,
+}
+import ./scenarios/hiker {
+  close_on_two_bearings, collar, go_south, hiker, no_bearings, one_bearing, report_from,
+  report_two_bearings, start_search, three_places, two_bearings, unheard_collar,
 }
 
 with scenarios
@@ -79,9 +81,6 @@ test "a client may be silent for hours once it has signed in, and not before" {
 }
 
 // ## The line
-
-const hiker = "TARGET 1 0 0 5000 30 200"
-const collar = "TARGET 2 0 0 1000 30 200"
 
 test "idle teams are served in the order that they asked, and the first gets the best point" {
   with_server(() => {
@@ -217,8 +216,6 @@ test "a shutdown doesn't wait for the teams in line" {
 
 // ## Asking again
 
-const go_south = "GO 1 0 -900 1"
-
 // Ann and then Bob wait for a point, and Ann types these lines meanwhile.
 fn type_while_waiting(lines: Str) {
   load([hiker])
@@ -243,7 +240,7 @@ test "a NEXT that's typed while waiting gets the same GO in its turn, and a late
 
 test "a NEXT is a new request once the team has given its point up or reported from it" {
   with_server(() => {
-    (request, reply, target) = each(("GIVEUP", "OK", 1), ("BEARING 1 1 0", "OK {one_bearing}", 2))
+    (request, reply, target) = each(("GIVEUP", "OK", 1), ("BEARING 1 1 0", "OK {one_bearing()}", 2))
     type_while_waiting("{request}\nNEXT")
     load([collar, "POINT 1 0 -900"])
     expect receive("ann") == "{go_south}\n{reply}"
@@ -346,18 +343,12 @@ test "a NEXT that's still arriving when the GO is sent is a new request" {
   })
 }
 
-// Ann has the only point.
-fn send_ann_south() {
-  load([hiker, "POINT 1 0 -900"])
-  expect send_out("ann") == go_south
-}
-
 // Ann connects again, and sends these lines in one write with her sign-in.
 fn sign_in_again_with(lines: Str) -> Text { send("ann-again", "TEAM {token_of("ann")}\n{lines}") }
 
 test "a NEXT that's sent with a sign-in is a repeat, even after a restart, and a later one is new" {
   with_server(() => {
-    send_ann_south()
+    start_search(["0 -900"])
     if each(false, true) { restart() }
     line_up(["bob"])
     expect sign_in_again_with("NEXT") == "{go_south}\n{go_south}"
@@ -371,7 +362,7 @@ test "a NEXT that's sent with a sign-in is a repeat, even after a restart, and a
 
 test "a NEXT that's sent with a sign-in is new if the team has no point, or has just reported" {
   with_server(() => {
-    send_ann_south()
+    start_search(["0 -900"])
     line_up(["bob"])
     if each(true, false) {
       expect sign_in_again_with("GIVEUP\nNEXT") == "{go_south}\nOK"
@@ -379,7 +370,7 @@ test "a NEXT that's sent with a sign-in is new if the team has no point, or has 
       return
     }
 
-    expect sign_in_again_with("SILENT 1 1\nNEXT") == "{go_south}\nOK {no_bearings}"
+    expect sign_in_again_with("SILENT 1 1\nNEXT") == "{go_south}\nOK {no_bearings()}"
     expect send("base", "POINTS") == "OK 1\n1 0 -900 free"
     expect send("cat", "TEAM {token_of("cat")}\nNEXT") == "OK"
     for number, team in ["bob", "ann-again", "cat"] {
@@ -642,13 +633,7 @@ test "a bearing is from 0 to 3599" {
 
 test "a team is sent across its first bearing, and the target closes on the second" {
   with_server(() => {
-    load([hiker, "POINT 1 0 -900", "POINT 2 0 950", "POINT 3 -1000 0"])
-    expect send_out("ann") == "GO 1 0 -900 1"
-    expect send("ann", "BEARING 1 1 0")
-      == "OK 1 open at 0 2078 size 3595 goal 200 axes 3569 425 toward 0 bearings 1"
-    expect send("ann", "NEXT") == "GO 3 -1000 0 1"
-    expect send("ann", "BEARING 3 1 900")
-      == "OK 1 closed at 2 3 size 178 goal 200 axes 132 119 toward 62 bearings 2"
+    close_on_two_bearings()
     expect send("ann", "BEARING 3 1 1000") == "ERR closed"
 
     // Nobody is sent anywhere until there's another target.
@@ -683,14 +668,14 @@ test "a team is sent for a smaller target once no free point can help the worst"
   with_server(() => {
     load([hiker, collar, "POINT 1 0 -900"])
     expect send_out("ann") == "GO 1 0 -900 1"
-    expect send("ann", "BEARING 1 1 0") == "OK {one_bearing}"
+    expect send("ann", "BEARING 1 1 0") == "OK {one_bearing()}"
     expect send("ann", "NEXT") == "GO 1 0 -900 2"
     expect send("ann", "SILENT 1 2") == "OK {unheard_collar}"
     expect send("ann", "NEXT") == ""
 
     load(["POINT 4 0 -900"])
     expect receive("ann") == ""
-    expect send("base", "STALLED") == "OK 2\n{one_bearing}\n{unheard_collar}"
+    expect send("base", "STALLED") == "OK 2\n{one_bearing()}\n{unheard_collar}"
     load(["REMOVE BEARING 1 0 -900"])
     expect receive("ann") == "GO 1 0 -900 1"
     expect send("base", "STALLED") == "OK 1\n{unheard_collar}"
@@ -698,37 +683,6 @@ test "a team is sent for a smaller target once no free point can help the worst"
 }
 
 // ## Ellipses
-
-// What a reply says about a target.
-data Answer { status: Text, position: Vector, size: F64, axes: Axes }
-
-fn Answer.holds(self, east: F64, north: F64) -> Bool {
-  field.holds(@position, @axes, Vector { east, north })
-}
-
-// To within 15% of that size, in both its size and its position.
-fn Answer.is_about(self, east: F64, north: F64, size: F64) -> Bool {
-  (@position - Vector { east, north }).length() <= 0.15 * size and @size.is_near(size, 0.15 * size)
-}
-
-fn figure(word: Str) -> F64 { word.to_float() else panic("a reply has a number here") }
-
-// Sends a team to a new point at `place`, where it reports a bearing on the hiker.
-fn report_from(place: Str, bearing: Int) -> Answer {
-  load(["POINT 1 {place}"])
-  expect send_out("ann") == "GO 1 {place} 1"
-  words = send("ann", "BEARING 1 1 {bearing}").words().list()
-  load(["REMOVE POINT 1"])
-  ["OK", "1", status, "at", east, north, "size", size, _, _, _, major, minor, _, toward, ..] =
-    words else panic("the bearing was refused")
-
-  Answer {
-    status,
-    position: Vector { east: figure(east), north: figure(north) },
-    size: figure(size),
-    axes: Axes { major: figure(major), minor: figure(minor), direction: figure(toward) / 10.0 },
-  }
-}
 
 test "two bearings that are almost parallel leave a target open, with a long ellipse along them" {
   with_server(() => {
@@ -891,7 +845,8 @@ test "a removed target's number is busy while its team is out, even after a rest
 
 test "a removed point's number can be used again, and no longer belongs to its old team" {
   with_server(() => {
-    send_ann_out_before_bob()
+    start_search(["0 3000"])
+    line_up(["bob"])
     expect send("ann", "BEARING 1 1 1800").starts_with("OK")
     expect send("ann", "REMOVE POINT 1") == "ERR role"
     expect send("base", "REMOVE POINT 1") == "OK"
@@ -907,26 +862,15 @@ test "a removed point's number can be used again, and no longer belongs to its o
 
 // ## Taking a bearing back
 
-const one_bearing = "1 open at 0 2078 size 3595 goal 200 axes 3569 425 toward 0 bearings 1"
-const two_bearings = "1 closed at 2 3 size 178 goal 200 axes 132 119 toward 62 bearings 2"
-
-// The beacon is at 0 2500, but a reflection closes the target at the origin. Ann stays at point 3.
-fn close_on_a_reflection() {
-  load([hiker, "POINT 1 0 -900", "POINT 3 -1000 0"])
-  expect send_out("ann") == "GO 1 0 -900 1"
-  expect send("ann", "BEARING 1 1 0") == "OK {one_bearing}"
-  expect send("ann", "NEXT") == "GO 3 -1000 0 1"
-  expect send("ann", "BEARING 3 1 900") == "OK {two_bearings}"
-}
-
+// The beacon is at 0 2500, and the bearing from the west was a reflection.
 test "removing a wrong bearing reopens its target, and the team can correct it" {
   with_server(() => {
-    close_on_a_reflection()
+    close_on_two_bearings()
     for asker in ["ann", "base"] {
       expect send(asker, "BEARINGS 1") == "OK 2\n-1000 0 900\n0 -900 0"
     }
 
-    expect send("base", "REMOVE BEARING 1 -1000 0") == "OK {one_bearing}"
+    expect send("base", "REMOVE BEARING 1 -1000 0") == "OK {one_bearing()}"
     corrected = send("ann", "BEARING 3 1 218")
     expect corrected.starts_with("OK 1 open at 40 2681 size 1590 ")
     expect corrected.ends_with("bearings 2")
@@ -935,17 +879,16 @@ test "removing a wrong bearing reopens its target, and the team can correct it" 
 
 test "a waiting team is sent for a reopened target, and the bearing stays gone after a restart" {
   with_server(() => {
-    close_on_a_reflection()
+    close_on_two_bearings()
     expect send("ann", "GIVEUP") == "OK"
     line_up(["bob"])
     load(["REMOVE BEARING 1 -1000 0"])
     expect write_bytes("bob", "", 10ms).bytes() == "GO 3 -1000 0 1\n"
 
     restart()
-    expect send("base", "TARGETS") == "OK 1\n{one_bearing}"
+    expect send("base", "TARGETS") == "OK 1\n{one_bearing()}"
     expect send("base", "BEARINGS 1") == "OK 1\n0 -900 0"
-    expect send("base", "REMOVE BEARING 1 0 -900")
-      == "OK 1 open at 0 0 size 7072 goal 200 axes 5000 5000 toward 0 bearings 0"
+    expect send("base", "REMOVE BEARING 1 0 -900") == "OK {no_bearings()}"
     expect send("base", "BEARINGS 1") == "OK 0"
   })
 }
@@ -957,7 +900,7 @@ test "removing a wrong bearing can close its target, even once its point is gone
     _ = report_from("0 -900", 0)
     spoiled = report_from("-1000 0", 900)
     expect spoiled.status == "open" and spoiled.size > 10_000.0
-    expect send("base", "REMOVE BEARING 1 1000 0") == "OK {two_bearings}"
+    expect send("base", "REMOVE BEARING 1 1000 0") == "OK {two_bearings()}"
     expect send("base", "REMOVE BEARING 1 1000 0") == "ERR missing"
   })
 }
@@ -969,7 +912,7 @@ test "a target stays closed if its other bearings are enough, and a refused remo
     _ = report_from("0 950", 1800)
     closed = report_from("-1000 0", 900)
     expect closed.status == "closed" and closed.size == 157.0
-    expect send("base", "REMOVE BEARING 1 0 950") == "OK {two_bearings}"
+    expect send("base", "REMOVE BEARING 1 0 950") == "OK {two_bearings()}"
 
     for request in ["BEARINGS 2", "REMOVE BEARING 2 0 -900", "REMOVE BEARING 1 0 -901"] {
       expect send("base", request) == "ERR missing"
@@ -978,14 +921,14 @@ test "a target stays closed if its other bearings are enough, and a refused remo
     for request in ["BEARINGS", "REMOVE BEARING 1 0"] { expect send("base", request) == "ERR args" }
     expect send("base", "REMOVE BEARING 1 0 10000001") == "ERR range"
     expect send("ann", "REMOVE BEARING 1 0 -900") == "ERR role"
-    expect send("base", "TARGETS") == "OK 1\n{two_bearings}"
+    expect send("base", "TARGETS") == "OK 1\n{two_bearings()}"
     expect send("base", "BEARINGS 1") == "OK 2\n-1000 0 900\n0 -900 0"
   })
 }
 
 test "a correction that races with the removal is either refused or counted" {
   with_server(() => {
-    close_on_a_reflection()
+    close_on_two_bearings()
     (removal, correction) = simulate(only: [], () => {
       tasks.all(
         () => send("base", "REMOVE BEARING 1 -1000 0"),
@@ -993,7 +936,7 @@ test "a correction that races with the removal is either refused or counted" {
       )
     })
 
-    expect removal == "OK {one_bearing}"
+    expect removal == "OK {one_bearing()}"
     expect send("base", "BEARINGS 1")
       == if correction == "ERR closed" { "OK 1\n0 -900 0" } else { "OK 2\n-1000 0 218\n0 -900 0" }
   })
@@ -1087,25 +1030,17 @@ test "whatever is reported and changed, a target comes from just its listed bear
 
 // ## Hearing nothing
 
-const no_bearings = "1 open at 0 0 size 7072 goal 200 axes 5000 5000 toward 0 bearings 0"
-const unheard_collar = "2 open at 0 0 size 1415 goal 200 axes 1000 1000 toward 0 bearings 0"
-
-fn send_ann_to_first_of_three() {
-  load([hiker, "POINT 1 0 -900", "POINT 2 0 950", "POINT 3 -1000 0"])
-  expect send_out("ann") == go_south
-}
-
 test "a team that hears nothing is sent to each other point, and then waits for a RETRY" {
   with_server(() => {
-    send_ann_to_first_of_three()
-    for _ in 0..2 { expect send("ann", "SILENT 1 1") == "OK {no_bearings}" }
+    start_search(three_places)
+    for _ in 0..2 { expect send("ann", "SILENT 1 1") == "OK {no_bearings()}" }
     expect send("ann", "NEXT") == "GO 2 0 950 1"
-    expect send("ann", "SILENT 2 1") == "OK {no_bearings}"
+    expect send("ann", "SILENT 2 1") == "OK {no_bearings()}"
     expect send("ann", "NEXT") == "GO 3 -1000 0 1"
     expect send("ann", "STALLED") == "OK 0"
-    expect send("ann", "SILENT 3 1") == "OK {no_bearings}"
+    expect send("ann", "SILENT 3 1") == "OK {no_bearings()}"
     for asker in ["ann", "base"] {
-      expect send(asker, "STALLED") == "OK 1\n{no_bearings}"
+      expect send(asker, "STALLED") == "OK 1\n{no_bearings()}"
       expect send(asker, "SILENCES 1") == "OK 3\n-1000 0\n0 -900\n0 950"
     }
 
@@ -1119,7 +1054,7 @@ test "a team that hears nothing is sent to each other point, and then waits for 
 
 test "a RETRY is the coordinator's, and forgets just that target's silences" {
   with_server(() => {
-    send_ann_to_first_of_three()
+    start_search(three_places)
     load([collar])
     for target in [1, 2] { expect send("ann", "SILENT 1 {target}").starts_with("OK") }
     expect send("ann", "RETRY 2") == "ERR role"
@@ -1132,9 +1067,9 @@ test "a RETRY is the coordinator's, and forgets just that target's silences" {
 
 test "a bearing replaces a silence for good, and a silence is refused whenever a bearing is" {
   with_server(() => {
-    send_ann_to_first_of_three()
-    expect send("ann", "SILENT 1 1") == "OK {no_bearings}"
-    expect send("ann", "BEARING 1 1 0") == "OK {one_bearing}"
+    start_search(three_places)
+    expect send("ann", "SILENT 1 1") == "OK {no_bearings()}"
+    expect send("ann", "BEARING 1 1 0") == "OK {one_bearing()}"
     expect send("ann", "SILENCES 1") == "OK 0"
     expect send("ann", "SILENT 1 1") == "ERR exists"
     expect send("ann", "BEARINGS 1") == "OK 1\n0 -900 0"
@@ -1153,12 +1088,12 @@ test "a team may report a silence on any open target, and waits while no free po
   with_server(() => {
     load([hiker, collar, "POINT 1 0 -900", "POINT 3 -1000 0"])
     expect send_out("ann") == go_south
-    expect send("ann", "BEARING 1 1 0") == "OK {one_bearing}"
+    expect send("ann", "BEARING 1 1 0") == "OK {one_bearing()}"
     expect send("ann", "NEXT") == "GO 3 -1000 0 1"
     expect send_out("bob") == "GO 1 0 -900 2"
     expect send("bob", "STALLED") == "OK 0"
     expect send("ann", "SILENT 3 2") == "OK {unheard_collar}"
-    expect send("ann", "BEARING 3 1 900") == "OK {two_bearings}"
+    expect send("ann", "BEARING 3 1 900") == "OK {two_bearings()}"
     expect send("ann", "SILENT 3 1") == "ERR closed"
     expect send("base", "RETRY 1") == "ERR closed"
 
@@ -1170,11 +1105,11 @@ test "a team may report a silence on any open target, and waits while no free po
 
 test "a silence stays when its target closes and reopens" {
   with_server(() => {
-    send_ann_to_first_of_three()
+    start_search(three_places)
     expect send_out("bob") == "GO 2 0 950 1"
-    expect send("bob", "SILENT 2 1\nGIVEUP") == "OK {no_bearings}\nOK"
-    expect send("ann", "BEARING 1 1 0\nNEXT") == "OK {one_bearing}\nGO 3 -1000 0 1"
-    expect send("ann", "BEARING 3 1 900") == "OK {two_bearings}"
+    expect send("bob", "SILENT 2 1\nGIVEUP") == "OK {no_bearings()}\nOK"
+    expect send("ann", "BEARING 1 1 0\nNEXT") == "OK {one_bearing()}\nGO 3 -1000 0 1"
+    expect send("ann", "BEARING 3 1 900") == "OK {two_bearings()}"
     expect send("bob", "SILENCES 1") == "OK 1\n0 950"
 
     load(["REMOVE BEARING 1 -1000 0"])
@@ -1185,10 +1120,10 @@ test "a silence stays when its target closes and reopens" {
 test "a NEXT behind a silence or a block is a new request, and the line keeps its order" {
   with_server(() => {
     (request, reply, status) =
-      each(("SILENT 1 1", "OK {no_bearings}", "free"), ("BLOCKED 1", "OK", "blocked ann"))
+      each(("SILENT 1 1", "OK {no_bearings()}", "free"), ("BLOCKED 1", "OK", "blocked ann"))
 
     type_while_waiting("{request}\nNEXT")
-    expect send("base", "STALLED") == "OK 1\n{no_bearings}"
+    expect send("base", "STALLED") == "OK 1\n{no_bearings()}"
     load(["POINT 1 0 -900"])
     expect receive("ann") == "{go_south}\n{reply}"
     expect receive("bob") == ""
@@ -1204,7 +1139,7 @@ test "a NEXT behind a silence or a block is a new request, and the line keeps it
 
 test "nobody is sent to a blocked point until the coordinator unblocks it" {
   with_server(() => {
-    send_ann_to_first_of_three()
+    start_search(three_places)
     expect connect_team("bob") == "OK"
     expect send("bob", "BLOCKED 1") == "ERR not_yours"
     expect send("ann", "BLOCKED 2\nBLOCKED 9") == "ERR not_yours\nERR not_yours"
@@ -1228,8 +1163,8 @@ test "a block leaves the bearings from its point, and other points at its place"
   with_server(() => {
     load([hiker, collar, "POINT 1 0 -900", "POINT 2 0 -900"])
     expect send_out("ann") == go_south
-    expect send("ann", "BEARING 1 1 0\nBLOCKED 1") == "OK {one_bearing}\nOK"
-    expect send("ann", "TARGETS") == "OK 2\n{one_bearing}\n{unheard_collar}"
+    expect send("ann", "BEARING 1 1 0\nBLOCKED 1") == "OK {one_bearing()}\nOK"
+    expect send("ann", "TARGETS") == "OK 2\n{one_bearing()}\n{unheard_collar}"
     expect send("ann", "NEXT") == "GO 2 0 -900 2"
   })
 }
@@ -1240,14 +1175,14 @@ test "a blocked point leaves targets stalled, which are listed by number, withou
     expect send_out("ann") == go_south
     expect send("ann", "STALLED\nSTALLED 1") == "OK 0\nERR args"
     expect send("ann", "BLOCKED 1") == "OK"
-    expect send("ann", "STALLED") == "OK 2\n{no_bearings}\n{unheard_collar}"
+    expect send("ann", "STALLED") == "OK 2\n{no_bearings()}\n{unheard_collar}"
   })
 }
 
 test "through a restart, a silence lasts as long as its target, and a block as long as its point" {
   with_server(() => {
-    send_ann_to_first_of_three()
-    expect send("ann", "SILENT 1 1\nNEXT") == "OK {no_bearings}\nGO 2 0 950 1"
+    start_search(three_places)
+    expect send("ann", "SILENT 1 1\nNEXT") == "OK {no_bearings()}\nGO 2 0 950 1"
     expect send("ann", "BLOCKED 2") == "OK"
 
     restart()
@@ -1286,28 +1221,11 @@ test "whichever of a silence, a block and a RETRY comes first, a team is sent ju
 
 // ## Changing a goal
 
-// The hiker's line after the bearings from points 1 and 3.
-fn crossed(status: Str, goal: Int) -> Text {
-  "1 {status} at 2 3 size 178 goal {goal} axes 132 119 toward 62 bearings 2"
-}
-
-// Ann has been sent to point 1, and ends at point 3. Returns the reply to her second bearing.
-fn report_two_bearings() -> Text {
-  expect send("ann", "BEARING 1 1 0").starts_with("OK 1 open")
-  expect send("ann", "NEXT") == "GO 3 -1000 0 1"
-  send("ann", "BEARING 3 1 900")
-}
-
-fn close_on_two_bearings() {
-  send_ann_to_first_of_three()
-  expect report_two_bearings() == "OK {two_bearings}"
-}
-
 test "a lower goal reopens a target with its bearings, and a higher one closes it once it stalls" {
   with_server(() => {
     close_on_two_bearings()
     for _ in 0..2 {
-      expect send("base", "GOAL 1 100") == "OK {crossed("open", 100)}"
+      expect send("base", "GOAL 1 100") == "OK {two_bearings("open", goal: 100)}"
     }
 
     expect send("base", "BEARINGS 1") == "OK 2\n-1000 0 900\n0 -900 0"
@@ -1328,7 +1246,7 @@ test "a lower goal sends the first team in line, which keeps its point through a
     expect write_bytes("ann", "", 10ms).bytes() == "GO 2 0 950 1\n"
     expect receive("bob") == ""
 
-    expect send("base", "GOAL 1 200") == "OK {two_bearings}"
+    expect send("base", "GOAL 1 200") == "OK {two_bearings()}"
     expect send("base", "POINTS") == "OK 3\n1 0 -900 free\n2 0 950 held ann\n3 -1000 0 free"
     expect send("ann", "BEARING 2 1 1800") == "ERR closed"
     load(["GOAL 1 100"])
@@ -1340,28 +1258,26 @@ test "a target is closed from a goal of its size up, and a bearing's removal goe
   with_server(() => {
     close_on_two_bearings()
     for (goal, status) in [(1000, "closed"), (177, "open"), (178, "closed")] {
-      expect send("base", "GOAL 1 {goal}") == "OK {crossed(status, goal)}"
+      expect send("base", "GOAL 1 {goal}") == "OK {two_bearings(status, goal)}"
     }
 
-    expect send("base", "REMOVE BEARING 1 -1000 0")
-      == "OK 1 open at 0 2078 size 3595 goal 178 axes 3569 425 toward 0 bearings 1"
+    expect send("base", "REMOVE BEARING 1 -1000 0") == "OK {one_bearing(goal: 178)}"
   })
 }
 
 test "later bearings go by the new goal, and no other target changes" {
   with_server(() => {
     load([hiker, "POINT 1 0 -900", "POINT 2 0 950", "POINT 3 -1000 0", collar])
-    expect send("base", "GOAL 1 100")
-      == "OK 1 open at 0 0 size 7072 goal 100 axes 5000 5000 toward 0 bearings 0"
+    expect send("base", "GOAL 1 100") == "OK {no_bearings(goal: 100)}"
     expect send_out("ann") == go_south
-    expect report_two_bearings() == "OK {crossed("open", 100)}"
-    expect send("base", "TARGETS") == "OK 2\n{crossed("open", 100)}\n{unheard_collar}"
+    report_two_bearings("open", goal: 100)
+    expect send("base", "TARGETS") == "OK 2\n{two_bearings("open", goal: 100)}\n{unheard_collar}"
   })
 }
 
 test "a GOAL is the coordinator's, and is from 1 to 100,000 for a target that's there" {
   with_server(() => {
-    send_ann_to_first_of_three()
+    start_search(three_places)
     expect send("base", "GOAL 9 100") == "ERR missing"
     for request in ["GOAL 1", "GOAL 1 100 100"] { expect send("base", request) == "ERR args" }
     for request in ["GOAL 1 0", "GOAL 1 100001", "GOAL -1 100"] {
@@ -1369,7 +1285,7 @@ test "a GOAL is the coordinator's, and is from 1 to 100,000 for a target that's 
     }
 
     expect send("ann", "GOAL 1 100") == "ERR role"
-    expect send("base", "TARGETS") == "OK 1\n{no_bearings}"
+    expect send("base", "TARGETS") == "OK 1\n{no_bearings()}"
     expect send("base", "GOAL 1 1").starts_with("OK 1 open at 0 0 size 7072 goal 1 ")
     expect send("base", "GOAL 1 100000").starts_with("OK 1 closed at 0 0 size 7072 goal 100000 ")
   })
@@ -1379,26 +1295,26 @@ test "a new goal survives a restart, and so do the target's silences" {
   with_server(() => {
     load([hiker, "POINT 1 0 -900", "POINT 2 0 950", "POINT 3 -1000 0", "GOAL 1 100"])
     expect send_out("ann") == go_south
-    expect report_two_bearings() == "OK {crossed("open", 100)}"
+    report_two_bearings("open", goal: 100)
     expect send("ann", "NEXT") == "GO 2 0 950 1"
-    expect send("ann", "SILENT 2 1") == "OK {crossed("open", 100)}"
-    expect send("base", "GOAL 1 300") == "OK {crossed("closed", 300)}"
+    expect send("ann", "SILENT 2 1") == "OK {two_bearings("open", goal: 100)}"
+    expect send("base", "GOAL 1 300") == "OK {two_bearings("closed", goal: 300)}"
 
     restart()
-    expect send("base", "TARGETS") == "OK 1\n{crossed("closed", 300)}"
+    expect send("base", "TARGETS") == "OK 1\n{two_bearings("closed", goal: 300)}"
     expect send("base", "SILENCES 1") == "OK 1\n0 950"
-    expect send("base", "GOAL 1 100") == "OK {crossed("open", 100)}"
-    expect send("base", "STALLED") == "OK 1\n{crossed("open", 100)}"
+    expect send("base", "GOAL 1 100") == "OK {two_bearings("open", goal: 100)}"
+    expect send("base", "STALLED") == "OK 1\n{two_bearings("open", goal: 100)}"
   })
 }
 
 test "a goal that one bearing's ellipse meets doesn't close a target whose range is unknown" {
   with_server(() => {
-    send_ann_to_first_of_three()
-    expect send("ann", "BEARING 1 1 0") == "OK {one_bearing}"
+    start_search(three_places)
+    expect send("ann", "BEARING 1 1 0") == "OK {one_bearing()}"
     expect send("base", "GOAL 1 4000")
       == "OK 1 open at 0 2078 size 5019 goal 4000 axes 5000 425 toward 0 bearings 1"
-    expect send("base", "GOAL 1 200") == "OK {one_bearing}"
+    expect send("base", "GOAL 1 200") == "OK {one_bearing()}"
     expect send("base", "GOAL 1 5019").starts_with("OK 1 closed at 0 2078 size 5019 ")
   })
 }
@@ -1429,7 +1345,7 @@ test "a bearing that races with a higher goal is either refused or counted" {
     })
 
     if bearing == "ERR closed" {
-      expect change == "OK {two_bearings}"
+      expect change == "OK {two_bearings()}"
     } else {
       expect bearing.starts_with("OK 1 open at 1 0 size 157 goal 100 ")
       expect change == bearing.replace("open", "closed").replace("goal 100", "goal 200")
@@ -1441,16 +1357,10 @@ test "a bearing that races with a higher goal is either refused or counted" {
 
 // ## Disconnecting
 
-// Ann holds the only point, and Bob waits for it.
-fn send_ann_out_before_bob() {
-  load([hiker, "POINT 1 0 3000"])
-  expect send_out("ann") == "GO 1 0 3000 1"
-  line_up(["bob"])
-}
-
 test "a team that disconnects returns its point to the pool" {
   with_server(() => {
-    send_ann_out_before_bob()
+    start_search(["0 3000"])
+    line_up(["bob"])
     if each(true, false) {
       hang_up("ann")
     } else {
@@ -1465,7 +1375,8 @@ test "a team that disconnects returns its point to the pool" {
 
 test "a point that's left while the disk is full is returned once there's room" {
   with_server(() => {
-    send_ann_out_before_bob()
+    start_search(["0 3000"])
+    line_up(["bob"])
     set_disk_fault(:full)
     hang_up("ann")
     wait(20s)
@@ -1479,7 +1390,8 @@ test "a point that's left while the disk is full is returned once there's room" 
 
 test "a team that connects again keeps its point, and its old connection can't act for it" {
   with_server(() => {
-    send_ann_out_before_bob()
+    start_search(["0 3000"])
+    line_up(["bob"])
     expect send("ann-again", "TEAM {token_of("ann")}") == "GO 1 0 3000 1"
     reply = write_bytes(
       "ann",
@@ -1518,7 +1430,8 @@ test "a team that hangs up just as its turn comes doesn't strand the point" {
 
 test "after a restart, a team has its point and its bearings, and nobody else is given the point" {
   with_server(() => {
-    send_ann_out_before_bob()
+    start_search(["0 3000"])
+    line_up(["bob"])
     expect send("ann", "BEARING 1 1 1795").starts_with("OK")
     targets = send("base", "TARGETS")
 
@@ -1535,7 +1448,8 @@ test "after a restart, a team has its point and its bearings, and nobody else is
 
 test "a team that isn't back ten minutes after a restart loses its point" {
   with_server(() => {
-    send_ann_out_before_bob()
+    start_search(["0 3000"])
+    line_up(["bob"])
     restart()
     line_up(["bob"])
     wait(10m)
@@ -1546,7 +1460,8 @@ test "a team that isn't back ten minutes after a restart loses its point" {
 
 test "a bearing that can't be saved doesn't count, and the team keeps its point to try again" {
   with_server(() => {
-    send_ann_out_before_bob()
+    start_search(["0 3000"])
+    line_up(["bob"])
     set_disk_fault(:full)
     expect write_bytes("ann", "BEARING 1 1 1800\n", 30s).bytes() == "ERR down\n"
     expect send("base", "TARGETS").ends_with("bearings 0")
@@ -1581,7 +1496,8 @@ test "the first team keeps its place while the disk has no room for its assignme
 // full disk or a failed sync, at each write and sync in turn.
 test "whatever fails, a confirmed bearing is kept, and a point is never two teams'" {
   with_server(() => {
-    send_ann_out_before_bob()
+    start_search(["0 3000"])
+    line_up(["bob"])
     may_cut = each(true, false)
     left_out: List<sim.FaultKind> = if may_cut { [] } else { [:outage] }
     (bearing, give_up, orders) = simulate(except: left_out, () => {
@@ -1633,13 +1549,14 @@ test "whatever fails, the coordinator's confirmed changes are kept" {
 
 test "whatever fails, a confirmed removal of a bearing is kept, and none is half done" {
   with_server(() => {
-    close_on_a_reflection()
+    close_on_two_bearings()
     reply = simulate(() => send("base", "REMOVE BEARING 1 -1000 0"))
 
     wait(10s)
     connect_base()
     is_removed = send("base", "BEARINGS 1") == "OK 1\n0 -900 0"
-    expect send("base", "TARGETS") == "OK 1\n{if is_removed { one_bearing } else { two_bearings }}"
+    expect send("base", "TARGETS")
+      == "OK 1\n{if is_removed { one_bearing() } else { two_bearings() }}"
     if reply.starts_with("OK") { expect is_removed }
   })
 }
@@ -1652,20 +1569,20 @@ test "whatever fails, a confirmed goal is kept, and none is half done" {
     wait(10s)
     connect_base()
     targets = send("base", "TARGETS")
-    if targets != "OK 1\n{crossed("open", 100)}" {
-      expect targets == "OK 1\n{two_bearings}" and not reply.starts_with("OK")
+    if targets != "OK 1\n{two_bearings("open", goal: 100)}" {
+      expect targets == "OK 1\n{two_bearings()}" and not reply.starts_with("OK")
     }
   })
 }
 
 test "whatever fails, a confirmed silence or block is kept, and so is undoing one" {
   with_server(() => {
-    send_ann_to_first_of_three()
+    start_search(three_places)
     (connection, requests) =
       each(("ann", ["SILENT 1 1", "BLOCKED 1"]), ("base", ["RETRY 1", "UNBLOCK 1"]))
     is_undoing = connection == "base"
     if is_undoing {
-      expect send("ann", "SILENT 1 1\nBLOCKED 1") == "OK {no_bearings}\nOK"
+      expect send("ann", "SILENT 1 1\nBLOCKED 1") == "OK {no_bearings()}\nOK"
     }
 
     received = simulate(() => requests.map(request => send(connection, request)))
@@ -1682,7 +1599,7 @@ test "whatever fails, a confirmed silence or block is kept, and so is undoing on
       if reply.starts_with("OK") { expect is_there[i] != is_undoing }
     }
 
-    expect send("base", "TARGETS") == "OK 1\n{no_bearings}"
+    expect send("base", "TARGETS") == "OK 1\n{no_bearings()}"
   })
 }
 
@@ -1703,7 +1620,8 @@ test "whatever fails, a team isn't passed while it's still waiting" {
 
 test "while the disk is full, a team can't sign in, and its earlier connection keeps its point" {
   with_server(() => {
-    send_ann_out_before_bob()
+    start_search(["0 3000"])
+    line_up(["bob"])
     set_disk_fault(:full)
     reply = write_bytes("ann-again", "TEAM {token_of("ann")}\n", 30s)
     expect reply.bytes() == "ERR down\n" and reply.is_closed()
