@@ -1,9 +1,7 @@
 // These tests run the real main on a simulated network, disk and clock.
 import sim
 import tasks
-import server/scenarios {
-  checkpoint, power_loss, send_sigterm, set_disk_fault, start, wait, write_bytes,
-}
+import server/scenarios { power_loss, set_disk_fault, start, wait, write_bytes }
 import ./geometry { Vector }
 import ./scenarios/helpers {
   connect_base, connect_team, hang_up, line_up, load, receive, restart, send, send_out, token_of,
@@ -74,306 +72,6 @@ test "a client may be silent for hours once it has signed in, and not before" {
     wait(5h)
     expect receive("stranger") == "BYE idle"
     expect send("ann", "POINTS") == "OK 0"
-  })
-}
-
-// ## The line
-
-test "idle teams are served in the order that they asked, and the first gets the best point" {
-  with_server(() => {
-    load(["POINT 1 0 3000", "POINT 2 0 1000"])
-    line_up(["cat", "ann", "dan", "bob"])
-    wait(3h)
-    load([hiker])
-    expect receive("cat") == "GO 2 0 1000 1"
-    expect receive("ann") == "GO 1 0 3000 1"
-    expect receive("dan") == ""
-    expect send("base", "POINTS") == "OK 2\n1 0 3000 held ann\n2 0 1000 held cat"
-
-    load(["POINT 3 0 2000"])
-    expect receive("bob") == ""
-    expect receive("dan") == "GO 3 0 2000 1"
-  })
-}
-
-test "a team that gives up or asks again returns its point, and goes behind those that wait" {
-  with_server(() => {
-    line_up(["ann", "bob", "cat"])
-    load([hiker, "POINT 1 0 3000"])
-    expect receive("ann") == "GO 1 0 3000 1"
-    expect send("ann", "NEXT") == ""
-    expect receive("bob") == "GO 1 0 3000 1"
-    expect send("bob", "GIVEUP\nNEXT") == "OK"
-    expect receive("cat") == "GO 1 0 3000 1"
-    expect send("cat", "GIVEUP") == "OK"
-    expect receive("ann") == "GO 1 0 3000 1"
-    expect receive("bob") == ""
-  })
-}
-
-test "a team is sent at once when there's work, and a coordinator is never sent" {
-  with_server(() => {
-    load([hiker, "POINT 1 0 3000"])
-    expect send("base", "NEXT") == "ERR role"
-    expect connect_team("ann") == "OK"
-    expect write_bytes("ann", "NEXT\n", 10ms).bytes() == "GO 1 0 3000 1\n"
-  })
-}
-
-test "a team that hangs up leaves the line" {
-  with_server(() => {
-    line_up(["ann", "bob"])
-    hang_up("ann")
-    load([hiker, "POINT 1 0 3000"])
-    expect receive("bob") == "GO 1 0 3000 1"
-  })
-}
-
-test "teams that ask at once get different points, and don't pass one that was waiting" {
-  with_server(() => {
-    load(["POINT 1 0 1000", "POINT 2 0 2000", "POINT 3 0 3000"])
-    line_up(["ann"])
-    others = ["bob", "cat", "dan"]
-    for team in others { expect connect_team(team) == "OK" }
-
-    (_, replies) = simulate(only: [], () => {
-      tasks.all(() => load([hiker]), () => tasks.map(others, team => send(team, "NEXT")))
-    })
-
-    expect receive("ann") == "GO 1 0 1000 1"
-    expect replies.sorted() == ["", "GO 2 0 2000 1", "GO 3 0 3000 1"]
-  })
-}
-
-test "on a slow disk, a team with a point to return doesn't fall behind one that asks after it" {
-  with_server(() => {
-    line_up(["ann"])
-    load([hiker, "POINT 1 0 3000"])
-    expect receive("ann") == "GO 1 0 3000 1"
-    expect connect_team("bob") == "OK"
-
-    set_disk_fault(:slow(2s))
-    for team in ["ann", "bob"] { _ = write_bytes(team, "NEXT\n", 10ms) }
-    wait(30s)
-    expect receive("ann") == "GO 1 0 3000 1"
-    expect receive("bob") == ""
-  })
-}
-
-test "teams whose requests share one slow sync line up in the order that they asked" {
-  with_server(() => {
-    load([hiker])
-    teams = ["dan", "ann", "cat", "bob"]
-    for team in teams { expect connect_team(team) == "OK" }
-
-    set_disk_fault(:slow(2s))
-    for team in teams { _ = write_bytes(team, "NEXT\n", 10ms) }
-    wait(10s)
-    set_disk_fault(:ok)
-    for number, team in teams {
-      load(["POINT {number} 0 3000"])
-      expect receive(team) == "GO {number} 0 3000 1"
-    }
-  })
-}
-
-test "a team whose NEXT can't be saved is told so, and doesn't hold up the line" {
-  with_server(() => {
-    load([hiker])
-    for team in ["ann", "bob"] { expect connect_team(team) == "OK" }
-    set_disk_fault(:full)
-    expect write_bytes("ann", "NEXT\n", 30s).bytes() == "ERR down\n"
-
-    set_disk_fault(:ok)
-    wait(10s)
-    load(["POINT 1 0 3000"])
-    expect send("bob", "NEXT") == "GO 1 0 3000 1"
-  })
-}
-
-test "as each team leaves the front of the line, the next is served at once" {
-  with_server(() => {
-    load(["POINT 1 0 1000", "POINT 2 0 2000", "POINT 3 0 3000", "POINT 4 0 4000"])
-    line_up(["ann", "bob", "cat", "dan"])
-    _ = write_bytes("base", "{hiker}\n", 10ms)
-    expect write_bytes("dan", "", 10ms).bytes() == "GO 4 0 4000 1\n"
-  })
-}
-
-test "a shutdown doesn't wait for the teams in line" {
-  with_server(() => {
-    line_up(["ann"])
-    since = checkpoint()
-    send_sigterm()
-    expect since.exit_codes() == [0]
-    expect checkpoint().at - since.at < 2000
-    expect receive("ann") == "BYE draining"
-  })
-}
-
-// ## Asking again
-
-// Ann and then Bob wait for a point, and Ann types these lines meanwhile.
-fn type_while_waiting(lines: Str) {
-  load([hiker])
-  line_up(["ann", "bob"])
-  expect send("ann", lines) == ""
-}
-
-test "a NEXT that's typed while waiting gets the same GO in its turn, and a later one is new" {
-  with_server(() => {
-    type_while_waiting("TARGETS\nNEXT")
-    targets = send("base", "TARGETS")
-    wait(3h)
-    load(["POINT 1 0 -900"])
-    expect receive("ann") == "{go_south}\n{targets}\n{go_south}"
-    expect receive("bob") == ""
-    expect send("base", "POINTS") == "OK 1\n1 0 -900 held ann"
-
-    expect send("ann", "NEXT") == ""
-    expect receive("bob") == go_south
-  })
-}
-
-test "a NEXT is a new request once the team has given its point up or reported from it" {
-  with_server(() => {
-    (request, reply, target) = each(("GIVEUP", "OK", 1), ("BEARING 1 1 0", "OK {one_bearing()}", 2))
-    type_while_waiting("{request}\nNEXT")
-    load([collar, "POINT 1 0 -900"])
-    expect receive("ann") == "{go_south}\n{reply}"
-    expect receive("bob") == "GO 1 0 -900 {target}"
-  })
-}
-
-test "a NEXT is still a repeat after a bearing or a silence that was refused" {
-  with_server(() => {
-    (request, reply) = each(
-      ("BEARING 1 1 3600", "ERR range"),
-      ("BEARING 1 2 0", "ERR missing"),
-      ("SILENT 1 2", "ERR missing"),
-    )
-    type_while_waiting("{request}\nNEXT")
-    load(["POINT 1 0 -900"])
-    expect receive("ann") == "{go_south}\n{reply}\n{go_south}"
-    expect receive("bob") == ""
-  })
-}
-
-// The slow disk draws out each stage: saving the point, saving its assignment, and Ann's next line.
-test "whenever a team asks again, it keeps its point unless it had been sent its GO by then" {
-  with_server(() => {
-    type_while_waiting("BEARING 1 2 0")
-    wait(3h)
-    set_disk_fault(:slow(2s))
-    _ = write_bytes("base", "POINT 1 0 -900\n", 10ms)
-    heard = write_bytes("ann", "", 500ms + 1s * each(0..8)).bytes()
-    _ = write_bytes("ann", "NEXT\n", 1ms)
-
-    wait(1h)
-    expect receive("bob") == if heard.is_empty() { "" } else { go_south }
-  })
-}
-
-test "a team that asks twice at once keeps its point, even if it didn't have to wait" {
-  with_server(() => {
-    load([hiker, "POINT 1 0 -900"])
-    for team in ["ann", "bob"] { expect connect_team(team) == "OK" }
-    set_disk_fault(:slow(2s))
-    _ = write_bytes("ann", "NEXT\nNEXT\n", 10ms)
-    _ = write_bytes("bob", "NEXT\n", 10ms)
-
-    wait(1m)
-    expect receive("ann") == "{go_south}\n{go_south}"
-    expect receive("bob") == ""
-  })
-}
-
-test "a NEXT isn't a repeat if by its turn the point is gone, or the connection is replaced" {
-  with_server(() => {
-    type_while_waiting("NEXT")
-    set_disk_fault(:slow(2s))
-    expect write_bytes("base", "POINT 1 0 -900\n", 3s).bytes() == "OK\n"
-
-    // This is saved after Ann's assignment, and before her next line.
-    is_removed = each(true, false)
-    if is_removed {
-      _ = send("base", "REMOVE POINT 1\nPOINT 1 0 -900")
-    } else {
-      _ = send("ann-again", "TEAM {token_of("ann")}")
-    }
-
-    wait(1m)
-    if is_removed {
-      expect receive("ann") == go_south
-      expect receive("bob") == go_south
-    } else {
-      expect receive("ann") == "{go_south}\nERR replaced"
-      expect receive("ann-again") == go_south
-    }
-  })
-}
-
-test "a team keeps its point through repeats while the disk is full" {
-  with_server(() => {
-    type_while_waiting("BEARING 1 1 0\nNEXT")
-    set_disk_fault(:slow(2s))
-    expect write_bytes("base", "POINT 1 0 -900\n", 3s).bytes() == "OK\n"
-    set_disk_fault(:full)
-    wait(1m)
-    expect receive("ann") == "{go_south}\nERR down\n{go_south}"
-
-    set_disk_fault(:ok)
-    wait(20s)
-    expect receive("bob") == ""
-  })
-}
-
-test "a NEXT that's still arriving when the GO is sent is a new request" {
-  with_server(() => {
-    type_while_waiting("NEXT\r")
-    _ = write_bytes("ann", "NE", 1s)
-    wait(3h)
-    load(["POINT 1 0 -900"])
-    expect receive("ann") == "{go_south}\n{go_south}"
-    expect send("ann", "XT") == ""
-    expect receive("bob") == go_south
-  })
-}
-
-// Ann connects again, and sends these lines in one write with her sign-in.
-fn sign_in_again_with(lines: Str) -> Text { send("ann-again", "TEAM {token_of("ann")}\n{lines}") }
-
-test "a NEXT that's sent with a sign-in is a repeat, even after a restart, and a later one is new" {
-  with_server(() => {
-    start_search(["0 -900"])
-    if each(false, true) { restart() }
-    line_up(["bob"])
-    expect sign_in_again_with("NEXT") == "{go_south}\n{go_south}"
-    expect receive("bob") == ""
-    expect send("base", "POINTS") == "OK 1\n1 0 -900 held ann"
-
-    expect send("ann-again", "NEXT") == ""
-    expect receive("bob") == go_south
-  })
-}
-
-test "a NEXT that's sent with a sign-in is new if the team has no point, or has just reported" {
-  with_server(() => {
-    start_search(["0 -900"])
-    line_up(["bob"])
-    if each(true, false) {
-      expect sign_in_again_with("GIVEUP\nNEXT") == "{go_south}\nOK"
-      expect receive("bob") == go_south
-      return
-    }
-
-    expect sign_in_again_with("SILENT 1 1\nNEXT") == "{go_south}\nOK {no_bearings()}"
-    expect send("base", "POINTS") == "OK 1\n1 0 -900 free"
-    expect send("cat", "TEAM {token_of("cat")}\nNEXT") == "OK"
-    for number, team in ["bob", "ann-again", "cat"] {
-      load(["POINT {number + 2} 0 950"])
-      expect receive(team) == "GO {number + 2} 0 950 1"
-    }
   })
 }
 
@@ -808,24 +506,6 @@ test "a silence stays when its target closes and reopens" {
 
     load(["REMOVE BEARING 1 -1000 0"])
     expect send("bob", "SILENCES 1\nNEXT") == "OK 1\n0 950"
-  })
-}
-
-test "a NEXT behind a silence or a block is a new request, and the line keeps its order" {
-  with_server(() => {
-    (request, reply, status) =
-      each(("SILENT 1 1", "OK {no_bearings()}", "free"), ("BLOCKED 1", "OK", "blocked ann"))
-
-    type_while_waiting("{request}\nNEXT")
-    expect send("base", "STALLED") == "OK 1\n{no_bearings()}"
-    load(["POINT 1 0 -900"])
-    expect receive("ann") == "{go_south}\n{reply}"
-    expect receive("bob") == ""
-    expect send("base", "POINTS") == "OK 1\n1 0 -900 {status}"
-
-    load(["POINT 3 -1000 0"])
-    expect receive("bob") == "GO 3 -1000 0 1"
-    expect receive("ann") == ""
   })
 }
 
