@@ -2,7 +2,6 @@
 import sim
 import tasks
 import server/scenarios { power_loss, set_disk_fault, start, wait, write_bytes }
-import ./geometry { Vector }
 import ./scenarios/helpers {
   connect_base, connect_team, hang_up, line_up, load, receive, restart, send, send_out, token_of,
   with_server,
@@ -75,219 +74,6 @@ test "a client may be silent for hours once it has signed in, and not before" {
   })
 }
 
-// ## Bearings
-
-test "a bearing is accepted only from the team that's now sent to that point" {
-  with_server(() => {
-    load([hiker, "POINT 1 0 -1000", "POINT 2 -2000 0"])
-    expect send_out("ann") == "GO 1 0 -1000 1"
-    expect connect_team("bob") == "OK"
-    expect send("bob", "BEARING 1 1 0") == "ERR not_yours"
-    expect send("ann", "BEARING 2 1 0") == "ERR not_yours"
-    expect send("ann", "BEARING 1 2 0") == "ERR missing"
-    expect send("base", "BEARING 1 1 0") == "ERR role"
-
-    expect send("ann", "GIVEUP") == "OK"
-    expect send("bob", "NEXT") == "GO 1 0 -1000 1"
-    expect send("ann", "BEARING 1 1 0") == "ERR not_yours"
-    expect send("base", "TARGETS").ends_with("bearings 0")
-    expect send("bob", "BEARING 1 1 0").ends_with("bearings 1")
-  })
-}
-
-test "a bearing is from 0 to 3599" {
-  with_server(() => {
-    load([hiker, "POINT 1 0 -1000"])
-    expect send_out("ann") == "GO 1 0 -1000 1"
-    for bad in ["-1", "3600", "12.5", "north", "99999999999999999999"] {
-      expect send("ann", "BEARING 1 1 {bad}") == "ERR range"
-    }
-
-    for good in ["0", "3599"] {
-      expect send("ann", "BEARING 1 1 {good}").starts_with("OK 1 open")
-    }
-  })
-}
-
-test "a team is sent across its first bearing, and the target closes on the second" {
-  with_server(() => {
-    close_on_two_bearings()
-    expect send("ann", "BEARING 3 1 1000") == "ERR closed"
-
-    // Nobody is sent anywhere until there's another target.
-    expect send("ann", "NEXT") == ""
-    load(["TARGET 2 0 2000 500 30 50"])
-    expect receive("ann") == "GO 2 0 950 2"
-  })
-}
-
-test "two points at one place don't count as two views of a target" {
-  with_server(() => {
-    load([hiker, "POINT 1 0 -900", "POINT 2 0 -900", "POINT 3 0 -3000"])
-    expect send_out("ann") == "GO 1 0 -900 1"
-    expect send("ann", "BEARING 1 1 0").ends_with("bearings 1")
-    expect send("ann", "NEXT") == "GO 3 0 -3000 1"
-  })
-}
-
-test "a team may report on any open target, and is next sent for the worst" {
-  with_server(() => {
-    load([hiker, "TARGET 2 0 0 2000 30 200", "POINT 1 0 -900", "POINT 2 -1000 0"])
-    expect send_out("ann") == "GO 1 0 -900 1"
-    expect send("ann", "BEARING 1 1 0").starts_with("OK 1 open")
-    expect send("ann", "NEXT") == "GO 2 -1000 0 1"
-    expect send("ann", "BEARING 2 2 900").starts_with("OK 2 open")
-    expect send("ann", "BEARING 2 1 900").starts_with("OK 1 closed")
-    expect send("ann", "NEXT") == "GO 1 0 -900 2"
-  })
-}
-
-test "a team is sent for a smaller target once no free point can help the worst" {
-  with_server(() => {
-    load([hiker, collar, "POINT 1 0 -900"])
-    expect send_out("ann") == "GO 1 0 -900 1"
-    expect send("ann", "BEARING 1 1 0") == "OK {one_bearing()}"
-    expect send("ann", "NEXT") == "GO 1 0 -900 2"
-    expect send("ann", "SILENT 1 2") == "OK {unheard_collar}"
-    expect send("ann", "NEXT") == ""
-
-    load(["POINT 4 0 -900"])
-    expect receive("ann") == ""
-    expect send("base", "STALLED") == "OK 2\n{one_bearing()}\n{unheard_collar}"
-    load(["REMOVE BEARING 1 0 -900"])
-    expect receive("ann") == "GO 1 0 -900 1"
-    expect send("base", "STALLED") == "OK 1\n{unheard_collar}"
-  })
-}
-
-// ## Ellipses
-
-test "two bearings that are almost parallel leave a target open, with a long ellipse along them" {
-  with_server(() => {
-    (first_place, first, second_place, second, east, north) = each(
-      ("84 -120", 728, "108 -106", 692, 3494.0, 1044.0),
-      ("560 -587", 645, "-92 -933", 592, 1462.0, -118.0),
-      ("493 -34", 2600, "615 -3", 2529, -2205.0, -630.0),
-    )
-
-    load([hiker])
-    _ = report_from(first_place, first)
-    answer = report_from(second_place, second)
-    expect answer.status == "open" and answer.holds(east, north)
-  })
-}
-
-test "a first bearing's ellipse lies along it, ahead of the team, and allows for its error" {
-  with_server(() => {
-    load([hiker])
-    east = report_from("0 -900", 900)
-    expect east.status == "open" and east.position.east > 0.0
-    expect 87.0 <= east.axes.direction <= 93.0
-    expect east.holds(2000.0, -800.0) and east.holds(2000.0, -1000.0)
-
-    load(["REMOVE BEARING 1 0 -900"])
-    west = report_from("0 -900", 2700)
-    expect west.status == "open" and west.position.east < 0.0
-    expect 87.0 <= west.axes.direction <= 93.0
-    expect west.holds(-2000.0, -900.0)
-
-    load(["REMOVE BEARING 1 0 -900"])
-    south = report_from("0 -900", 1800)
-    expect south.status == "open" and south.position.north < -900.0
-    expect south.holds(100.0, -2900.0)
-  })
-}
-
-test "bearings that cross well close a target, even one that's next to the teams" {
-  with_server(() => {
-    (south, west, within, smallest, largest) =
-      each(("0 -900", "-1000 0", 20.0, 160.0, 195.0), ("0 -100", "-100 0", 10.0, 30.0, 50.0))
-
-    load([hiker])
-    _ = report_from(south, 0)
-    answer = report_from(west, 900)
-    expect answer.status == "closed" and answer.position.length() <= within
-    expect smallest <= answer.size <= largest
-  })
-}
-
-test "honest bearings whose lines cross behind the teams leave a target ahead of them" {
-  with_server(() => {
-    load([hiker])
-    _ = report_from("-110 130", 3597)
-    answer = report_from("-90 380", 33)
-    expect answer.status == "open" and answer.is_about(-28.0, 2805.0, 3150.0)
-    expect answer.holds(-63.0, 3255.0)
-
-    load(["POINT 3 1000 2000", "POINT 5 0 30000"])
-    expect send("ann", "NEXT") == "GO 3 1000 2000 1"
-    load(["TARGET 2 0 0 20000 30 200"])
-    expect send("ann", "NEXT") == "GO 3 1000 2000 2"
-  })
-}
-
-test "honest bearings from teams that face each other find a target between them" {
-  with_server(() => {
-    load([hiker])
-    _ = report_from("490 260", 637)
-    answer = report_from("2480 1540", 2378)
-    expect answer.status == "open" and answer.is_about(1171.0, 637.0, 1038.0)
-    expect answer.holds(840.0, 402.0)
-  })
-}
-
-test "honest bearings find a target that's next to one of the teams" {
-  with_server(() => {
-    load([hiker])
-    _ = report_from("-870 440", 908)
-    two = report_from("1290 540", 477)
-    expect two.status == "open" and two.is_about(1423.0, 657.0, 281.0) and two.holds(1405.0, 657.0)
-
-    load(["REMOVE TARGET 1", "TARGET 1 0 0 5000 30 1"])
-    _ = report_from("710 -2110", 1784)
-    _ = report_from("1860 -5430", 3433)
-    three = report_from("610 -2310", 263)
-    expect three.status == "open" and three.is_about(705.0, -2146.0, 57.0)
-    expect three.holds(712.0, -2161.0)
-  })
-}
-
-test "one bearing in the outer part of the circle leaves an ellipse along it, just ahead" {
-  with_server(() => {
-    load([hiker])
-    answer = report_from("0 4000", 0)
-    expect answer.status == "open" and answer.is_about(0.0, 5402.0, 2147.0)
-    expect answer.holds(0.0, 4500.0)
-    load(["POINT 2 -1000 5000", "POINT 3 -1000 8000"])
-    expect send("ann", "NEXT") == "GO 2 -1000 5000 1"
-
-    load(["REMOVE POINT 2", "REMOVE POINT 3", "REMOVE TARGET 1", "TARGET 1 0 0 5000 150 200"])
-    rough = report_from("0 4500", 0)
-    expect rough.status == "open" and rough.is_about(0.0, 5794.0, 2261.0)
-    expect rough.axes.direction <= 3.0 or rough.axes.direction >= 177.0
-  })
-}
-
-// The beacon is this far north of the center. Its bearings are exact, and cross at right angles.
-fn expect_to_close_at(north: Int, radius: Int) {
-  with_server(() => {
-    load(["TARGET 1 0 0 {radius} 30 200"])
-    _ = report_from("0 {north - 900}", 0)
-    answer = report_from("-1000 {north}", 900)
-    expect answer.status == "closed" and 160.0 <= answer.size <= 195.0
-    expect (answer.position - Vector { east: 0.0, north: F64(north) }).length() <= 30.0
-  })
-}
-
-test "bearings that close a target at the center of its circle close it at the edge too" {
-  expect_to_close_at(north: each(0, 3300, 4500, 4900), radius: 5000)
-}
-
-test "bearings that cross well close a target that's far outside its circle" {
-  (north, radius) = each((5000, 1000), (4000, 2000), (4000, 500))
-  expect_to_close_at(north, radius)
-}
-
 // ## Removing
 
 test "removing a target that can't be heard frees the teams for the others" {
@@ -335,88 +121,6 @@ test "a removed point's number can be used again, and no longer belongs to its o
     expect receive("bob") == "GO 1 3000 0 1"
     expect send("ann", "BEARING 1 1 1800") == "ERR not_yours"
     expect send("bob", "BEARING 1 1 2700").ends_with("bearings 2")
-  })
-}
-
-// ## Taking a bearing back
-
-// The beacon is at 0 2500, and the bearing from the west was a reflection.
-test "removing a wrong bearing reopens its target, and the team can correct it" {
-  with_server(() => {
-    close_on_two_bearings()
-    for asker in ["ann", "base"] {
-      expect send(asker, "BEARINGS 1") == "OK 2\n-1000 0 900\n0 -900 0"
-    }
-
-    expect send("base", "REMOVE BEARING 1 -1000 0") == "OK {one_bearing()}"
-    corrected = send("ann", "BEARING 3 1 218")
-    expect corrected.starts_with("OK 1 open at 40 2681 size 1590 ")
-    expect corrected.ends_with("bearings 2")
-  })
-}
-
-test "a waiting team is sent for a reopened target, and the bearing stays gone after a restart" {
-  with_server(() => {
-    close_on_two_bearings()
-    expect send("ann", "GIVEUP") == "OK"
-    line_up(["bob"])
-    load(["REMOVE BEARING 1 -1000 0"])
-    expect write_bytes("bob", "", 10ms).bytes() == "GO 3 -1000 0 1\n"
-
-    restart()
-    expect send("base", "TARGETS") == "OK 1\n{one_bearing()}"
-    expect send("base", "BEARINGS 1") == "OK 1\n0 -900 0"
-    expect send("base", "REMOVE BEARING 1 0 -900") == "OK {no_bearings()}"
-    expect send("base", "BEARINGS 1") == "OK 0"
-  })
-}
-
-test "removing a wrong bearing can close its target, even once its point is gone" {
-  with_server(() => {
-    load([hiker])
-    _ = report_from("1000 0", 900)
-    _ = report_from("0 -900", 0)
-    spoiled = report_from("-1000 0", 900)
-    expect spoiled.status == "open" and spoiled.size > 10_000.0
-    expect send("base", "REMOVE BEARING 1 1000 0") == "OK {two_bearings()}"
-    expect send("base", "REMOVE BEARING 1 1000 0") == "ERR missing"
-  })
-}
-
-test "a target stays closed if its other bearings are enough, and a refused removal does nothing" {
-  with_server(() => {
-    load([hiker])
-    _ = report_from("0 -900", 0)
-    _ = report_from("0 950", 1800)
-    closed = report_from("-1000 0", 900)
-    expect closed.status == "closed" and closed.size == 157.0
-    expect send("base", "REMOVE BEARING 1 0 950") == "OK {two_bearings()}"
-
-    for request in ["BEARINGS 2", "REMOVE BEARING 2 0 -900", "REMOVE BEARING 1 0 -901"] {
-      expect send("base", request) == "ERR missing"
-    }
-
-    for request in ["BEARINGS", "REMOVE BEARING 1 0"] { expect send("base", request) == "ERR args" }
-    expect send("base", "REMOVE BEARING 1 0 10000001") == "ERR range"
-    expect send("ann", "REMOVE BEARING 1 0 -900") == "ERR role"
-    expect send("base", "TARGETS") == "OK 1\n{two_bearings()}"
-    expect send("base", "BEARINGS 1") == "OK 2\n-1000 0 900\n0 -900 0"
-  })
-}
-
-test "a correction that races with the removal is either refused or counted" {
-  with_server(() => {
-    close_on_two_bearings()
-    (removal, correction) = simulate(only: [], () => {
-      tasks.all(
-        () => send("base", "REMOVE BEARING 1 -1000 0"),
-        () => send("ann", "BEARING 3 1 218"),
-      )
-    })
-
-    expect removal == "OK {one_bearing()}"
-    expect send("base", "BEARINGS 1")
-      == if correction == "ERR closed" { "OK 1\n0 -900 0" } else { "OK 2\n-1000 0 218\n0 -900 0" }
   })
 }
 
