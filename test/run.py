@@ -1,7 +1,7 @@
 #!/usr/bin/env python3
 """Runs the built server on real sockets, with the most points and targets that it allows.
 
-The test runner sets PROGRAM and PORT. Behavior, races and faults are tested in src/main.tests.
+The test runner sets PROGRAM and PORT. Behavior, races and faults are tested in src/scenarios/.
 """
 import math
 import os
