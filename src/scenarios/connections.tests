@@ -2,7 +2,7 @@
 import tasks
 import server/scenarios { set_disk_fault, wait, write_bytes }
 import ./helpers { connect_team, hang_up, line_up, load, receive, send, token_of, with_server }
-import ./hiker { hiker, start_search }
+import ./hiker { go_south, hiker, start_search }
 
 with scenarios
 
@@ -46,6 +46,33 @@ test "a team that disconnects returns its point to the pool" {
   })
 }
 
+test "a team that leaves half a line for two minutes is disconnected, and loses its point" {
+  with_server(() => {
+    start_search(["0 -900"])
+    line_up(["bob"])
+    silence = write_bytes("ann", "BEARING 1 1 9", 115s)
+    expect silence.bytes().is_empty() and not silence.is_closed()
+
+    reply = write_bytes("ann", "", 10s)
+    expect reply.bytes() == "BYE idle\n" and reply.is_closed()
+    expect receive("bob") == go_south
+    expect send("base", "BEARINGS 1") == "OK 0"
+  })
+}
+
+// A simulated link holds 64 KB, which is less than these listings.
+test "a team that leaves its replies unread for a minute is disconnected, and loses its point" {
+  with_server(() => {
+    start_search(["0 -900"])
+    line_up(["bob"])
+    _ = write_bytes("ann", "TARGETS\n".repeat(3000), 0s)
+    wait(55s)
+    expect receive("bob") == ""
+    wait(10s)
+    expect receive("bob") == go_south
+  })
+}
+
 test "a point that's left while the disk is full is returned once there's room" {
   with_server(() => {
     start_search(["0 3000"])
@@ -76,6 +103,19 @@ test "a team that connects again keeps its point, and its old connection can't a
 
     expect receive("bob") == ""
     expect send("ann-again", "BEARING 1 1 1800").ends_with("bearings 1")
+  })
+}
+
+test "a team's old connection still gets listings, until it tries to change something" {
+  with_server(() => {
+    start_search(["0 -900"])
+    line_up(["bob"])
+    expect send("ann-again", "TEAM {token_of("ann")}") == go_south
+    expect send("ann", "POINTS") == "OK 1\n1 0 -900 held ann"
+
+    reply = write_bytes("ann", "GIVEUP\n", 1s)
+    expect reply.bytes() == "ERR replaced\n" and reply.is_closed()
+    expect receive("bob") == ""
   })
 }
 

@@ -1,8 +1,8 @@
 // The positions and ellipses that the server gives for particular bearings.
 import server/scenarios
 import ../geometry { Vector }
-import ./helpers { load, send, with_server }
-import ./hiker { hiker, report_from }
+import ./helpers { load, send, send_out, with_server }
+import ./hiker { expect_hiker, go_south, hiker, report_from }
 
 with scenarios
 
@@ -130,4 +130,50 @@ test "bearings that close a target at the center of its circle close it at the e
 test "bearings that cross well close a target that's far outside its circle" {
   (north, radius) = each((5000, 1000), (4000, 2000), (4000, 500))
   expect_to_close_at(north, radius)
+}
+
+test "with an error of 3°, bearings outweigh the circle from a crossing of exactly 30°" {
+  with_server(() => {
+    (bearing, line) = each((299, "open at 13 4051 size 420"), (300, "open at 25 4092 size 477"))
+    load(["TARGET 1 0 0 500 30 200"])
+    _ = report_from("0 3000", 0)
+    expect_hiker("open at 0 4159 size 1764")
+    _ = report_from("-500 3134", bearing)
+    expect_hiker(line)
+  })
+}
+
+test "bearings outweigh the circle with an error of 15°, and not with any more" {
+  with_server(() => {
+    (error, line) = each((150, "open at 164 4186 size 1469"), (151, "open at 73 3998 size 1019"))
+    load(["TARGET 1 0 0 500 {error} 200"])
+    _ = report_from("0 3100", 0)
+    _ = report_from("-1000 4000", 900)
+    expect_hiker(line)
+  })
+}
+
+// README.md gives this as a limit. The beacon is at 661 2411, and the bearings are honest.
+test "a circle that's too small can close a target 1.2 km short, on bearings that cross narrowly" {
+  with_server(() => {
+    (radius, line) =
+      each((1000, "closed at 334 1259 size 473"), (5000, "open at 546 1793 size 1467"))
+
+    load(["TARGET 1 0 0 {radius} 30 500"])
+    _ = report_from("-200 463", 319)
+    _ = report_from("185 695", 158)
+    expect_hiker(line)
+  })
+}
+
+test "bearings that disagree a little leave a larger ellipse" {
+  with_server(() => {
+    load([hiker])
+    _ = report_from("700 700", 2400)
+    _ = report_from("-1000 0", 900)
+    load(["POINT 1 0 -900"])
+    expect send_out("ann") == go_south
+    expect send("ann", "BEARING 1 1 0")
+      == "OK 1 open at -61 115 size 340 goal 200 axes 289 178 toward 475 bearings 3"
+  })
 }

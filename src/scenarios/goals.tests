@@ -3,8 +3,8 @@ import tasks
 import server/scenarios { write_bytes }
 import ./helpers { line_up, load, receive, restart, send, send_out, with_server }
 import ./hiker {
-  close_on_two_bearings, collar, go_south, hiker, no_bearings, one_bearing, report_from,
-  report_two_bearings, start_search, three_places, two_bearings, unheard_collar,
+  close_on_two_bearings, collar, expect_hiker, go_south, hiker, no_bearings, one_bearing,
+  report_from, report_two_bearings, start_search, three_places, two_bearings, unheard_collar,
 }
 
 with scenarios
@@ -120,6 +120,21 @@ test "once bearings cross at right angles, a goal of the size shown closes their
       expect send("base", "GOAL 1 {goal}")
         == "OK 1 {status} {line.replace("goal 200", "goal {goal}")}"
     }
+  })
+}
+
+test "a goal stretches an ellipse whose bearings cross at 59.9°, and not one at 60°" {
+  with_server(() => {
+    (bearing, before, after) = each(
+      (599, "open at 2 199 size 369", "open at 2 199 size 463"),
+      (600, "open at 2 195 size 366", "closed at 2 195 size 366"),
+    )
+
+    load([hiker])
+    _ = report_from("0 -100", 0)
+    _ = report_from("-2598 -1500", bearing)
+    expect_hiker(before)
+    expect send("base", "GOAL 1 400").starts_with("OK 1 {after} ")
   })
 }
 

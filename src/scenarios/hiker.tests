@@ -29,6 +29,11 @@ pub fn two_bearings(status: Str = "closed", goal: Int = 200) -> Text {
   "1 {status} at 2 3 size 178 goal {goal} axes 132 119 toward 62 bearings 2"
 }
 
+// The hiker is the only target, and its line goes on from its number with these words.
+pub fn expect_hiker(words: Str) {
+  expect send("base", "TARGETS").starts_with("OK 1\n1 {words} ")
+}
+
 // ## Openings
 
 // Loads the hiker and a point at each place, numbered from 1, and has Ann sent to point 1.
