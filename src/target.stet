@@ -57,7 +57,7 @@ spec fn is_within(fix: Fix, meters: Int) -> Bool {
 }
 
 // The fix is triangulated from every bearing. If that would meet the goal, it's stretched to the
-// length that their crossing leaves, unless they cross well.
+// length that their crossing leaves, unless they cross widely.
 spec fn Target.is_fixed_by_its_bearings(self) -> Bool {
   surveyed = triangulation.triangulate(@search, @sightings())
   if is_within(surveyed, @goal) {
@@ -171,7 +171,7 @@ pub spec fn Target.has_taken_goal(self, before: Target, goal: Radius) -> Bool {
 }
 
 // The lines of two of its bearings cross at 60° or more.
-spec fn Target.has_good_crossing(self) -> Bool {
+spec fn Target.has_wide_crossing(self) -> Bool {
   any _, one in @bearings {
     any _, other in @bearings { 600 <= (one - other).floor_mod(1800) <= 1200 }
   }
@@ -181,9 +181,9 @@ spec fn Target.has_good_crossing(self) -> Bool {
 pub fn Target.set_goal(edit self, goal: Radius) {
   claim @has_taken_goal(old self, goal)
 
-  // Once bearings cross well, no goal moves the ellipse, so any that's at least its size closes it.
+  // Once bearings cross widely, no goal moves the ellipse, so any of at least its size closes it.
   // That leaves out a fix that an earlier release saved, which may be worked out afresh.
-  claim if (old self).has_good_crossing() and (old self).is_fixed_by_its_bearings() {
+  claim if (old self).has_wide_crossing() and (old self).is_fixed_by_its_bearings() {
     identical(@fix, old @fix) and @is_within_goal() == (old @size <= goal * 1000)
   }
 

@@ -186,7 +186,7 @@ test "an earlier release's ellipses open as they were, and a goal works them out
   tasking.set_goal(2, 350)
   expect tasking.targets[2].status() is :closed and tasking.targets[2].size / 1000 == 290
 
-  // This one grows, so its old size doesn't close it, though its bearings cross well.
+  // This one grows, so its old size doesn't close it, though its bearings cross widely.
   tasking.set_goal(3, 4004)
   expect tasking.targets[3].status() is :open
   tasking.set_goal(3, tasking.targets[3].size.ceil_div(1000))

@@ -19,9 +19,15 @@ const twice_rim_cost = 24.0
 
 const max_doublings = 30  // The smallest circle then covers the whole map.
 
-// In tenths of a degree, as is the error.
-const good_crossing = 600
-const max_error_to_cross_well = 150
+// Two bearings outweigh the search circle if their lines cross at ten times their error, or at 60°
+// if that's less, unless their error is over 15°. Angles are in tenths of a degree.
+const errors_to_outweigh = 10
+const max_crossing_to_outweigh = 600
+const max_error_to_outweigh = 150
+
+// Two bearings cross widely if their lines cross at this angle or more, whatever their error. Their
+// ellipse is then never stretched.
+const wide_crossing = 600
 
 pub type Radius = Int where 1 <= it <= max_radius  // In meters.
 
@@ -74,10 +80,10 @@ fn reconcile(search: Search, sightings: [Sighting]) -> (Evidence, Trial) {
   var evidence = Evidence { ..bearings, radius: F64(search.radius), misfit }
   var best = evidence.best_fit()
   cost_alone = alone.cost / misfit
-  has_range = search.has_range_from(sightings)
+  is_outweighed = search.is_outweighed_by(sightings)
 
   // The circle is plainly in the wrong place, so it's moved to theirs, and made too wide to matter.
-  if has_range and best.cost - cost_alone > twice_rim_cost {
+  if is_outweighed and best.cost - cost_alone > twice_rim_cost {
     evidence.center = alone.position
     for ray in evidence.rays {
       evidence.radius = max(evidence.radius, 5.0 * (ray.from - alone.position).length())
@@ -89,7 +95,7 @@ fn reconcile(search: Search, sightings: [Sighting]) -> (Evidence, Trial) {
 
   // Otherwise one that's too small is widened, so that it doesn't drag the fix off the bearings.
   // While it's all that gives the range, it's only doubted if they leave no other choice.
-  limit = if has_range { rim_cost } else { twice_rim_cost }
+  limit = if is_outweighed { rim_cost } else { twice_rim_cost }
   if best.cost - cost_alone > limit {
     for _ in 0..max_doublings {
       evidence.radius *= 2.0
@@ -101,10 +107,11 @@ fn reconcile(search: Search, sightings: [Sighting]) -> (Evidence, Trial) {
   (evidence, best)
 }
 
-// Two of the bearings cross at an angle that their errors can't account for.
-fn Search.has_range_from(self, sightings: [Sighting]) -> Bool {
-  @bearing_error <= max_error_to_cross_well
-    and any_cross_at(sightings, min(10 * @bearing_error, good_crossing))
+// Two of the bearings cross at an angle that their errors can't account for, so they give the range
+// better than the circle does.
+fn Search.is_outweighed_by(self, sightings: [Sighting]) -> Bool {
+  crossing = min(errors_to_outweigh * @bearing_error, max_crossing_to_outweigh)
+  @bearing_error <= max_error_to_outweigh and any_cross_at(sightings, crossing)
 }
 
 // The lines of two of them cross at this angle or more.
@@ -129,11 +136,11 @@ fn any_cross_at(sightings: [Sighting], angle: Int) -> Bool {
 
 // Bearings shorten an ellipse just by ruling out the ground behind each team, but only their
 // crossing measures the range. This stretches the ellipse to the length that the crossing leaves,
-// unless two of them cross well enough to leave no doubt.
+// unless two of them cross widely, which leaves no doubt.
 pub fn Fix.with_measured_range(self, search: Search, sightings: [Sighting]) -> Fix {
   claim if has_crossing(sightings, 600) { identical(result, self) }
 
-  if any_cross_at(sightings, good_crossing) { return self }
+  if any_cross_at(sightings, wide_crossing) { return self }
 
   // The circle doesn't give the range of a target that's far outside it.
   distance = (@position - search.center.vector()).length()

@@ -162,7 +162,7 @@ test "how far bearings disagree doesn't depend on where the search circle is" (s
   expect triangulate(elsewhere, sightings).misfit == misfit
 }
 
-test "bearings that cross well outweigh any circle that's too small" (seed: u32) {
+test "bearings that cross at 60° or more outweigh any circle that's too small" (seed: u32) {
   var rng = random.new(seed)
   bearing_error = [1, 10, 30, 60][rng.below(4)]
   truth = field.any_place(edit rng)
@@ -184,7 +184,7 @@ test "bearings that cross well outweigh any circle that's too small" (seed: u32)
 }
 
 // A circle that was only widened would take in so much far ground that it lengthened the ellipse.
-test "rough bearings that cross well outweigh a circle that's hundreds of kilometers off" {
+test "rough bearings that cross at 62° outweigh a circle that's hundreds of kilometers off" {
   search = Search {
     center: Place { east: 589_641, north: 443_584 },
     radius: 1253,

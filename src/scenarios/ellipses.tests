@@ -42,7 +42,7 @@ test "a first bearing's ellipse lies along it, ahead of the team, and allows for
   })
 }
 
-test "bearings that cross well close a target, even one that's next to the teams" {
+test "bearings at right angles close a target, even one that's next to the teams" {
   with_server(() => {
     (south, west, within, smallest, largest) =
       each(("0 -900", "-1000 0", 20.0, 160.0, 195.0), ("0 -100", "-100 0", 10.0, 30.0, 50.0))
@@ -127,7 +127,7 @@ test "bearings that close a target at the center of its circle close it at the e
   expect_to_close_at(north: each(0, 3300, 4500, 4900), radius: 5000)
 }
 
-test "bearings that cross well close a target that's far outside its circle" {
+test "bearings at right angles close a target that's far outside its circle" {
   (north, radius) = each((5000, 1000), (4000, 2000), (4000, 500))
   expect_to_close_at(north, radius)
 }
