@@ -40,10 +40,19 @@ pub Search is Bytes
 
 pub data Sighting { from: Place, bearing: Bearing }
 
-// `ellipse` trusts the search's bearing error. `misfit` is at least 1, and says how many times
-// larger the variance is when the bearings disagree by more than that error explains.
+// `misfit` is at least 1, and says how many times larger the variance is when the bearings disagree
+// by more than the search's error explains.
+//
+// `ellipse` leaves the misfit out, so it's what the bearings would give if they agreed. That's how
+// every release has saved it, and it lets a stretch be measured by the search's error alone, and
+// then grow with the misfit as the rest does. What a user sees is `error_ellipse`.
 pub type Fix { pub readonly position: Vector, ellipse: Ellipse, pub readonly misfit: F64 }
 pub Fix is Bytes
+
+// `error_ellipse` already allows for the misfit, as a survey's does.
+fn Fix.of_error_ellipse(position: Vector, error_ellipse: Ellipse, misfit: F64) -> Fix {
+  Fix { position, ellipse: error_ellipse.inflated(1.0 / misfit), misfit }
+}
 
 pub fn Fix.error_ellipse(self) -> Ellipse { @ellipse.inflated(@misfit) }
 
@@ -65,7 +74,7 @@ pub fn triangulate(search: Search, sightings: [Sighting]) -> Fix {
     (best.position, Ellipse.circle(evidence.radius).inflated(misfit))
   }
 
-  Fix { position, ellipse: ellipse.inflated(1.0 / misfit), misfit }
+  Fix.of_error_ellipse(position, ellipse, misfit)
 }
 
 // Decides how far to trust the bearings and the search circle, and finds the best fit by that.
