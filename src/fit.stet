@@ -15,14 +15,12 @@ const max_honest_misfit = 9.0
 // A sighting, in the form that's quickest to weigh.
 data Ray { from: Vector, ahead: Vector }
 
-// What a position is judged by. The search circle counts as having this center and radius, and each
-// bearing's variance is multiplied by `misfit`.
-data Evidence { search: Search, rays: List<Ray>, center: Vector, radius: F64, misfit: F64 }
+// What a position is judged by. Each bearing's variance is multiplied by `misfit`, and without a
+// circle, the bearings are judged alone.
+data Evidence { rays: [Ray], bearing_error: BearingError, misfit: F64, circle: Circle? }
+  where not rays.is_empty()
 
-fn Evidence.of_bearings_alone(search: Search, sightings: [Sighting]) -> Evidence {
-  rays = sightings.map(it => Ray { from: it.from.vector(), ahead: heading(it.bearing) })
-  Evidence { search, rays, center: search.center.vector(), radius: F64.infinity(), misfit: 1.0 }
-}
+fn Evidence.with_circle(self, circle: Circle) -> Evidence { Evidence { ..self, circle } }
 
 // How well a position fits. `cost` is the sum of the squared errors in standard deviations, and
 // `pull` is the sum of the weighted corrections that they ask for.
@@ -37,22 +35,26 @@ fn Trial.add(edit self, slope: Vector, miss: F64, variance: F64) {
 
 fn Trial.step(self) -> Vector { @ellipse.solve(@pull) }
 
-// A trial that counts only the search circle.
+// A trial that counts only the circle. Its ellipse only sets the length of a step, which has to be
+// finite where the bearings say nothing.
 fn Evidence.try_circle(self, position: Vector) -> Trial {
+  Circle { center, radius } = @circle else {
+    no_pull = Vector { east: 0.0, north: 0.0 }
+    return Trial { position, ellipse: Ellipse.circle(F64(max_radius)), cost: 0.0, pull: no_pull }
+  }
+
   // Once bearings contradict each other, the circle is trusted no more than they are.
   doubt = if @misfit > max_honest_misfit { @misfit } else { 1.0 }
-  to_center = @center - position
-  pull = Ellipse.circle(@radius).inflated(doubt).weigh(to_center)
-
-  // This only sets the length of a step, which has to be finite where the bearings say nothing.
-  ellipse = Ellipse.circle(min(@radius, F64(max_radius))).inflated(doubt)
+  to_center = center - position
+  pull = Ellipse.circle(radius).inflated(doubt).weigh(to_center)
+  ellipse = Ellipse.circle(min(radius, F64(max_radius))).inflated(doubt)
   Trial { position, ellipse, cost: pull.dot(to_center), pull }
 }
 
 fn Evidence.try_position(self, position: Vector) -> Trial {
   var trial = @try_circle(position)
   for ray in @rays {
-    sight = @search.line_of_sight(ray.from, position)
+    sight = line_of_sight(ray.from, position, @bearing_error)
 
     // The miss is measured around the arc, so a bearing that points away from here is a large one.
     // Within a few stances of the team, coming closer makes up for it too.
@@ -85,7 +87,7 @@ fn Evidence.best_of(self, positions: [Vector]) -> Vector {
 
 // Where the bearings cross, if they're taken as whole lines that are equally good.
 fn Evidence.crossing(self) -> Vector {
-  var trial = @try_circle(@rays.first()?.from else @center)
+  var trial = @try_circle(@rays[0].from)
   for ray in @rays {
     across = ray.ahead.turned_right()
     trial.add(across, across.dot(ray.from - trial.position), stance_error * stance_error)

@@ -39,8 +39,8 @@ type Survey {
 // Returns the mean of the places where the target may be, and their ellipse. `best` is the position
 // that fits best.
 fn survey(evidence: Evidence, best: Trial) -> (Vector, Ellipse) {
-  pole = evidence.rays.min_by(ray => (ray.from - best.position).length())
-    else return (best.position, best.ellipse)
+  pole =
+    evidence.rays.min_by(ray => (ray.from - best.position).length()) else panic("there's a bearing")
 
   patches_left = max_work / (evidence.rays.size + work_per_patch)
   var ground = Survey { evidence, pole, patches_left }
@@ -117,7 +117,7 @@ fn Survey.log_likelihood(self, position: Vector) -> F64 {
   for ray in @evidence.rays {
     offset = position - ray.from
     range_squared = offset.dot(offset)
-    variance = @evidence.search.variance_across(range_squared) * @evidence.misfit
+    variance = variance_across(range_squared, @evidence.bearing_error) * @evidence.misfit
     precision = range_squared / variance  // in 1/rad²
 
     // Next to a team any bearing fits, but for that reason each is unlikely: 1 in 2π per radian.
