@@ -2,7 +2,16 @@
 import math { tau }
 import random
 import ./ellipse { Axes }
-import ./geometry { Bearing, Place, Vector }
+import ./geometry { Bearing, Coordinate, Place, Vector }
+import ./triangulation { Radius, Search }
+
+// Its bearings have an error of 3°.
+pub fn search_at(east: Coordinate, north: Coordinate, radius: Radius) -> Search {
+  Search { center: Place { east, north }, radius, bearing_error: 30 }
+}
+
+// The search that most tests use. Its circle just fits in the square.
+pub const valley = search_at(0, 0, 5000)
 
 fn normal(edit rng: random.Rng) -> F64 {
   (-2.0 * (1.0 - rng.float()).ln()).sqrt() * (tau * rng.float()).cos()

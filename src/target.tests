@@ -1,9 +1,20 @@
 import random
-import ./field
+import ./field { valley }
 
-const valley = Search { center: Place { east: 0, north: 0 }, radius: 5000, bearing_error: 30 }
 const south = Place { east: 0, north: -1000 }
 const west = Place { east: -1000, north: 0 }
+
+// A target that has had this goal from the start. It's none if it would close too soon to take
+// every bearing.
+fn target_after(sightings: [Sighting], search: Search = valley, goal: Radius = 1) -> Target? {
+  var target = Target(search, goal)
+  for sighting in sightings {
+    if target.status() is :closed { return none }
+    target.record(sighting.from, sighting.bearing)
+  }
+
+  target
+}
 
 test "a target closes once its ellipse is within the goal, and not before" {
   goal = each(186, 187)
@@ -38,25 +49,20 @@ test "a corrected bearing leaves no trace of the wrong one" {
   expect corrected == plain
 }
 
-// The goal is too small to meet, so that every bearing is taken.
-fn target_after(sightings: [Sighting]) -> Target {
-  var target = Target(valley, 1)
-  for sighting in sightings { target.record(sighting.from, sighting.bearing) }
-  target
-}
-
 test "the order that its bearings came in leaves no trace on a target" (seed: u32) {
   var rng = random.new(seed)
   var bearings = Map<Place, Bearing>()
   for _ in 0..2 + rng.below(4) { bearings[field.any_place(edit rng)] = rng.below(3600) }
   sightings = bearings.map((from, bearing) => Sighting { from, bearing })
-  expect target_after(sightings) == target_after(sightings.reversed())
+  expect target_after(sightings) is some(target) and target_after(sightings.reversed()) == target
 }
 
 test "two bearings that are mirror images give the same position, whichever came first" {
   right = Sighting { from: Place { east: 1200, north: 700 }, bearing: 600 }
   left = Sighting { from: Place { east: -1200, north: 700 }, bearing: 3000 }
-  expect target_after([right, left]).fix.position == target_after([left, right]).fix.position
+  expect target_after([right, left]) is some(one)
+    and target_after([left, right]) is some(other)
+    and one.fix.position == other.fix.position
 }
 
 test "honest bearings never close a target far from where it is, however close the teams stand" {
@@ -84,7 +90,8 @@ fn any_magnitude(digits: Int, edit rng: random.Rng) -> Int {
   rng.below(10.pow(rng.below(digits + 1)))
 }
 
-fn any_place(digits: Int, edit rng: random.Rng) -> Place {
+// Each coordinate has up to this many digits.
+fn place_with_digits(digits: Int, edit rng: random.Rng) -> Place {
   Place {
     east: any_magnitude(digits, edit rng) - any_magnitude(digits, edit rng),
     north: any_magnitude(digits, edit rng) - any_magnitude(digits, edit rng),
@@ -101,7 +108,7 @@ fn moved(from: Place, east: Int, north: Int) -> Place? {
 
 fn any_search(edit rng: random.Rng) -> Search {
   Search {
-    center: any_place(7, edit rng),
+    center: place_with_digits(7, edit rng),
     radius: [1, 100_000, 1 + any_magnitude(5, edit rng)][rng.below(3)],
     bearing_error: [1, 30, 450][rng.below(3)],
   }
@@ -116,13 +123,13 @@ test "no search or bearing breaks an ellipse or a prediction, at any scale" (see
     for _ in 0..6 {
       if target.status() is :closed { break }
       target.record(
-        any_place(digits, edit rng),
+        place_with_digits(digits, edit rng),
         [rng.below(3600), rng.below(8) * 450][rng.below(2)],
       )
       axes = target.fix.error_ellipse().axes()
       expect target.fix.position.length() < 1e12 and axes.major < 1e12 and axes.minor < 1e12
       expect 0.0 <= axes.direction <= 180.0
-      expect 0 <= target.predicted_size(any_place(digits, edit rng)) <= target.size
+      expect 0 <= target.predicted_size(place_with_digits(digits, edit rng)) <= target.size
     }
   }
 }
@@ -136,7 +143,7 @@ test "removing bearings in any order breaks no ellipse, and leaves the target as
     var target = copy added
     digits = rng.below(8)
     while target.bearings.size < 5 and target.status() is :open and rng.below(10) > 0 {
-      target.record(any_place(digits, edit rng), rng.below(3600))
+      target.record(place_with_digits(digits, edit rng), rng.below(3600))
     }
 
     var places = target.bearings.keys()
@@ -158,7 +165,7 @@ test "places equally far from a new target's center tie, at any scale" (seed: u3
   for _ in 0..200 {
     // The squares of these two offsets' lengths are both (a² + b²)(c² + d²).
     (Place { east: a, north: b }, Place { east: c, north: d }) =
-      (any_place(3, edit rng), any_place(3, edit rng))
+      (place_with_digits(3, edit rng), place_with_digits(3, edit rng))
     one = moved(search.center, a * c - b * d, a * d + b * c) else continue
     other = moved(search.center, a * c + b * d, a * d - b * c) else continue
     expect target.predicted_size(one) == target.predicted_size(other)
@@ -244,18 +251,6 @@ test "a small circle doesn't give the range of a target that's far outside it" {
 
 // ## Changing a goal
 
-// A target that has had this goal from the start. It's none if it would close too soon to take
-// every bearing.
-fn target_with_goal(search: Search, goal: Radius, sightings: [Sighting]) -> Target? {
-  var target = Target(search, goal)
-  for sighting in sightings {
-    if target.status() is :closed { return none }
-    target.record(sighting.from, sighting.bearing)
-  }
-
-  target
-}
-
 test "an earlier goal leaves no trace, and no goal breaks an ellipse, at any scale" (seed: u32) {
   var rng = random.new(seed)
   search = any_search(edit rng)
@@ -263,7 +258,7 @@ test "an earlier goal leaves no trace, and no goal breaks an ellipse, at any sca
   var target = Target(search, 1)
   for _ in 0..12 {
     if target.status() is :open and rng.below(3) == 0 {
-      target.record(any_place(digits, edit rng), rng.below(3600))
+      target.record(place_with_digits(digits, edit rng), rng.below(3600))
     }
 
     // The goals next to its size are where it closes or reopens.
@@ -277,7 +272,7 @@ test "an earlier goal leaves no trace, and no goal breaks an ellipse, at any sca
     was_within = target.size <= goal * 1000
     target.set_goal(goal)
     if not was_within { expect target.status() is :open }
-    if target_with_goal(search, goal, target.sightings()) is some(fresh) { expect target == fresh }
+    if target_after(target.sightings(), search, goal) is some(fresh) { expect target == fresh }
 
     once = copy target
     target.set_goal(goal)

@@ -1,16 +1,12 @@
 import codec
 import random
-import ./field
+import ./field { search_at, valley }
 import ./geometry { Vector }
 
-fn search_at(east: geometry.Coordinate, north: geometry.Coordinate, radius: Radius) -> Search {
-  Search { center: Place { east, north }, radius, bearing_error: 30 }
-}
-
 // One target at the origin. Points 7 and 4 are equally near it, and point 1 is far away.
-fn valley() -> Tasking {
+fn with_three_points() -> Tasking {
   var tasking = Tasking()
-  tasking.add_target(1, search_at(0, 0, 5000), 200)
+  tasking.add_target(1, valley, 200)
   tasking.add_point(7, Place { east: 0, north: -1000 })
   tasking.add_point(1, Place { east: 0, north: 8000 })
   tasking.add_point(4, Place { east: -600, north: 800 })
@@ -18,7 +14,7 @@ fn valley() -> Tasking {
 }
 
 test "teams get the best points first, with a tie going to the lowest number" {
-  var tasking = valley()
+  var tasking = with_three_points()
   expect tasking.assign("ann")?.point == 4
   expect tasking.assign("bob")?.point == 7
   expect tasking.assign("cat")?.point == 1
@@ -39,7 +35,7 @@ test "a tie goes to the lowest number in the largest search circle too" {
 }
 
 test "the point is chosen for the target with the largest ellipse, and then the lowest number" {
-  var tasking = valley()
+  var tasking = with_three_points()
   tasking.add_target(9, search_at(0, 0, 6000), 200)
   tasking.add_target(5, search_at(1000, 8000, 6000), 200)
   expect tasking.assign("ann") == Assignment { point: 1, target: 5 }
@@ -48,7 +44,7 @@ test "the point is chosen for the target with the largest ellipse, and then the 
 test "nobody is sent for a closed target, however large its ellipse" {
   var tasking = Tasking()
   tasking.add_point(1, Place { east: 0, north: 0 })
-  tasking.add_target(1, search_at(0, 0, 5000), 8000)
+  tasking.add_target(1, valley, 8000)
   expect tasking.assign("ann") is none
 
   tasking.add_target(2, search_at(0, 0, 100), 10)
@@ -72,7 +68,7 @@ test "a point that's predicted to gain nothing can still help, unlike one that h
 }
 
 test "a removed target's number is busy until the last team that was sent for it has no point" {
-  var tasking = valley()
+  var tasking = with_three_points()
   for team in ["ann", "bob"] { expect tasking.assign(team)?.target == 1 }
   tasking.remove_target(1)
   tasking.add_target(2, search_at(0, 0, 100), 10)
@@ -114,7 +110,7 @@ test "the first release's tasking opens as it was, but with new fixes for its op
   expect closed.status() is :closed and closed.size == 55_199
   expect closed.bearings.values() == [728, 692]
 
-  var fresh = Target(search_at(0, 0, 5000), 200)
+  var fresh = Target(valley, 200)
   expect tasking.targets[3] == fresh
   fresh.record(tasking.points[1], 900)
   expect tasking.targets[2] == fresh
@@ -126,7 +122,7 @@ test "a target that the first release closed is worked out afresh when a bearing
   var tasking = bytes.try_decode<Tasking>(saved) else panic("it doesn't open")
   tasking.remove_bearing(1, Place { east: 108, north: -106 })
 
-  var fresh = Target(search_at(0, 0, 5000), 200)
+  var fresh = Target(valley, 200)
   fresh.record(Place { east: 84, north: -120 }, 728)
   expect tasking.targets[1] == fresh and fresh.status() is :open
 }
@@ -142,14 +138,14 @@ test "a target that the first release closed keeps its ellipse until it's over a
   // Its bearings are almost parallel, so its first goal doesn't close it again.
   for goal in [55, 200] {
     tasking.set_goal(1, goal)
-    var fresh = Target(search_at(0, 0, 5000), goal)
+    var fresh = Target(valley, goal)
     fresh.record(Place { east: 84, north: -120 }, 728)
     fresh.record(Place { east: 108, north: -106 }, 692)
     expect tasking.targets[1] == fresh and fresh.status() is :open
   }
 }
 
-// The last release without silences and blocks saved this. It's the valley, with Ann at point 4.
+// The last release without silences and blocks saved this. Ann is at point 4 of the three.
 const tasking_before_silences = [
   "g1PbVugX/GYHgutJb3I55wMAAYLrSW9yGUAfAASC60lvchkgAzlXAmJDYW5ugj90KLoEAWIBhgAAnDAZfpqoI9f8+gKD",
   "STBF3Vf44gAAAAAAAPA/gutJb3LiSRL5FoFamcDihOpxGtELk0CDJ/AN+Zr74gP8N2XC6+g+4ujNvdKiuvU+4vxYJu/v",
@@ -158,7 +154,7 @@ const tasking_before_silences = [
 
 test "a tasking from before there were silences and blocks opens with none" {
   saved = codec.from_base64(tasking_before_silences.join("")) else panic("it's base64")
-  var fresh = valley()
+  var fresh = with_three_points()
   _ = fresh.assign("ann")
   fresh.accept_bearing("ann", 4, 1, 1431)
   expect bytes.try_decode<Tasking>(saved) == fresh
@@ -250,7 +246,7 @@ test "teams that go where they're sent close their targets, and those are where 
   for _ in 0..100 {
     var tasking = Tasking()
     for number in 0..150 { tasking.add_point(number, field.any_place(edit rng)) }
-    for number in 0..3 { tasking.add_target(number, search_at(0, 0, 5000), 150) }
+    for number in 0..3 { tasking.add_target(number, valley, 150) }
     truths = List.filled_by(3, _ => field.hidden_target(edit rng))
     search_until_done(edit tasking, 3, truths, edit rng, _ => {})
 
@@ -275,7 +271,7 @@ test "a team that reports its silences closes most collars that can only be hear
   for _ in 0..40 {
     var tasking = Tasking()
     for number in 0..150 { tasking.add_point(number, field.any_place(edit rng)) }
-    for number in 0..5 { tasking.add_target(number, search_at(0, 0, 5000), 200) }
+    for number in 0..5 { tasking.add_target(number, valley, 200) }
     truths = List.filled_by(5, _ => field.hidden_target(edit rng))
 
     var visits = Set<Assignment>()
@@ -312,7 +308,7 @@ test "a higher goal closes most searches that ran out of points, where their tar
       tasking.add_point(number, Place { east: east * 2, north: north * 2 })
     }
 
-    tasking.add_target(0, search_at(0, 0, 5000), 250)
+    tasking.add_target(0, valley, 250)
     truth = field.hidden_target(edit rng)
     search_until_done(edit tasking, 1, [truth], edit rng, _ => {})
     if tasking.targets[0].status() is :closed { continue }
@@ -349,7 +345,7 @@ fn measure_coverage(searches: Int, points: Int, teams: Int) -> Coverage {
   for _ in 0..searches {
     var tasking = Tasking()
     for number in 0..points { tasking.add_point(number, field.any_place(edit rng)) }
-    tasking.add_target(0, search_at(0, 0, 5000), 200)
+    tasking.add_target(0, valley, 200)
     truth = field.hidden_target(edit rng)
     search_until_done(edit tasking, teams, [truth], edit rng, target => {
       coverage.by_bearings[min(target.bearings.size, 5) - 1].count(target, truth)
@@ -425,7 +421,7 @@ fn measure_predictions(searches: Int, points: Int) -> List<Spread> {
   for _ in 0..searches {
     var tasking = Tasking()
     for number in 0..points { tasking.add_point(number, field.any_place(edit rng)) }
-    tasking.add_target(0, search_at(0, 0, 5000), 200)
+    tasking.add_target(0, valley, 200)
     truth = field.hidden_target(edit rng)
 
     var before = copy tasking.targets[0]

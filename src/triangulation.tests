@@ -1,7 +1,5 @@
 import random
-import ./field
-
-const valley = Search { center: Place { east: 0, north: 0 }, radius: 5000, bearing_error: 30 }
+import ./field { valley }
 
 fn sighting(east: geometry.Coordinate, north: geometry.Coordinate, bearing: Bearing) -> Sighting {
   Sighting { from: Place { east, north }, bearing }

@@ -1,9 +1,10 @@
 // Compares a target with a plain list of its bearings, whatever is reported, removed or changed.
 import server/scenarios { power_loss, start }
+import ../field { valley }
 import ../geometry { Bearing, Place }
 import ../report
 import ../tasking { Tasking }
-import ../triangulation { Search, Sighting }
+import ../triangulation { Sighting }
 import ./helpers { Team, connect_base, connect_team, load, send, send_out, with_server }
 import ./hiker { hiker }
 
@@ -26,8 +27,7 @@ type Steps = List<Step> where it.size <= 16
 // hiker would close there before it had them all.
 fn line_from_scratch(sightings: [Sighting], goal: Goal) -> Text? {
   var tasking = Tasking()
-  search = Search { center: Place { east: 0, north: 0 }, radius: 5000, bearing_error: 30 }
-  tasking.add_target(1, search, goal)
+  tasking.add_target(1, valley, goal)
   for sighting in sightings {
     tasking.add_point(1, sighting.from)
     _ = try tasking.assign("ann")
