@@ -81,7 +81,7 @@ To move to a new build, stop the old one with SIGTERM first, since a build won't
 ## How far to trust an ellipse
 The position is the average of all the places where the target may be, each counted by how well it fits the search circle and the bearings, and the ellipse is their spread. That allows 10 m of error in where a team stands, and the ellipse grows when the bearings disagree with each other. One bearing, or several that are almost parallel, gives a long ellipse ahead of the teams, and the position is then only its middle.
 
-Bearings that cross well outweigh a search circle that's too small. With an `error` of 3°, that takes two that cross at 30°. For a beacon 4 km from the center, one team with 150 points needed a median of 5 bearings with a radius of 500 or 2,000, and 4 with 5,000. To measure that again, run `stet eval src/tasking.stet 'measure_lost_hikers(2000, 500)'`.
+Bearings that cross well outweigh a search circle that's too small. With an `error` of 3°, that takes two that cross at 30°. For a beacon 4 km from the center, one team with 150 points needed a median of 5 bearings with a radius of 500 or 2,000, and 4 with 5,000. To measure that again, run `stet eval src/searches.tests 'measure_lost_hikers(2000, 500)'`.
 
 This is how often in 100 the ellipse held the target, in 2,000 simulated searches for each row. They used `TARGET 1 0 0 5000 30 200`, points at random in a square 10 km across, teams that went where they were sent, and honest errors of 3°. The target was normally distributed, and in its circle 19 times in 20.
 
@@ -94,7 +94,7 @@ This is how often in 100 the ellipse held the target, in 2,000 simulated searche
 | 400 | 1 | 93 | 95 | 96 | 97 | 98 | 97 | 195 m |
 | 400 | 3 | 94 | 94 | 95 | 96 | 96 | 97 | 240 m |
 
-To measure a row again, run `stet eval src/tasking.stet 'measure_coverage(2000, 60, 1)'`.
+To measure a row again, run `stet eval src/searches.tests 'measure_coverage(2000, 60, 1)'`.
 
 An ellipse can't be trusted when:
 - **The target is outside its search circle, and no bearings cross well yet.** Until they do, the range comes from the circle. With targets anywhere in the square, the first ellipse held about 79 in 100, and with targets 6 km from the center, almost none. Both held about 96 on closing. If in doubt, give a larger radius.
@@ -112,7 +112,7 @@ This is the size that a bearing really left, as a percentage of its prediction, 
 | 150 | 66 (62 to 69) | 133 (80 to 542) | 100 (81 to 231) | 99 (85 to 128) |
 | 400 | 65 (63 to 68) | 153 (84 to 599) | 103 (83 to 300) | 99 (81 to 170) |
 
-To measure a row again, run `stet eval src/tasking.stet 'measure_predictions(2000, 60)'`.
+To measure a row again, run `stet eval src/searches.tests 'measure_predictions(2000, 60)'`.
 
 So a second bearing can leave six times what was predicted, since the team is sent close to the middle of a long ellipse, and the target may be at either end. Even one that points straight at the position can be well off. After a bearing of 0 from `0 -1000`, one from `-700 -700` is predicted to leave 1,935 m and leaves 2,204 m, and one from `0 3000` is predicted to leave 3,604 m and leaves 1,991 m. In the cases tested where two bearings already cross well, such a bearing comes within 1% of its prediction.
 
