@@ -279,14 +279,10 @@ pub fn Target.was_tried_from_all(self, places: [Place]) -> Bool {
   true
 }
 
-// The size that the ellipse is expected to have after a bearing from this place.
+// The size that the ellipse is expected to have after a first bearing from this place.
 pub fn Target.predicted_size(self, from: Place) -> Millimeters {
-  // It's worked out from the current fix, and a place that already has a bearing adds nothing.
-  claim if @bearings.has(from) {
-    @fix.error_ellipse().checked_size() == result
-  } else {
-    result == @fix.size_after_bearing(@search, from)
-  }
+  // It's worked out from the current fix.
+  claim result == @fix.size_after_bearing(@search, from)
 
-  if @bearings.has(from) { @size } else { @fix.size_after_bearing(@search, from) }
+  @fix.size_after_bearing(@search, from)
 }

@@ -29,12 +29,12 @@ test "a target closes once its ellipse is within the goal, and not before" {
   expect (target.status() is :closed) == (goal == 187)
 }
 
-test "repeating a bearing doesn't shrink the ellipse, and isn't predicted to" {
+test "repeating a bearing doesn't shrink the ellipse, so its place counts as tried" {
   var target = Target(valley, 100)
   target.record(south, 0)
   target.record(west, 900)
   size = target.size
-  expect target.predicted_size(west) == size
+  expect target.was_tried_from(west)
   expect target.predicted_size(Place { east: 1000, north: 0 }) < size
 
   for _ in 0..10 { target.record(west, 900) }
