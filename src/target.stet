@@ -123,18 +123,24 @@ pub fn Target.status(self) -> Status {
 
 fn Target.meets_goal(self, size: Millimeters) -> Bool { size <= @goal * 1000 }
 
-// It has this bearing from that place, or none, and keeps its bearings from every other place. Its
-// fix counts just those. A bearing replaces a silence from its place, and no other silence changes.
-pub spec fn Target.has_recorded(self, before: Target, from: Place, bearing: Bearing?) -> Bool {
-  @bearings.get(from) == bearing
-    and @is_fixed_by_its_bearings()
+// It keeps its search and its goal, and its bearings and silences from every other place. Its fix
+// counts just the bearings that it now has.
+spec fn Target.differs_only_at(self, before: Target, from: Place) -> Bool {
+  @is_fixed_by_its_bearings()
     and @has_same_search(before)
     and @goal == before.goal
     and every other: Place {
-      (other == from or @bearings.get(other) == before.bearings.get(other))
-        and @silences.sorted.has(other)
-          == (before.silences.sorted.has(other) and (other != from or bearing is none))
+      other == from
+        or (@bearings.get(other) == before.bearings.get(other)
+          and @silences.sorted.has(other) == before.silences.sorted.has(other))
     }
+}
+
+// It has this bearing from that place, which replaces any silence from there.
+pub spec fn Target.has_recorded(self, before: Target, from: Place, bearing: Bearing) -> Bool {
+  @bearings.get(from) == bearing
+    and not @silences.sorted.has(from)
+    and @differs_only_at(before, from)
 }
 
 // Bearings from one place share their errors, such as a reflection from a cliff, so a second one
@@ -148,9 +154,16 @@ pub fn Target.record(edit self, from: Place, bearing: Bearing) {
   @update_fix()
 }
 
+// It has no bearing from that place, and no silence comes or goes.
+pub spec fn Target.has_removed(self, before: Target, from: Place) -> Bool {
+  not @bearings.has(from)
+    and @silences.sorted.has(from) == before.silences.sorted.has(from)
+    and @differs_only_at(before, from)
+}
+
 // The target is worked out afresh, so it may close or reopen.
 pub fn Target.remove_bearing(edit self, from: Place) {
-  claim @has_recorded(old self, from, none)
+  claim @has_removed(old self, from)
 
   @bearings.swap_remove(from)
   @update_fix()

@@ -480,7 +480,7 @@ pub spec fn Tasking.has_removed(self, before: Tasking, target: TargetNumber, fro
   @differs_only_in_target(before, target)
     and before.targets.get(target) is some(was)
     and @targets.get(target) is some(now)
-    and now.has_recorded(was, from, none)
+    and now.has_removed(was, from)
 }
 
 // The target may be closed, and the point may be gone.
