@@ -130,7 +130,7 @@ spec fn State.allows(self, command: Command) -> Bool {
     :unblock(point) => @tasking.blocked.has(point)
     :sign_in(_) => true
     :team(session, _) if @sessions.id_of(session.team) != session.id => false
-    :team(_, :assign) => @tasking.has_useful_point()
+    :team(_, :assign) => @tasking.has_work_for_any_target()
     :team(session, :bearing(point, target, _)) => @tasking.may_report(session.team, point, target)
     :team(session, :silence(point, target)) =>
       @tasking.may_report_silence(session.team, point, target)
@@ -326,7 +326,7 @@ fn answer(state: State, query: Query) -> QueryResult {
     }
   }
 
-  claim if query is :has_work { result == :has_work(state.tasking.has_useful_point()) }
+  claim if query is :has_work { result == :has_work(state.tasking.has_work_for_any_target()) }
 
   match query {
     :points => :listing(report.points(state.tasking))

@@ -194,7 +194,7 @@ spec fn Tasking.has_work_for(self, target: TargetNumber) -> Bool {
   any point, _ in @points { @is_free(point) and @can_help(point, target) }
 }
 
-pub spec fn Tasking.has_useful_point(self) -> Bool {
+pub spec fn Tasking.has_work_for_any_target(self) -> Bool {
   any target, _ in @targets { @has_work_for(target) }
 }
 
@@ -257,7 +257,7 @@ fn Tasking.places_of(self, points: [PointNumber]) -> List<Place> {
 }
 
 fn Tasking.worst_target(self) -> TargetNumber? {
-  claim (result is not none) == @has_useful_point()
+  claim (result is not none) == @has_work_for_any_target()
   claim if result is some(number) { @is_worst(number) }
 
   open = @open_targets()
@@ -296,7 +296,7 @@ fn Tasking.best_point(self, number: TargetNumber) -> PointNumber? {
 
 // Whether a team that asked now would be sent somewhere.
 pub fn Tasking.has_work(self) -> Bool {
-  claim result == @has_useful_point()
+  claim result == @has_work_for_any_target()
 
   @worst_target() is not none
 }
@@ -337,7 +337,7 @@ spec fn Tasking.keeps_other_teams(self, before: Tasking, team: Str) -> Bool {
 
 // Sends a team to the best free point, if there's work for it.
 pub fn Tasking.assign(edit self, team: Str) -> Assignment? {
-  claim (result is not none) == old @has_useful_point()
+  claim (result is not none) == old @has_work_for_any_target()
   claim if result is some(chosen) {
     (old self).is_right_choice(chosen) and @assignments.get(team) == chosen
   }
