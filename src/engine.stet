@@ -84,18 +84,16 @@ pub fn list_targets() -> Text { listing(:targets) }
 
 pub fn list_stalled() -> Text { listing(:stalled) }
 
-pub fn list_bearings(target: TargetNumber) -> Text { listing_for_target(:bearings(target)) }
+pub fn list_bearings(target: TargetNumber) -> Text { listing(:bearings(target)) }
 
-pub fn list_silences(target: TargetNumber) -> Text { listing_for_target(:silences(target)) }
-
-fn listing_for_target(query: Query) -> Text {
-  :listing(text) = state_machine.look_up(Engine, query) else fail Refusal.missing
-  text
-}
+pub fn list_silences(target: TargetNumber) -> Text { listing(:silences(target)) }
 
 fn listing(query: Query) -> Text {
-  :listing(text) = state_machine.look_up(Engine, query) else panic("a listing was asked for")
-  text
+  match state_machine.look_up(Engine, query) {
+    :listing(text) => text
+    :missing => fail Refusal.missing
+    :orders(_) | :has_work(_) | :sessions(_) => panic("a listing was asked for")
+  }
 }
 
 // The team's GO line. It's none if the team has no point, or this connection has been replaced.
