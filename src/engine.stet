@@ -8,9 +8,9 @@ import ./geometry { Bearing, Place, PointNumber }
 import ./refusal { Refusal }
 import ./report
 import ./sessions { Session, Sessions }
-import ./target { Target }
+import ./target { Goal, Target }
 import ./tasking { TargetNumber, Tasking }
-import ./triangulation { Radius, Search }
+import ./triangulation { Search }
 
 pub type State { tasking: Tasking = Tasking(), sessions: Sessions = Sessions() }
 pub State is Bytes { is_saved = true }
@@ -23,7 +23,7 @@ fn State.new() -> State {
 
 pub type Command =
   | add_point(PointNumber, Place)
-  | add_target(TargetNumber, Search, goal: Radius)
+  | add_target(TargetNumber, Search, goal: Goal)
   | remove_point(PointNumber)
   | remove_target(TargetNumber)
   | remove_bearing(TargetNumber, from: Place)
@@ -31,7 +31,7 @@ pub type Command =
   | team(Session, TeamCommand)
   | retry(TargetNumber)
   | unblock(PointNumber)
-  | set_goal(TargetNumber, goal: Radius)
+  | set_goal(TargetNumber, goal: Goal)
 
 pub type TeamCommand =
   | assign

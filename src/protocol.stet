@@ -1,18 +1,19 @@
 // Parses a line into a request. Each number's range is checked here, as it comes in.
 import ./geometry { Bearing, Coordinate, Place, PointNumber }
 import ./refusal { Refusal }
+import ./target { Goal }
 import ./tasking { TargetNumber }
 import ./triangulation { BearingError, Radius, Search }
 
 pub type Request =
   | add_point(PointNumber, Place)
-  | add_target(TargetNumber, Search, goal: Radius)
+  | add_target(TargetNumber, Search, goal: Goal)
   | remove_point(PointNumber)
   | remove_target(TargetNumber)
   | remove_bearing(TargetNumber, from: Place)
   | retry(TargetNumber)
   | unblock(PointNumber)
-  | set_goal(TargetNumber, goal: Radius)
+  | set_goal(TargetNumber, goal: Goal)
   | next
   | bearing(PointNumber, TargetNumber, Bearing)
   | silence(PointNumber, TargetNumber)
@@ -110,7 +111,7 @@ pub fn parse(line: [u8]) -> Request {
         bearing_error: BearingError.of(parse_int(bearing_error)) else fail Refusal.range,
       }
 
-      :add_target(parse_target(target), search, parse_radius(goal))
+      :add_target(parse_target(target), search, parse_goal(goal))
     }
     ["REMOVE", "POINT", point] => :remove_point(parse_point(point))
     ["REMOVE", "TARGET", target] => :remove_target(parse_target(target))
@@ -118,7 +119,7 @@ pub fn parse(line: [u8]) -> Request {
       :remove_bearing(parse_target(target), parse_place(east, north))
     ["RETRY", target] => :retry(parse_target(target))
     ["UNBLOCK", point] => :unblock(parse_point(point))
-    ["GOAL", target, goal] => :set_goal(parse_target(target), parse_radius(goal))
+    ["GOAL", target, goal] => :set_goal(parse_target(target), parse_goal(goal))
     ["NEXT"] => :next
     ["BEARING", point, target, tenths] =>
       :bearing(parse_point(point), parse_target(target), parse_bearing(tenths))
@@ -153,6 +154,8 @@ fn parse_bearing(word: Str) -> Bearing {
 }
 
 fn parse_radius(word: Str) -> Radius { Radius.of(parse_int(word)) else fail Refusal.range }
+
+fn parse_goal(word: Str) -> Goal { Goal.of(parse_int(word)) else fail Refusal.range }
 
 fn parse_place(east: Str, north: Str) -> Place {
   Place {

@@ -3,7 +3,7 @@
 import random
 import ./field
 import ./geometry { Place, PointNumber, Vector }
-import ./target { Target }
+import ./target { Goal, Target }
 import ./tasking { Assignment, Tasking }
 import ./triangulation { Radius }
 
@@ -14,7 +14,7 @@ data Setup {
   scale: Int = 1,
   targets: Int = 1,
   radius: Radius = 5000,
-  goal: Radius = 200,
+  goal: Goal = 200,
 }
 
 fn Setup.draw(self, edit rng: random.Rng) -> Tasking {

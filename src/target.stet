@@ -3,13 +3,16 @@ import bytes { Bytes }
 import ./ellipse { Millimeters }
 import ./geometry { Bearing, Place }
 import ./places { Places }
-import ./triangulation { Fix, Radius, Search, Sighting }
+import ./triangulation { Fix, Search, Sighting }
+
+// A target closes once its size is at most this many meters.
+pub type Goal = Int where 1 <= it <= 100_000
 
 pub type Status = open | closed
 
 pub type Target {
   search: Search,
-  pub readonly goal: Radius,  // The target closes once its size is at most this many meters.
+  pub readonly goal: Goal,
   pub readonly bearings: Map<Place, Bearing> = Map(),
   pub readonly fix: Fix,
   pub readonly size: Millimeters,
@@ -90,7 +93,7 @@ pub Target is Bytes {
 // A target as it was saved when its fix was just the position that fitted best.
 type TargetV1 {
   search: Search,
-  goal: Radius,
+  goal: Goal,
   bearings: Map<Place, Bearing> = Map(),
   fix: Fix,
   size: Millimeters,
@@ -100,7 +103,7 @@ type TargetV1 {
 pub TargetV1 is Bytes
 
 // It has no bearings, so its fix comes from the search circle alone.
-pub spec fn Target.is_new(self, search: Search, goal: Radius) -> Bool {
+pub spec fn Target.is_new(self, search: Search, goal: Goal) -> Bool {
   @search == search
     and @goal == goal
     and @bearings.is_empty()
@@ -108,7 +111,7 @@ pub spec fn Target.is_new(self, search: Search, goal: Radius) -> Bool {
     and identical(@fix, triangulation.triangulate(search, []))
 }
 
-pub fn Target.new(search: Search, goal: Radius) -> Target {
+pub fn Target.new(search: Search, goal: Goal) -> Target {
   claim result.is_new(search, goal)
 
   fix = triangulation.triangulate(search, [])
@@ -171,7 +174,7 @@ pub fn Target.remove_bearing(edit self, from: Place) {
 
 // It has this goal, and keeps its bearings and silences. If it was closed and meets this goal too,
 // it keeps its fix, and otherwise it has the one that its bearings give under this goal.
-pub spec fn Target.has_taken_goal(self, before: Target, goal: Radius) -> Bool {
+pub spec fn Target.has_taken_goal(self, before: Target, goal: Goal) -> Bool {
   @goal == goal
     and @has_same_search(before)
     and identical(@bearings, before.bearings)
@@ -191,7 +194,7 @@ spec fn Target.has_wide_crossing(self) -> Bool {
 }
 
 // The target may close or reopen.
-pub fn Target.set_goal(edit self, goal: Radius) {
+pub fn Target.set_goal(edit self, goal: Goal) {
   claim @has_taken_goal(old self, goal)
 
   // Once bearings cross widely, no goal moves the ellipse, so any of at least its size closes it.

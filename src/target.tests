@@ -6,7 +6,7 @@ const west = Place { east: -1000, north: 0 }
 
 // A target that has had this goal from the start. It's none if it would close too soon to take
 // every bearing.
-fn target_after(sightings: [Sighting], search: Search = valley, goal: Radius = 1) -> Target? {
+fn target_after(sightings: [Sighting], search: Search = valley, goal: Goal = 1) -> Target? {
   var target = Target(search, goal)
   for sighting in sightings {
     if target.status() is :closed { return none }
@@ -190,7 +190,7 @@ test "one bearing never closes a target whose goal is less than its radius" (
   from: Place,
   bearing: Bearing,
 ) {
-  goal = Radius.of(search.radius - 1) else return
+  goal = Goal.of(search.radius - 1) else return
   var target = Target(search, goal)
   target.record(from, bearing)
   expect target.status() is :open
@@ -262,7 +262,7 @@ test "an earlier goal leaves no trace, and no goal breaks an ellipse, at any sca
     }
 
     // The goals next to its size are where it closes or reopens.
-    near = Radius.of(target.size / 1000 + rng.below(3) - 1)
+    near = Goal.of(target.size / 1000 + rng.below(3) - 1)
     goal = if near is some(meters) and rng.below(2) == 0 {
       meters
     } else {
@@ -285,7 +285,7 @@ test "no goal that's less than its radius closes a target on one bearing" (
   from: Place,
   bearing: Bearing,
 ) {
-  goal = Radius.of(search.radius - 1) else return
+  goal = Goal.of(search.radius - 1) else return
   var target = Target(search, 1)
   target.record(from, bearing)
   target.set_goal(goal)
@@ -324,7 +324,7 @@ test "once two bearings cross at 60° or more, a goal changes nothing but whethe
   Target { fix, size, .. } = copy target
   shown = size.ceil_div(1000)
   for meters in [shown, shown - 1, 100_000, 1, shown + 1] {
-    target.set_goal(Radius.of(meters) else continue)
+    target.set_goal(Goal.of(meters) else continue)
     expect target.fix == fix and (target.status() is :closed) == (meters >= shown)
   }
 }

@@ -2,8 +2,8 @@
 import bytes { Bytes }
 import ./geometry { Bearing, Place, PointNumber }
 import ./refusal { Refusal }
-import ./target { Target }
-import ./triangulation { Radius, Search }
+import ./target { Goal, Target }
+import ./triangulation { Search }
 
 const max_points = 10_000
 const max_targets = 1_000
@@ -113,7 +113,7 @@ pub spec fn Tasking.is_unused(self, number: TargetNumber) -> Bool {
   not @targets.has(number) and every _, held in @assignments { held.target != number }
 }
 
-pub fn Tasking.add_target(edit self, number: TargetNumber, search: Search, goal: Radius) {
+pub fn Tasking.add_target(edit self, number: TargetNumber, search: Search, goal: Goal) {
   claim succeeds == ((old self).is_unused(number) and old @targets.size < 1_000)
   claim if succeeds { @targets[number].is_new(search, goal) }
   claim if fails { identical(self, old self) }
@@ -150,12 +150,7 @@ pub fn Tasking.remove_target(edit self, number: TargetNumber) {
 }
 
 // The target has this goal, and nothing else has changed.
-pub spec fn Tasking.has_set_goal(
-  self,
-  before: Tasking,
-  target: TargetNumber,
-  goal: Radius,
-) -> Bool {
+pub spec fn Tasking.has_set_goal(self, before: Tasking, target: TargetNumber, goal: Goal) -> Bool {
   @differs_only_in_target(before, target)
     and before.targets.get(target) is some(was)
     and @targets.get(target) is some(now)
@@ -163,7 +158,7 @@ pub spec fn Tasking.has_set_goal(
 }
 
 // The target may be open or closed.
-pub fn Tasking.set_goal(edit self, target: TargetNumber, goal: Radius) {
+pub fn Tasking.set_goal(edit self, target: TargetNumber, goal: Goal) {
   claim succeeds == (old @targets).has(target)
   claim if succeeds { @has_set_goal(old self, target, goal) }
   claim if fails { identical(self, old self) }

@@ -3,6 +3,7 @@ import server/scenarios { power_loss, start }
 import ../field { valley }
 import ../geometry { Bearing, Place }
 import ../report
+import ../target { Goal }
 import ../tasking { Tasking }
 import ../triangulation { Sighting }
 import ./helpers { Team, connect_base, connect_team, load, send, send_out, with_server }
@@ -19,8 +20,8 @@ const posts = [
   Sighting { from: Place { east: 2000, north: -2000 }, bearing: 3150 },
 ]
 
-type Goal = Int where 1 <= it <= 7500  // The hiker's size starts at 7072.
-type Step = honest(Team) | wild(Team, Bearing) | take_back(Team) | goal(Goal) | power_cut
+type LikelyGoal = Int where 1 <= it <= 7500  // The hiker's size starts at 7072.
+type Step = honest(Team) | wild(Team, Bearing) | take_back(Team) | goal(LikelyGoal) | power_cut
 type Steps = List<Step> where it.size <= 16
 
 // The hiker's line, in a tasking that has never had any other bearing or goal. It's none if the
