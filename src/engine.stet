@@ -6,6 +6,7 @@ import server/state_machine
 import ./ellipse { Ellipse }
 import ./geometry { Bearing, Place, PointNumber }
 import ./refusal { Refusal }
+import ./reply { Kind, Reply }
 import ./report
 import ./sessions { Session, Sessions }
 import ./target { Goal, Target }
@@ -55,8 +56,7 @@ type Query =
 
 type QueryResult = listing(Text) | orders(Text) | missing | has_work(Bool) | sessions(List<Session>)
 
-// A command is answered with the text of its reply.
-pub shared port Engine = state_machine.Machine<State, Command, Query, Text, Refusal, QueryResult>
+pub shared port Engine = state_machine.Machine<State, Command, Query, Reply, Refusal, QueryResult>
 
 // Loads what's saved in `folder`, and runs the engine for as long as `serve` runs.
 pub fn run(folder: Path, serve: concurrent fn() fails error.Error) {
@@ -69,10 +69,10 @@ fn may_grow(command: Command) -> Bool {
   command is :add_point(_, _) | :add_target(_, _, _) | :team(_, :bearing(_, _, _) | :silence(_, _))
 }
 
-pub fn execute(command: Command) -> Text {
+pub fn execute(command: Command) -> Reply {
   claim before state_machine.execute<State, Command>(_, logged) { logged == command }
   claim if succeeds {
-    state_machine.execute<State, Command, Query, Text> returned result
+    state_machine.execute<State, Command, Query, Reply> returned result
   }
 
   state_machine.execute(Engine, command)
@@ -100,7 +100,7 @@ fn listing(query: Query) -> Text {
 pub fn find_orders(session: Session) -> Text? {
   claim before state_machine.look_up<State, Command, Query>(_, query) { query == :orders(session) }
   claim if succeeds {
-    any state_machine.look_up<State, Command, Query, Text, Refusal, QueryResult> returned found {
+    any state_machine.look_up<State, Command, Query, Reply, Refusal, QueryResult> returned found {
       if found is :orders(text) { result == text } else { result is none }
     }
   }
@@ -170,7 +170,7 @@ spec fn State.strands_no_point(self) -> Bool {
   every team, _ in @tasking.assignments { @sessions.id_of(team) is not none }
 }
 
-fn apply(edit state: State, command: Command) -> Text {
+fn apply(edit state: State, command: Command) -> Reply {
   claim succeeds == (old state).allows(command)
   claim if succeeds { is_carried_out(command, old state.tasking, state.tasking) }
   claim if fails { identical(state, old state) }
@@ -218,10 +218,16 @@ fn apply(edit state: State, command: Command) -> Text {
   // A team is told the point that it has, when it's sent out and when it signs in again.
   claim if succeeds and command is :sign_in(session) | :team(session, :assign) {
     if state.tasking.assignments.get(session.team) is some(held) {
-      result == report.orders(state.tasking, held)
+      result == Reply { text: report.orders(state.tasking, held), kind: :orders }
     } else {
-      result == "OK"
+      result == Reply { text: "OK", kind: :other }
     }
+  }
+
+  // No other reply counts as orders, and just a bearing's or a silence's counts as a report.
+  claim if succeeds and command is not :sign_in(_) | :team(_, :assign) {
+    is_report = command is :team(_, :bearing(_, _, _) | :silence(_, _))
+    result.kind == if is_report { Kind.accepted_report } else { Kind.other }
   }
 
   // A panic here would end the server. Only an ellipse that has no finite size or position can
@@ -237,46 +243,46 @@ fn apply(edit state: State, command: Command) -> Text {
   match command {
     :add_point(number, place) => {
       state.tasking.add_point(number, place)
-      "OK"
+      Reply("OK")
     }
     :add_target(number, search, goal) => {
       state.tasking.add_target(number, search, goal)
-      "OK {report.target(state.tasking, number)}"
+      Reply("OK {report.target(state.tasking, number)}")
     }
     :remove_point(number) => {
       state.tasking.remove_point(number)
-      "OK"
+      Reply("OK")
     }
     :remove_target(number) => {
       state.tasking.remove_target(number)
-      "OK"
+      Reply("OK")
     }
     :remove_bearing(target, from) => {
       state.tasking.remove_bearing(target, from)
-      "OK {report.target(state.tasking, target)}"
+      Reply("OK {report.target(state.tasking, target)}")
     }
     :retry(target) => {
       state.tasking.forget_silences(target)
-      "OK"
+      Reply("OK")
     }
     :unblock(point) => {
       state.tasking.unblock(point)
-      "OK"
+      Reply("OK")
     }
     :set_goal(target, goal) => {
       state.tasking.set_goal(target, goal)
-      "OK {report.target(state.tasking, target)}"
+      Reply("OK {report.target(state.tasking, target)}")
     }
     :sign_in(session) => {
       state.sessions.begin(session)
-      assignment = state.tasking.assignments.get(session.team) else return "OK"
-      report.orders(state.tasking, assignment)
+      assignment = state.tasking.assignments.get(session.team) else return Reply("OK")
+      Reply(report.orders(state.tasking, assignment), :orders)
     }
     :team(session, team_command) => apply_for_team(edit state, session, team_command)
   }
 }
 
-fn apply_for_team(edit state: State, session: Session, command: TeamCommand) -> Text {
+fn apply_for_team(edit state: State, session: Session, command: TeamCommand) -> Reply {
   // A connection that has been replaced can't change anything, not even by ending.
   claim if not (old state.sessions).is_latest(session) { fails and identical(state, old state) }
 
@@ -289,28 +295,28 @@ fn apply_for_team(edit state: State, session: Session, command: TeamCommand) -> 
   match command {
     :assign => {
       assignment = state.tasking.assign(session.team) else fail Refusal.no_work
-      report.orders(state.tasking, assignment)
+      Reply(report.orders(state.tasking, assignment), :orders)
     }
     :release => {
       state.tasking.release(session.team)
-      "OK"
+      Reply("OK")
     }
     :bearing(point, target, bearing) => {
       state.tasking.accept_bearing(session.team, point, target, bearing)
-      "OK {report.target(state.tasking, target)}"
+      Reply("OK {report.target(state.tasking, target)}", :accepted_report)
     }
     :silence(point, target) => {
       state.tasking.accept_silence(session.team, point, target)
-      "OK {report.target(state.tasking, target)}"
+      Reply("OK {report.target(state.tasking, target)}", :accepted_report)
     }
     :block(point) => {
       state.tasking.block(session.team, point)
-      "OK"
+      Reply("OK")
     }
     :disconnect => {
       state.sessions.end(session.team)
       state.tasking.release(session.team)
-      "OK"
+      Reply("OK")
     }
   }
 }

@@ -7,6 +7,7 @@ import server/state_machine
 import server/waiters
 import ./engine
 import ./refusal { Refusal }
+import ./reply { Reply }
 import ./sessions { Session }
 import ./turns { Ticket, Turns }
 
@@ -77,7 +78,7 @@ pub fn keep_moving() {
   }
 }
 
-type Turn = sent(reply: Text) | refused(Refusal) | failed(error.Error)
+type Turn = sent(Reply) | refused(Refusal) | failed(error.Error)
 
 // The team has been told that it's first, and hasn't left since. Nobody can have got ahead of it.
 pub spec fn has_turn() -> Bool {
@@ -87,7 +88,7 @@ pub spec fn has_turn() -> Bool {
 
 // Returns the team's point, and waits in line until it's sent to another. The result is the reply
 // that says where.
-pub fn wait_for_point(edit connection: listener.Connection, session: Session) -> Text {
+pub fn wait_for_point(edit connection: listener.Connection, session: Session) -> Reply {
   // The team takes one place, and asks for a point only at its turn, once it has returned its last.
   claim Line.join.calls.size <= 1
   claim before engine.execute(command) {

@@ -10,6 +10,7 @@ import ./line
 import ./protocol { Request }
 import ./refusal { Refusal }
 import ./repeats { Repeats }
+import ./reply { Reply }
 import ./sessions { Session }
 import ./sign_in { Tokens }
 
@@ -78,18 +79,16 @@ fn serve_team(edit connection: listener.Connection, team: Str) {
 
   // If the team still has a point, the reply is a GO like any other.
   var repeats = Repeats()
-  if is_go(reply) { repeats.begin(edit connection) }
+  if reply.kind is :orders { repeats.begin(edit connection) }
   send_reply(edit connection, reply)
   serve_requests(edit connection, edit repeats, :team(presence.session))
 }
 
-fn is_go(reply: Str) -> Bool { reply.starts_with("GO ") }
-
-fn send_reply(edit connection: listener.Connection, reply: Str) {
-  connection.send("{reply}\n")
+fn send_reply(edit connection: listener.Connection, reply: Reply) {
+  connection.send("{reply.text}\n")
 
   // A NEXT that arrives from now on is a new request, so a GO can't be held back for a batch.
-  if is_go(reply) { connection.flush() }
+  if reply.kind is :orders | :repeated_orders { connection.flush() }
 }
 
 // Keepalive only checks a link that has nothing to deliver. Without a limit, the system would go on
@@ -100,7 +99,7 @@ fn drop_when_dead(socket: net.Conn) {
   }
 }
 
-fn begin_session(session: Session) -> Text {
+fn begin_session(session: Session) -> Reply {
   claim before engine.execute(command) { command == :sign_in(session) }
 
   engine.execute(:sign_in(session))
@@ -129,10 +128,10 @@ fn serve_requests(edit connection: listener.Connection, edit repeats: Repeats, c
       match e {
         listener.EndReason(reason) => fail reason
         Refusal(:replaced) => return connection.send("ERR replaced\n")
-        Refusal(reason) => "ERR {reason.name}"
+        Refusal(reason) => Reply("ERR {reason.name}")
         error.Error(failure) => {
           Log.line("can't carry out a request: {failure}")
-          "ERR down"
+          Reply("ERR down")
         }
       }
     }
@@ -168,7 +167,7 @@ fn respond(
   edit repeats: Repeats,
   caller: Caller,
   request: Request,
-) -> Text {
+) -> Reply {
   // A request runs only its own command, except that NEXT first returns the team's point.
   claim before engine.execute(command) {
     command == command_for(caller, request)
@@ -195,7 +194,7 @@ fn respond(
       and caller is :team(session)
       and old repeats.is_line_early
       and succeeds {
-    engine.find_orders(session) returned some(result)
+    (engine.find_orders(session) returned some(result.text) and result.kind is :repeated_orders)
       or line.wait_for_point(session: session) returned result
   }
 
@@ -209,11 +208,11 @@ fn respond(
   }
 
   match (caller, request) {
-    (_, :list_points) => engine.list_points()
-    (_, :list_targets) => engine.list_targets()
-    (_, :list_stalled) => engine.list_stalled()
-    (_, :list_bearings(target)) => engine.list_bearings(target)
-    (_, :list_silences(target)) => engine.list_silences(target)
+    (_, :list_points) => Reply(engine.list_points())
+    (_, :list_targets) => Reply(engine.list_targets())
+    (_, :list_stalled) => Reply(engine.list_stalled())
+    (_, :list_bearings(target)) => Reply(engine.list_bearings(target))
+    (_, :list_silences(target)) => Reply(engine.list_silences(target))
     (:coordinator, :add_point(number, place)) => engine.execute(:add_point(number, place))
     (:coordinator, :add_target(number, search, goal)) =>
       engine.execute(:add_target(number, search, goal))
@@ -224,7 +223,10 @@ fn respond(
     (:coordinator, :unblock(point)) => engine.execute(:unblock(point))
     (:coordinator, :set_goal(target, goal)) => engine.execute(:set_goal(target, goal))
     (:team(session), :next) => {
-      if repeats.is_line_early and engine.find_orders(session) is some(orders) { return orders }
+      if repeats.is_line_early and engine.find_orders(session) is some(orders) {
+        return Reply(orders, :repeated_orders)
+      }
+
       orders = line.wait_for_point(edit connection, session)
       repeats.begin(edit connection)
       orders
