@@ -58,11 +58,7 @@ pub fn handle_connection(edit connection: listener.Connection, tokens: Tokens) {
   }
 
   match greeting.role {
-    :coordinator => {
-      connection.send("OK\n")
-      var repeats = Repeats()
-      serve_requests(edit connection, edit repeats, :coordinator)
-    }
+    :coordinator => serve_requests(edit connection, :coordinator, Reply("OK"))
     :team => serve_team(edit connection, name)
   }
 }
@@ -77,18 +73,7 @@ fn serve_team(edit connection: listener.Connection, team: Str) {
     return connection.send("ERR down\n")
   }
 
-  // If the team still has a point, the reply is a GO like any other.
-  var repeats = Repeats()
-  if reply.kind is :orders { repeats.begin(edit connection) }
-  send_reply(edit connection, reply)
-  serve_requests(edit connection, edit repeats, :team(presence.session))
-}
-
-fn send_reply(edit connection: listener.Connection, reply: Reply) {
-  connection.send("{reply.text}\n")
-
-  // A NEXT that arrives from now on is a new request, so a GO can't be held back for a batch.
-  if reply.kind is :orders | :repeated_orders { connection.flush() }
+  serve_requests(edit connection, :team(presence.session, Repeats()), reply)
 }
 
 // Keepalive only checks a link that has nothing to deliver. Without a limit, the system would go on
@@ -105,12 +90,24 @@ fn begin_session(session: Session) -> Reply {
   engine.execute(:sign_in(session))
 }
 
-type Caller = coordinator | team(Session)
+type Caller = coordinator | team(Session, Repeats)
 
-fn serve_requests(edit connection: listener.Connection, edit repeats: Repeats, caller: Caller) {
+spec fn Caller.session(self) -> Session? {
+  if self is :team(session, _) { session } else { none }
+}
+
+fn Caller.send_reply(edit self, edit connection: listener.Connection, reply: Reply) {
+  match edit self {
+    :coordinator => connection.send("{reply.text}\n")
+    :team(_, repeats) => repeats.send_reply(edit connection, reply)
+  }
+}
+
+// `welcome` is the reply to the caller's sign-in.
+fn serve_requests(edit connection: listener.Connection, take caller: Caller, welcome: Reply) {
   // What's carried out is the line that was just read.
-  claim before respond(_, _, asking, request) {
-    asking == caller
+  claim before respond(_, asking, request) {
+    asking.session() == caller.session()
       and last protocol.parse(parsed) returned request
       and last listener.Connection.read_line returned read
       and parsed == read
@@ -118,13 +115,14 @@ fn serve_requests(edit connection: listener.Connection, edit repeats: Repeats, c
 
   claim after protocol.parse returned request { respond(request: request) called }
 
+  caller.send_reply(edit connection, welcome)
+
   // A team may walk for hours between requests, and it's the system that finds a dead link.
   connection.idle_timeout = forever
   loop {
     connection.mark_idle()  // A shutdown doesn't wait for a connection that is between requests.
     request_line = connection.read_line(max_line_size)
-    repeats.count_line()
-    reply = respond(edit connection, edit repeats, caller, protocol.parse(request_line)) catch e {
+    reply = respond(edit connection, caller, protocol.parse(request_line)) catch e {
       match e {
         listener.EndReason(reason) => fail reason
         Refusal(:replaced) => return connection.send("ERR replaced\n")
@@ -136,7 +134,7 @@ fn serve_requests(edit connection: listener.Connection, edit repeats: Repeats, c
       }
     }
 
-    send_reply(edit connection, reply)
+    caller.send_reply(edit connection, reply)
   }
 }
 
@@ -152,26 +150,21 @@ spec fn command_for(caller: Caller, request: Request) -> Command? {
     (:coordinator, :retry(target)) => :retry(target)
     (:coordinator, :unblock(point)) => :unblock(point)
     (:coordinator, :set_goal(target, goal)) => :set_goal(target, goal)
-    (:team(session), :next) => :team(session, :assign)
-    (:team(session), :bearing(point, target, bearing)) =>
+    (:team(session, _), :next) => :team(session, :assign)
+    (:team(session, _), :bearing(point, target, bearing)) =>
       :team(session, :bearing(point, target, bearing))
-    (:team(session), :silence(point, target)) => :team(session, :silence(point, target))
-    (:team(session), :block(point)) => :team(session, :block(point))
-    (:team(session), :give_up) => :team(session, :release)
+    (:team(session, _), :silence(point, target)) => :team(session, :silence(point, target))
+    (:team(session, _), :block(point)) => :team(session, :block(point))
+    (:team(session, _), :give_up) => :team(session, :release)
     else => none
   }
 }
 
-fn respond(
-  edit connection: listener.Connection,
-  edit repeats: Repeats,
-  caller: Caller,
-  request: Request,
-) -> Reply {
+fn respond(edit connection: listener.Connection, caller: Caller, request: Request) -> Reply {
   // A request runs only its own command, except that NEXT first returns the team's point.
   claim before engine.execute(command) {
     command == command_for(caller, request)
-      or (request is :next and caller is :team(session) and command == :team(session, :release))
+      or (request is :next and caller is :team(session, _) and command == :team(session, :release))
   }
 
   // There's no way to a point but through the line.
@@ -184,27 +177,18 @@ fn respond(
     engine.execute(command) called and if succeeds { engine.execute(command) returned result }
   }
 
-  claim if request is :next and caller is :team(session) and not old repeats.is_line_early {
-    line.wait_for_point(session: session) called
-      and if succeeds { line.wait_for_point(session: session) returned result }
+  claim if request is :next and caller is :team(session, repeats) {
+    Repeats.answer_next(repeats, _, session) called
+      and if succeeds { Repeats.answer_next(repeats, _, session) returned result }
   }
 
-  // A NEXT that came before the team's GO is answered with its orders, if it still has a point.
-  claim if request is :next
-      and caller is :team(session)
-      and old repeats.is_line_early
-      and succeeds {
-    (engine.find_orders(session) returned some(result.text) and result.kind is :repeated_orders)
-      or line.wait_for_point(session: session) returned result
-  }
-
-  // It can't cost the team that point, or a place in line.
-  claim before line.wait_for_point(_, session) {
-    not old repeats.is_line_early or last engine.find_orders(session) returned none
-  }
-
+  // Nothing gets around the rule for repeats.
+  claim never uses line.wait_for_point except [Repeats.answer_next]
+  claim before Repeats.answer_next(repeats, _, session) { caller == :team(session, repeats) }
   claim before engine.execute {
-    request is not :next or not old repeats.is_line_early or engine.find_orders returned none
+    if request is :next and caller is :team(_, repeats) and repeats.is_line_early() {
+      engine.find_orders returned none
+    }
   }
 
   match (caller, request) {
@@ -222,27 +206,13 @@ fn respond(
     (:coordinator, :retry(target)) => engine.execute(:retry(target))
     (:coordinator, :unblock(point)) => engine.execute(:unblock(point))
     (:coordinator, :set_goal(target, goal)) => engine.execute(:set_goal(target, goal))
-    (:team(session), :next) => {
-      if repeats.is_line_early and engine.find_orders(session) is some(orders) {
-        return Reply(orders, :repeated_orders)
-      }
-
-      orders = line.wait_for_point(edit connection, session)
-      repeats.begin(edit connection)
-      orders
-    }
-    (:team(session), :bearing(point, target, bearing)) => {
-      reply = engine.execute(:team(session, :bearing(point, target, bearing)))
-      repeats.end()
-      reply
-    }
-    (:team(session), :silence(point, target)) => {
-      reply = engine.execute(:team(session, :silence(point, target)))
-      repeats.end()
-      reply
-    }
-    (:team(session), :block(point)) => engine.execute(:team(session, :block(point)))
-    (:team(session), :give_up) => engine.execute(:team(session, :release))
+    (:team(session, repeats), :next) => repeats.answer_next(edit connection, session)
+    (:team(session, _), :bearing(point, target, bearing)) =>
+      engine.execute(:team(session, :bearing(point, target, bearing)))
+    (:team(session, _), :silence(point, target)) =>
+      engine.execute(:team(session, :silence(point, target)))
+    (:team(session, _), :block(point)) => engine.execute(:team(session, :block(point)))
+    (:team(session, _), :give_up) => engine.execute(:team(session, :release))
     else => fail Refusal.role
   }
 }
