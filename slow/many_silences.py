@@ -4,70 +4,34 @@
 
     stet build && slow/many_silences.py tmp/main 7000
 """
-import os
-import socket
-import subprocess
 import sys
-import tempfile
 import time
+from pathlib import Path
+
+sys.path.insert(0, str(Path(__file__).parent.parent / "test"))
+from harness import Server
 
 POINTS, TARGETS, TEAMS = 10_000, 1_000, 500
 LAST = TARGETS - 1
-program, port = sys.argv[1], int(sys.argv[2])
+NAMES = [f"team{i}" for i in range(TEAMS)]
+program, port = sys.argv[1:]
 
 
-def token(name):
-    return f"{name}-0123456789abcdef"
-
-
-class Client:
-    def __init__(self, role, name):
-        self.stream = socket.create_connection(("127.0.0.1", port), timeout=120).makefile("rwb")
-        self.ask(f"{role} {token(name)}")
-
-    def send(self, request):
-        self.stream.write(f"{request}\n".encode())
-        self.stream.flush()
-
-    def receive(self):
-        reply = self.stream.readline().decode()
-        assert reply.startswith(("OK", "GO")), reply
-        return reply.split()
-
-    def ask(self, request):
-        self.send(request)
-        return self.receive()
-
-    def listing(self, request):
-        return [self.stream.readline() for _ in range(int(self.ask(request)[1]))]
-
-
-def start_server(data):
-    teams = ",".join(f"team{i}:{token(f'team{i}')}" for i in range(TEAMS))
-    server = subprocess.Popen(
-        [program, "--listen", f"127.0.0.1:{port}", "--data", data],
-        env={**os.environ, "COORDINATORS": f"base:{token('base')}", "TEAMS": teams},
-        stdout=subprocess.PIPE,
-    )
-    assert server.stdout.readline().startswith(b"listening"), "the server didn't start"
-    return server
-
-
-def fall_silent():
-    base = Client("COORDINATOR", "base")
+def fall_silent(server):
+    base = server.coordinator()
     for number in range(POINTS):
-        base.ask(f"POINT {number} {500_000 + number % 100 * 97} {9_000_000 + number // 100 * 97}")
+        base.must(f"POINT {number} {500_000 + number % 100 * 97} {9_000_000 + number // 100 * 97}")
     for number in range(TARGETS):
-        base.ask(f"TARGET {number} 505000 9005000 {6000 - number} 30 50")
+        base.must(f"TARGET {number} 505000 9005000 {6000 - number} 30 50")
 
-    teams = [Client("TEAM", f"team{i}") for i in range(TEAMS)]
+    teams = [server.team(name) for name in NAMES]
     for _ in range(POINTS // TEAMS):
-        points = [team.ask("NEXT")[1] for team in teams]
+        points = [team.must("NEXT").split()[1] for team in teams]
         for team, point in zip(teams, points):
             team.send("\n".join(f"SILENT {point} {target}" for target in reversed(range(LAST))))
         for _ in range(LAST):
             for team in teams:
-                team.receive()
+                assert team.receive().startswith("OK")
 
 
 def expect_quick(what, work):
@@ -81,30 +45,24 @@ def expect_quick(what, work):
     assert slowest < 1
 
 
-def check_choosing():
-    base, team = Client("COORDINATOR", "base"), Client("TEAM", "team0")
-    expect_quick("GOAL, up and down", lambda: [base.ask(f"GOAL 0 {goal}") for goal in (9000, 50)])
+def check_choosing(server):
+    base, team = server.coordinator(), server.team("team0")
+    expect_quick("GOAL, up and down", lambda: [base.must(f"GOAL 0 {goal}") for goal in (9000, 50)])
     assert len(base.listing("STALLED")) == LAST
     assert len(base.listing("SILENCES 0")) == POINTS
 
     def report_and_move_on():
-        _, point, _, _, target = team.ask("NEXT")
+        _, point, _, _, target = team.must("NEXT").split()
         assert int(target) == LAST
-        team.ask(f"SILENT {point} {target}")
+        team.must(f"SILENT {point} {target}")
 
     expect_quick("NEXT, with its report", report_and_move_on)
     expect_quick("STALLED", lambda: base.listing("STALLED"))
 
 
-with tempfile.TemporaryDirectory() as data:
-    server = start_server(data)
-    try:
-        fall_silent()
-        check_choosing()
-        server.terminate()
-        assert server.wait(60) == 0
-        server = start_server(data)
-        check_choosing()
-    finally:
-        server.kill()
-        server.wait()
+with Server(program, port, NAMES, timeout=120) as server:
+    fall_silent(server)
+    check_choosing(server)
+    assert server.stop() == 0
+    server.start()
+    check_choosing(server)

@@ -8,52 +8,14 @@ import os
 import random
 import signal
 import socket
-import subprocess
 import time
+
+from harness import Server
 
 POINTS, TARGETS, TEAMS, REPEATS = 10_000, 1_000, 200, 16_000
 PLACES = 20  # The points share this many, when targets are stalled.
-PORT = int(os.environ["PORT"])
+NAMES = [f"team{i}" for i in range(TEAMS)]
 rng = random.Random(1)
-
-
-def token(name):
-    return f"{name}-0123456789abcdef"
-
-
-def start_server():
-    teams = ",".join(f"team{i}:{token(f'team{i}')}" for i in range(TEAMS))
-    server = subprocess.Popen(
-        [os.environ["PROGRAM"], "--listen", f"127.0.0.1:{PORT}"],
-        env={**os.environ, "COORDINATORS": f"base:{token('base')}", "TEAMS": teams},
-        stdout=subprocess.PIPE,
-    )
-    assert server.stdout.readline().startswith(b"listening"), "the server didn't start"
-    return server
-
-
-class Client:
-    def __init__(self, role, name):
-        self.socket = socket.create_connection(("127.0.0.1", PORT), timeout=60)
-        self.lines = self.socket.makefile("r")
-        self.greeting = self.ask(f"{role} {token(name)}")
-
-    def send(self, request):
-        self.socket.sendall(f"{request}\n".encode())
-
-    def receive(self):
-        return self.lines.readline().strip()
-
-    def ask(self, request):
-        self.send(request)
-        return self.receive()
-
-    def listing(self, request):
-        return [self.receive() for _ in range(int(self.ask(request).split()[1]))]
-
-    def close(self):
-        self.lines.close()
-        self.socket.close()
 
 
 def load(base, requests):
@@ -75,12 +37,12 @@ def timed(what, work):
     return result
 
 
-def check_stalled(base):
+def check_stalled(server, base):
     """Every target but the smallest is silent from every place."""
     load(base, [f"REMOVE POINT {number}" for number in range(POINTS)])
     load(base, [f"REMOVE TARGET {number}" for number in range(TARGETS)])
     load(base, [f"TARGET {number} 0 0 {6000 - number} 30 50" for number in range(TARGETS)])
-    teams = [Client("TEAM", f"team{i}") for i in range(PLACES)]
+    teams = [server.team(name) for name in NAMES[:PLACES]]
     for point, team in enumerate(teams):
         load(base, [f"POINT {point} {point} 900"])
         assert team.ask("NEXT") == f"GO {point} {point} 900 0"
@@ -95,14 +57,13 @@ def check_stalled(base):
     assert time.monotonic() - began < 1
 
 
-server = start_server()
-try:
-    base = Client("COORDINATOR", "base")
+with Server(os.environ["PROGRAM"], os.environ["PORT"], NAMES) as server:
+    base = server.coordinator()
     points = ["POINT {} {} {}".format(number, *anywhere()) for number in range(POINTS)]
     timed("loading points", lambda: load(base, points))
     assert base.ask(f"POINT {POINTS} 0 0") == "ERR full"
 
-    teams = [Client("TEAM", f"team{i}") for i in range(TEAMS)]
+    teams = [server.team(name) for name in NAMES]
     for team in teams:
         team.send("NEXT")
 
@@ -141,14 +102,13 @@ try:
 
     # The first restart runs the log again, and the second loads a snapshot.
     for stop, exit_code in [(signal.SIGKILL, -9), (signal.SIGTERM, 0)]:
-        server.send_signal(stop)
-        assert server.wait(60) == exit_code
-        server = timed("restarting", start_server)
-        base = Client("COORDINATOR", "base")
+        assert server.stop(stop) == exit_code
+        timed("restarting", server.start)
+        base = server.coordinator()
         assert base.listing("POINTS") == listed_points
         assert base.listing("TARGETS") == listed_targets
-        teams = [Client("TEAM", f"team{i}") for i in range(TEAMS)]
-        assert [team.greeting for team in teams] == orders
+        teams = [server.team(name) for name in NAMES]
+        assert [team.welcome for team in teams] == orders
 
     for team in teams:
         team.close()
@@ -159,13 +119,10 @@ try:
         time.sleep(0.1)
 
     # A team that closes its sending side, as `nc -N` does, is still told where to go.
-    team = Client("TEAM", "team0")
+    team = server.team("team0")
     team.send("NEXT")
     team.socket.shutdown(socket.SHUT_WR)
     assert team.receive().startswith("GO ")
-    assert Client("TEAM", "team0").ask("GIVEUP") == "OK"
+    assert server.team("team0").ask("GIVEUP") == "OK"
 
-    check_stalled(base)
-finally:
-    server.kill()
-    server.wait()
+    check_stalled(server, base)
