@@ -16,8 +16,9 @@ const max_honest_misfit = 9.0
 data Ray { from: Vector, ahead: Vector }
 
 // What a position is judged by. Each bearing's variance is multiplied by `misfit`, and without a
-// circle, the bearings are judged alone.
-data Evidence { rays: [Ray], bearing_error: BearingError, misfit: F64, circle: Circle? }
+// circle, the bearings are judged alone. `rays` isn't a slice, since the survey's loop over one
+// isn't vectorized, and takes over twice as long.
+data Evidence { rays: read List<Ray>, bearing_error: BearingError, misfit: F64, circle: Circle? }
   where not rays.is_empty()
 
 fn Evidence.with_circle(self, circle: Circle) -> Evidence { Evidence { ..self, circle } }

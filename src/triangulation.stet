@@ -78,7 +78,7 @@ data Verdict { evidence: Evidence, position: Vector, cost: F64 }
 
 // Whether the bearings disagree is between them, and being far from the center doesn't count. They
 // agree if there's a place that they miss by no more than their error, on average.
-fn judge_bearings(rays: [Ray], bearing_error: BearingError) -> Verdict {
+fn judge_bearings(rays: List<Ray>, bearing_error: BearingError) -> Verdict {
   require not rays.is_empty()
 
   trusted = Evidence { rays, bearing_error, misfit: 1.0, circle: none }
