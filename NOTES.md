@@ -16,29 +16,45 @@
 13. A report takes under a second, and so does choosing a point, even when most targets are stalled.
 
 ## Other rules
-- A point's "predicted worst ellipse" is the one that the team's target would have after a bearing from that point.
-- A prediction supposes that the target is at its position so far.
-- Ellipses are compared by √(major² + minor²) of their semi-axes, and a tie is to the millimeter. So after two bearings that are mirror images, points that are mirror images often don't tie.
+These are the rules that neither SPEC.md nor README.md gives.
+
+**Connections**
+- A request is a line of up to 1,024 bytes.
+- The server closes a connection after a failed sign-in and after `ERR replaced`. It also does after `BYE draining` (it's stopping), `BYE idle`, `BYE full` and `BYE too_long`.
+- A connection that has been replaced still gets listings, until it tries to change something.
+- If a team whose link is dead is sent to a point, the link's two or three minutes count from its `GO`. A laptop that stops taking one long reply for three minutes counts as a dead link, if it isn't dropped sooner.
+- The ten minutes after a restart run on while the disk is full. Teams can't sign in then, and those in line keep their places.
+- `BEARING`, `SILENT`, `TARGET`, `GOAL` and `REMOVE BEARING` reply with `OK` and the target's line.
+- Points and targets are listed by number, and bearings and silences by east and then north, lowest first.
+
+**The line**
+- A team is idle from when the server reads its `NEXT`, or if it's slow to take its earlier replies, from when those have been sent. Lines that it sends while it waits are carried out after its `GO`.
+- The line isn't saved. A team that connects again while it's waiting, or after a restart, goes to the back when it asks.
+- A `NEXT` is a repeat if its line has ended before the team's first `GO` is sent, which may be the one that answers its sign-in. It's answered in its turn.
+- But it's new if by its turn the team has no point, or has had a bearing or a silence accepted there on this connection. One that got `ERR down` doesn't count as accepted. A `NEXT` that's behind more than a megabyte of unanswered lines is new too.
+
+**Choosing a point**
+- A point's "predicted worst ellipse" is the one that the team's target would have after a bearing from that point. It counts only the bearings that have been reported, so two teams may be sent to neighboring points.
+- Ellipses are compared by size, and a tie is to the millimeter, so points that are mirror images often don't tie after two bearings. Of targets that tie, the one with the lowest number is the worst.
+- A point that's returned can be chosen again at once, for any target. So a team that gives up and asks again is usually sent back there, unless it has reported a bearing, a silence or a block.
+- Whether a point can help is judged when the team is sent. It keeps the point even if a report from that place comes in, or the target closes or is removed, and a repeat or a sign-in still gets the same `GO`.
+
+**Silences and blocks**
+- A silence belongs to the target and the place, as a bearing does. It outlasts its point, stays when the target closes or reopens, and goes when the target is removed. One that a bearing has replaced doesn't come back when the bearing is removed.
+- A block is only of that point, and not of others at its place, and ends if the point is removed. The team that reports it doesn't join the line.
+
+**Ellipses**
+- An ellipse allows 10 m of error in where a team stands.
 - Bearings agree if there's a place that they miss by no more than `error`, as a root mean square, wherever the search circle is. Otherwise each counts as having the error that they show. If that's over three times `error`, they contradict each other, and the circle is enlarged as much.
-- To outweigh the circle, two bearings' lines have to cross at 60°, or at ten times `error` if that's less. That doesn't apply with an `error` over 15°. If they put the target outside the circle, it's doubled until the target is well inside, and if they put it beyond twice the radius, the circle is set aside.
+- To outweigh the circle, two bearings' lines have to cross at ten times `error`, or at 60° if that's less. With an `error` over 15°, they never do. If they put the target outside the circle, it's doubled until the target is well inside, and if they put it beyond twice the radius, the circle is set aside.
 - Other bearings only get the circle doubled if they rule out all the ground within twice its radius. Either way it's worked out afresh each time, so removing a bearing brings back the circle that was given.
-- The search circle counts as knowing the range, unless the target is beyond twice its radius. So one bearing can close a target whose goal is larger than its radius, and with any smaller goal it takes bearings that cross.
-- A prediction counts only the bearings that have been reported, so two teams may be sent to neighboring points.
-- A team that gives a point up and asks again is usually sent back there, unless it has reported a bearing, a silence or a block.
-- Whether a point can help is judged when the team is sent. If that changes while it's out, as when another team reports from the same place, it keeps the point, and a repeat or a sign-in still gets that `GO` line.
-- A silence that a bearing has replaced doesn't come back when the bearing is removed.
-- A restart isn't a disconnect: a team has ten minutes to sign in again and keep its point. They run on while the disk is full. The line isn't saved, so idle teams line up in the order that they ask again.
-- A point returns to the pool when its team moves on, too, so it can be visited again for another target.
-- Of open targets whose ellipses are the same size, the one with the lowest number is the worst.
-- Teams aren't told of removals or new goals. A team keeps its point when its target closes or is removed, until it asks for another, gives up or disconnects.
-- Unless two of its bearings' lines cross at 60° or more, an ellipse that would close its target is first stretched to the length that the crossing of its bearings leaves. So teams that only face each other along one line don't close a target between them. A new goal can bring that stretch on or take it off, and so change the size.
 - If thousands of bearings contradict each other too much to work through in time, or rough ones are hundreds of kilometers outside the circle, the ellipse is the search circle, enlarged as above and centered on the best fit.
-- An open target from the first release closes on loading, if its new ellipse meets its goal.
-- A target that an earlier release saved otherwise keeps its ellipse until its bearings change or it's given a goal. If it's closed, it also keeps it through any goal that it still meets. Otherwise it's the new ellipse that says whether it's closed.
-- A closed target takes no more bearings, and only reopens if one is removed or its goal is lowered. One whose search circle already meets its goal starts closed.
-- A team is idle from when the server reads its `NEXT`, or if it's slow to take its earlier replies, from when those have been sent.
-- A team whose laptop stops taking a long reply, such as a listing, for three minutes counts as a dead link.
-- A team that connects again while it's waiting goes to the back of the line when it asks.
-- A `NEXT` arrives when its line ends. One that arrives after the first `GO` is new, even if a repeat is still to be answered.
-- A bearing or a silence that got `ERR down` doesn't count as accepted, so a repeat behind it keeps the point for the team to report again.
-- While the disk is full, teams can't sign in, and those in line keep their places.
+
+**Closing**
+- The search circle counts as knowing the range, unless the target is beyond twice its radius. So one bearing can close a target whose goal is larger than its radius, and one whose circle already meets its goal starts closed. With a smaller goal, bearings along one line don't close it, even from teams that face each other.
+- A size is shown rounded up to whole meters, so it's within the goal exactly when the target is closed.
+
+**Data from earlier releases**
+- An open target from the first release gets a new ellipse on loading, and closes if that meets its goal.
+- Any other target keeps its saved ellipse until its bearings change or it's given a goal. A closed one also keeps it through any goal that it still meets.
+- Data from before there were silences and blocks opens with none.

@@ -1,16 +1,18 @@
 # DF Team Tasking
 
-A TCP server for teams that find radio collars or a lost hiker's beacon with directional receivers. It triangulates each target from the teams' bearings. Idle teams wait in line, and each is sent to the free observation point that most shrinks the error ellipse of the worst open target that one can help. The tasking is saved, and survives a restart.
+This is a TCP server for teams that search for a radio collar or a lost hiker's beacon with directional receivers. A coordinator loads the *targets* to be found and the *points* that a team can listen from. The server works out where each target is from the teams' bearings, as a position with an error ellipse, and closes the target once that ellipse is small enough. Idle teams wait in line, and each is sent to the free point that most shrinks the worst ellipse. The search is saved as it goes, and survives a restart.
 
-## Running it
+## Running a search
+Build the server and start it, with a `name:token` pair for each coordinator and each team:
+
     stet build
     export COORDINATORS=base:base-0123456789abcdef
     export TEAMS=ann:ann-0123456789abcdef,bob:bob-0123456789abcdef
     tmp/main --listen 127.0.0.1:7000 --data data
 
-Those are `name:token` pairs. For real use, make each token from 16 random bytes, as `openssl rand -hex 16` does. The protocol isn't encrypted, so keep it on a network that you trust, or in a tunnel.
+For real use, make each token with `openssl rand -hex 16`. The protocol isn't encrypted, so keep it on a network that you trust, or in a tunnel.
 
-Connect with any line-based client, such as `nc 127.0.0.1 7000`. The coordinator loads a target and some points (`>` marks what's typed):
+Connect with any line-based client, such as `nc 127.0.0.1 7000`, and sign in within 30 seconds. The coordinator loads a target and three points (`>` marks what's typed):
 
     > COORDINATOR base-0123456789abcdef
     OK
@@ -23,7 +25,7 @@ Connect with any line-based client, such as `nc 127.0.0.1 7000`. The coordinator
     > POINT 3 -1000 0
     OK
 
-On another connection, a team finds it:
+That target is thought to be within 5,000 m of `0 0`, its bearings have an error of 3°, and it closes at a size of 200 m. On another connection, a team finds it:
 
     > TEAM ann-0123456789abcdef
     OK
@@ -36,54 +38,81 @@ On another connection, a team finds it:
     > BEARING 3 1 900
     OK 1 closed at 2 3 size 178 goal 200 axes 132 119 toward 62 bearings 2
 
-## The protocol
-A request is a line of up to 1,024 bytes, and every number is whole. Places are meters east and north on a flat grid such as UTM, up to 10,000,000 either way. Angles are tenths of a degree, clockwise from the grid's north. The coordinator numbers the points and targets, from 0 up, and there's room for 10,000 points and 1,000 targets.
+A target's line gives its number, status, position, size and goal, the semi-axes of its 95% ellipse, the major axis's direction and its number of bearings. The size is √(major² + minor²).
 
-| Who | Request | What it does |
-|-|-|-|
-| First line | `COORDINATOR token` | Signs in. |
-| First line | `TEAM token` | Signs in, and replaces the team's earlier connection. If the team still has a point, the reply is its `GO` line. |
-| Coordinator | `POINT point east north` | Adds an observation point. |
-| Coordinator | `TARGET target east north radius error goal` | Adds a target that's thought to be within `radius` of that place. `error` is the standard deviation of its bearings (1 to 450). It closes once its size is at most `goal`. `radius` and `goal` are from 1 to 100,000 m. |
-| Coordinator | `REMOVE POINT point`, `REMOVE TARGET target` | Takes one away, and frees its number, though a target's may be busy for a while. Teams aren't told. A team at a removed point loses it, and bearings from there still count. |
-| Coordinator | `REMOVE BEARING target east north` | Takes away the target's bearing from that place, even if the point is gone, and replies `OK` and the target's line. The target is worked out afresh from the bearings that remain, so it may close or reopen. No team loses its point. |
-| Coordinator | `GOAL target goal` | Gives an open or closed target a new goal, from 1 to 100,000 m, and replies `OK` and the target's line. It may close or reopen, and keeps its bearings and silences. No team loses its point, and teams aren't told. |
-| Coordinator | `RETRY target` | Forgets all of an open target's silences, as for a collar that only transmits for part of the day. |
-| Coordinator | `UNBLOCK point` | Frees a blocked point. Any other gets `ERR missing`. |
-| Team | `NEXT` | Returns the team's point, and waits in line. The reply is `GO point east north target`, whenever its turn comes. Lines sent meanwhile are carried out after that. To leave the line, disconnect. |
-| Team | `BEARING point target angle` | Reports a bearing from 0 to 3599, on any open target. It replaces an earlier one, or a silence, on that target from the same place. |
-| Team | `SILENT point target` | Reports that an open target wasn't heard from there, and replies `OK` and the target's line. It's refused as a bearing would be, or with `ERR exists` if the target has a bearing from that place. The team keeps its point. |
-| Team | `BLOCKED point` | Reports that the team's point can't be reached. The team loses it without joining the line, and nobody is sent there until it's unblocked or removed. |
-| Team | `GIVEUP` | Returns the team's point, without joining the line. |
-| Anyone | `POINTS`, `TARGETS` | Replies `OK n` and n lines. A point's line is `point east north free`, `point east north held team` or `point east north blocked team`. |
-| Anyone | `STALLED` | Replies `OK n` and the lines of the open targets that no point, free or held, can help, lowest number first. They need more points, or a `RETRY` or an `UNBLOCK`. |
-| Anyone | `BEARINGS target` | Replies `OK n` and n lines of `east north angle`, by east and then north, lowest first. The target may be open or closed. |
-| Anyone | `SILENCES target` | The same, with lines of `east north`. |
+Every number is whole, and the coordinator numbers the points and targets, from 0 up. Places are meters east and north on a flat grid such as UTM, up to 10,000,000 either way. Angles are tenths of a degree, clockwise from the grid's north.
 
-A point *can help* an open target if it isn't blocked, and the target has neither a bearing nor a silence from its place, however little it's predicted to gain. The first team in line is sent for the worst open target that a free point can help, to the best of those points. If there's none, the teams wait until a change makes work.
+### What a team sends
+| Request | What it does |
+|-|-|
+| `TEAM token` | It signs in, and replaces the team's earlier connection. If the team still has a point, the reply is its `GO` line. |
+| `NEXT` | It returns the team's point, and waits in line. The reply is `GO point east north target`, whenever the team's turn comes. To leave the line, disconnect. |
+| `BEARING point target angle` | It reports a bearing from 0 to 3599 on any open target, and replaces an earlier bearing or silence from that place. |
+| `SILENT point target` | It reports that an open target wasn't heard from there. That says nothing about where the target is, since a hill can hide one that's close by. |
+| `BLOCKED point` | It reports that the team's point can't be reached. The team loses it, and nobody is sent there until it's unblocked. |
+| `GIVEUP` | It returns the team's point, without joining the line. |
 
-A hill can hide a transmitter that's close by, so a silence says nothing about where the target is. Like a bearing, it belongs to the target and the place. It outlasts its point, stays when the target closes or reopens, and goes when the target is removed. A block is only of that point, and not of others at its place.
+A point *can help* an open target if it isn't blocked, and the target has neither a bearing nor a silence from its place. The first team in line is sent for the worst target that a free point can help, to the best of those points. If there's none, the teams wait.
 
-A `NEXT` that reaches the server before the team's `GO` is sent is a repeat. That includes the `GO` that answers a sign-in, so a laptop can send `TEAM` and `NEXT` together. A repeat is answered in its turn with the same `GO` line, and the team keeps its point. But it's a new request if by then the team has had a bearing or a silence accepted there on this connection, or no longer has the point. So is any `NEXT` that arrives after the `GO` is sent, even if it was typed before the team saw that, and any that's behind more than a megabyte of unanswered lines. A new request returns the point, and another team may be sent there, so go by the last reply.
+Waiting is silent, and it does no harm to ask again. Another `NEXT` that reaches the server before the `GO` is sent gets that same `GO`, so a laptop can also send `TEAM` and `NEXT` together. Any later one returns the point, so go by the last reply.
 
-While a team that was sent for a removed target still has that point, a `TARGET` with that number gets `ERR busy`, so that the team's bearing can't count for another transmitter. Other numbers can be used meanwhile. This doesn't cover a team that was sent for another target, which may report on any number. So it's safest to give each transmitter a number of its own.
+A team that disconnects returns its point, and a link that goes dead counts as that after two or three minutes. After the server restarts, a team has ten minutes to sign in and keep its point.
 
-A target's line has its position, its size and goal, the semi-axes of its 95% ellipse, the major axis's direction and its number of bearings. The size is √(major² + minor²).
+### What a coordinator sends
+| Request | What it does |
+|-|-|
+| `COORDINATOR token` | It signs in. |
+| `POINT point east north` | It adds a point. There's room for 10,000. |
+| `TARGET target east north radius error goal` | It adds a target, whose *search circle* has that center and `radius`. `error` is the standard deviation of its bearings, from 1 to 450. It closes once its size is at most `goal`. `radius` and `goal` are from 1 to 100,000 m. There's room for 1,000. |
+| `GOAL target goal` | It changes a target's goal, which may close or reopen it. |
+| `REMOVE BEARING target east north` | It takes back the target's bearing from that place, even if the point is gone. That may close or reopen it. |
+| `REMOVE POINT point` | It takes a point away. A team that's there loses it, and bearings from there still count. |
+| `REMOVE TARGET target` | It takes a target away. Its number gets `ERR busy` while a team that was sent for it still has that point. |
+| `RETRY target` | It forgets an open target's silences, as for a collar that only transmits for part of the day. |
+| `UNBLOCK point` | It frees a blocked point. |
 
-After a `GOAL`, a target has the ellipse that its bearings would give if it had always had that goal. Once the lines of any two of its bearings cross at 60° or more, its size doesn't depend on its goal, so any goal of at least that size closes it. Until then, an ellipse that would close its target is first stretched to the length that their crossing leaves, and if it's then over the goal, the target stays open with that larger size. After the first bearing above, `GOAL 1 4000` gives `open` with `size 5019`, and `GOAL 1 200` brings back `size 3595`.
+Teams aren't told of removals or new goals.
 
-A request that's refused gets `ERR word`, and changes nothing. src/refusal.stet explains each word but `down`, which means that the request may or may not have been saved. It's safe to send that request again. The server closes the connection after a failed sign-in and after `ERR replaced`. It also does after `BYE draining` (it's stopping), `BYE idle`, `BYE full` and `BYE too_long`.
+Once the lines of two of a target's bearings cross at 60° or more, any goal of at least its size closes it. Until then its range is in doubt, so an ellipse that would close it is first *stretched* to the length that the crossing leaves. After the first bearing above, `GOAL 1 4000` gives `open` with `size 5019`, and `GOAL 1 200` brings back `size 3595`.
 
-A team that disconnects returns its point, and a link that goes dead counts as that after two or three minutes. If the team is sent to a point meanwhile, that time counts from its `GO`. After the server restarts, a team has ten minutes to sign in and keep its point.
+### What anyone can ask
+Each of these replies with `OK n` and then n lines.
 
-To move to a new build, stop the old one with SIGTERM first, since a build won't run the log that another left in a crash. Don't force it with `DATA_NEW_RULES=1`, since teams in that log could be sent elsewhere, and their bearings lost. Data from before there were silences and blocks opens with none, and those builds can't read it afterward, so keep a copy if you may go back. Later data opens as it was, with the ellipses that its release gave, even wrong ones. To have an open target's worked out afresh, send a `GOAL` with the goal that it has. A tasking from the first release opens with new ellipses for its open targets, and that release can't read it afterward. Its closed targets stay closed, and one that closed on almost parallel bearings may be kilometers off. It keeps that ellipse through any goal that it meets. To have it worked out afresh, give it a goal below its size, and then the goal that you want.
+| Request | What it lists |
+|-|-|
+| `POINTS` | It lists each point as `point east north`, and then `free`, `held team` or `blocked team`. |
+| `TARGETS` | It lists each target's line. |
+| `STALLED` | It lists the open targets that no point, free or held, can help. They need more points, a `RETRY` or an `UNBLOCK`. |
+| `BEARINGS target` | It lists the target's bearings as `east north angle`. |
+| `SILENCES target` | It lists the target's silences as `east north`. |
 
-## How far to trust an ellipse
-The position is the average of all the places where the target may be, each counted by how well it fits the search circle and the bearings, and the ellipse is their spread. That allows 10 m of error in where a team stands, and the ellipse grows when the bearings disagree with each other. One bearing, or several that are almost parallel, gives a long ellipse ahead of the teams, and the position is then only its middle.
+A request that's refused gets `ERR word`, and changes nothing. src/refusal.stet explains each word but `down`, which means that the request may or may not have been saved, and is safe to send again. NOTES.md has the finer points of the protocol.
 
-Bearings that cross well outweigh a search circle that's too small. With an `error` of 3°, that takes two that cross at 30°. For a beacon 4 km from the center, one team with 150 points needed a median of 5 bearings with a radius of 500 or 2,000, and 4 with 5,000. To measure that again, run `stet eval src/searches.tests 'measure_lost_hikers(2000, 500)'`.
+## Moving to a new build
+1. Stop the old build with SIGTERM or Ctrl-C. If it had crashed, start it and stop it that way first, since a build won't run another's log. Don't force that with `DATA_NEW_RULES=1`, which could send teams elsewhere and lose their bearings.
+2. Copy the data folder, since an older build may not be able to read it afterward.
+3. Start the new build on that folder. Teams have ten minutes to sign in again.
+4. A new build seldom changes the ellipses that were saved, even wrong ones. To have an open target's worked out afresh, send a `GOAL` with the goal that it has. For a closed one, send a goal below its size, and then the goal that you want.
 
-This is how often in 100 the ellipse held the target, in 2,000 simulated searches for each row. They used `TARGET 1 0 0 5000 30 200`, points at random in a square 10 km across, teams that went where they were sent, and honest errors of 3°. The target was normally distributed, and in its circle 19 times in 20.
+## Limits
+**An ellipse can be wrong.**
+- A search circle that's too small can close a target in the wrong place, on honest bearings that cross narrowly. With `TARGET 1 0 0 1000 30 500` and a beacon at `661 2411`, bearings of 319 from `-200 463` and 158 from `185 695` close it 1.2 km short. With a radius of 5,000 it stays open. A circle can't be changed without removing its target, so if in doubt, give a large one.
+- The range comes from the circle until bearings *outweigh* it, which with an `error` of 3° takes two that cross at 30°. So for a target that's well outside its circle, the first ellipse is confident and seldom holds it.
+- A wild bearing, such as a reflection, can leave a small ellipse in the wrong place, or close the target there, even outside its circle. In simulated searches, a second bearing in a random direction left a wrong ellipse with a size under 500 m about 1 time in 4. The server can't tell which bearing is wrong, so the coordinator has to find it with `BEARINGS` and remove it.
+- Bearings may be worse than `error` says. With twice the error, as few as 57 ellipses in 100 held their target. Errors that bearings share, such as a compass that's off, aren't allowed for at all.
+- A target that the first release closed on almost parallel bearings may be kilometers off, and stays closed until you take step 4 above.
+- A bearing can count for the wrong transmitter if a target's number is used again, since a team that was sent for one target may report on any. Give each transmitter a number of its own.
+
+**A team can lose its point, or be sent too far.**
+- Half a line that's left for two minutes gets `BYE idle`, and the team loses its point.
+- A team that doesn't read its replies can lose its point after about one minute. That happened with 300 `TARGETS` of 999 targets.
+- A `NEXT` that's sent behind a refused bearing can return the point before the bearing is corrected. Wait for a bearing's `OK` before asking for the next point.
+- A team is sent any distance for any gain, however small. One mistyped point, or two searches on one server, can send it hundreds of kilometers.
+
+## How accurate it is
+These figures come from 2,000 simulated searches each. They used `TARGET 1 0 0 5000 30 200`, points at random in a square 10 km across, honest errors of 3°, and a target that was in its circle 19 times in 20.
+
+A target's position is the average of all the places where it may be, each counted by how well it fits the circle and the bearings, and the ellipse is their spread. This is how often in 100 the ellipse held the target:
 
 | Points | Teams | After 1 bearing | 2 | 3 | 4 | 5 or more | On closing | Worst miss on closing |
 |-|-|-|-|-|-|-|-|-|
@@ -94,17 +123,9 @@ This is how often in 100 the ellipse held the target, in 2,000 simulated searche
 | 400 | 1 | 93 | 95 | 96 | 97 | 98 | 97 | 195 m |
 | 400 | 3 | 94 | 94 | 95 | 96 | 96 | 97 | 240 m |
 
-To measure a row again, run `stet eval src/searches.tests 'measure_coverage(2000, 60, 1)'`.
+For a beacon 4 km from the center, one team with 150 points needed a median of 5 bearings with a radius of 500 or 2,000, and 4 with a radius of 5,000.
 
-An ellipse can't be trusted when:
-- **The target is outside its search circle, and no bearings cross well yet.** Until they do, the range comes from the circle. With targets anywhere in the square, the first ellipse held about 79 in 100, and with targets 6 km from the center, almost none. Both held about 96 on closing. If in doubt, give a larger radius.
-- **The bearings are worse than `error` says.** With twice the error, as few as 57 in 100 held along the way, and from 71 to 78 on closing. Errors that bearings share, such as a compass that's off, aren't allowed for at all.
-- **A bearing is wild,** such as a reflection, or one read off the wrong end of the antenna. That usually leaves a large ellipse, which may be in the wrong place, until the bearing is replaced or removed. But one that happens to cross the others can close the target there, even outside its circle, at once or after more bearings. The server can't tell which bearing is wrong, so it's for the coordinator to find it with `BEARINGS`, and remove it.
-
-## How far to trust a prediction
-A point is chosen by the size that's predicted for it, which supposes that the target is exactly at its position so far. That's a poor guess until bearings cross, so the chosen point may not be the one that would really have helped most. A prediction never closes a target or changes its ellipse.
-
-This is the size that a bearing really left, as a percentage of its prediction, in 2,000 searches like those above with one team. Each entry has the median, and the range that held 9 in 10.
+A point is chosen by the size that's predicted for it, which supposes that the target is exactly at its position so far. That's a poor guess until bearings cross, so the chosen point may not be the one that would really have helped most. This is the size that one team's bearing really left, as a percentage of its prediction. Each entry has the median, and the range that held 9 in 10.
 
 | Points | 1st bearing | 2nd | 3rd | Later |
 |-|-|-|-|-|
@@ -112,61 +133,44 @@ This is the size that a bearing really left, as a percentage of its prediction, 
 | 150 | 66 (62 to 69) | 133 (80 to 542) | 100 (81 to 231) | 99 (85 to 128) |
 | 400 | 65 (63 to 68) | 153 (84 to 599) | 103 (83 to 300) | 99 (81 to 170) |
 
-To measure a row again, run `stet eval src/searches.tests 'measure_predictions(2000, 60)'`.
+These commands measure the first row of the first table, the beacon 4 km out, and the first row of the second table. Change their numbers for the rest.
 
-So a second bearing can leave six times what was predicted, since the team is sent close to the middle of a long ellipse, and the target may be at either end. Even one that points straight at the position can be well off. After a bearing of 0 from `0 -1000`, one from `-700 -700` is predicted to leave 1,935 m and leaves 2,204 m, and one from `0 3000` is predicted to leave 3,604 m and leaves 1,991 m. In the cases tested where two bearings already cross well, such a bearing comes within 1% of its prediction.
+    stet eval src/searches.tests 'measure_coverage(2000, points: 60, teams: 1)'
+    stet eval src/searches.tests 'measure_lost_hikers(2000, radius: 500)'
+    stet eval src/searches.tests 'measure_predictions(2000, points: 60)'
 
 ## What's proved
-These rules are proved for what the server decides and records. Three jobs that they all rely on are only tested:
-- **Working out an ellipse or a prediction.** No proof says that a position or a size is right, or that a target stays open while its range is unknown.
-- **Reading the coordinator's lines,** such as the numbers in a `TARGET` or a `GOAL`.
-- **Writing and sending replies.** That includes the numbers in a `GO` line or a target's line, the listings, and which word a refusal gets.
+`stet prove` proves these rules for what the server decides and records. The proofs suppose that memory doesn't run out, and that `server/state_machine` runs each command that it's given, one at a time.
 
-**The line**
-- A team's `NEXT` takes one place, behind everyone who's waiting, and nobody ever moves ahead of it. The team is only sent to a point once everyone ahead has left the line, and its old point has been returned. That the line keeps moving when there's work is only tested.
-- While a team has its point, a repeated `NEXT` changes nothing, and gets that point's `GO` line. Telling a repeat from a new request is only tested.
+**The line and the points**
+- A team's new `NEXT` takes one place, behind everyone who's waiting, and the team is only sent out once they've all left the line. While a team has its point, a repeated `NEXT` changes nothing, and gets that point's `GO` line.
+- No point is given to two teams at once, though a team whose point was taken back may still be on its way there.
+- At its turn, a team gets a point exactly when a free point can help an open target. It's sent for the largest ellipse that can be helped, to the free point that can help and has the smallest prediction. A tie goes to the lowest point number.
+- Once the server records that a team gave up or disconnected, its point is free, and the other teams keep theirs.
+- A point is blocked exactly when the team that's now sent there says so, and no team has it until it's unblocked or removed.
+- The stalled targets are exactly the open ones that no point can help.
 
-**Points**
-- No point is given to two teams at once. A team whose point has been taken back may still be on its way there.
-- At its turn, a team gets a point exactly when a free point can help an open target. Of the targets that can be helped, it's sent for the one with the largest ellipse. Of the free points that can help that target, it goes to the one with the smallest predicted ellipse, and a tie goes to the lowest point number.
-- A point is blocked exactly when the team that's now sent there says so, and that team loses it. No team has a blocked point, and it stays blocked until it's unblocked or removed. Blocking and unblocking change no other point, team or target.
-- The targets that count as stalled are exactly the open ones that no point can help.
-- Once the server records that a team gave up or disconnected, its point is free, and the other teams keep theirs. Noticing a disconnect is only tested, and so are the ten minutes after a restart.
-- Before a team can do anything, the operating system is asked to drop its link if that goes unanswered for three minutes. That it does is only tested, by slow/dead_links.py.
-
-**Bearings and silences**
-- A bearing is recorded exactly when it's from the team that's now sent to that point, and its target is open. Only 0 to 3599 is read as a bearing.
-- A bearing can be removed exactly when the target has one from that place.
-- When a bearing is recorded or removed, the target keeps its other bearings, its search circle and its goal, and no other target, point or team's assignment changes. Its ellipse is worked out afresh from just its search circle, its `error` and the bearings that it now has, and may be stretched if it would close the target.
-- A silence is recorded exactly when a bearing would be, unless the target has a bearing from that place. It stays until a bearing from there replaces it, the target is removed, or a `RETRY` forgets it.
+**The targets**
+- A bearing is recorded exactly when it's from the team that's now sent to that point, and its target is open. So is a silence, unless the target has a bearing from that place. Only 0 to 3599 is read as a bearing.
+- When a bearing is recorded or removed, the ellipse is worked out afresh from the bearings that the target now has. Its other bearings stay, and no other target, point or team changes.
 - A silence or a block, or undoing one, never changes an ellipse, and never closes or reopens a target.
+- A target has the last goal that was accepted for it, and is closed exactly when its size is within that. A new goal loses no bearing or silence, and changes no other target, point or team.
+- Once two bearings cross at 60° or more, a new goal leaves the ellipse as it is, unless an earlier release saved that.
+- A closed target stays as it is until it's removed, loses a bearing or is given a goal.
 
-**Goals and closing**
-- A target has the last goal that was accepted for it, from `TARGET` or `GOAL`.
-- A new goal is accepted exactly when its target is there. The target keeps its bearings, its silences and its search circle, and no other target, point or team's assignment changes.
-- A closed target that meets its new goal keeps its ellipse. Any other is worked out afresh, as after a bearing, so unless its bearings cross well, it may be stretched and stay open, even if its old size was within the new goal. That an earlier goal leaves no trace, and that repeating a `GOAL` changes nothing, are only tested.
-- Once the lines of two of a target's bearings cross at 60° or more, a new goal leaves its ellipse as it is, and closes it exactly when the goal is at least its size. That leaves out an ellipse that an earlier release saved.
-- A target is closed exactly when its size is within its goal. Rounding the size to whole meters never hides which it is.
-- A closed target stays as it is until it's removed, loses a bearing or is given a goal. That holds even when a tasking from the first release is opened.
+**Requests**
+- A point or a target is added exactly when its number is unused and there's room, and can be removed exactly when it's there. A target's number stays in use while a team that was sent for it has that point.
+- A connection signs in once, against the tokens for its role. A team acts only under its own name, with the numbers that it wrote, and can't make a coordinator's changes.
+- A refused change leaves everything as it was, and a connection that has been replaced can't change anything.
+- Carrying out a change always ends, and can only stop the server while it works out an ellipse or a prediction, or shows one.
 
-**Loading and removing**
-- A point or a target is added exactly when its number is unused and there's room, and can be removed exactly when it's there. Nothing else changes, except that a team at a removed point loses it, and any block on it ends.
-- A removed target's number counts as used for as long as a team that was sent for it has that point.
+Two things are checked as the server runs. A size or a position that isn't finite stops it, and a saved tasking isn't loaded if it breaks a rule, as by giving a point to two teams.
 
-**Who is asking**
-- A connection signs in once, against the tokens for its role. A team's connection acts only under the name that its token was given for, and only a coordinator's can load, remove, retry, unblock or change a goal. Reading the lists of tokens and matching a token to its name are only tested, and so is that a valid one is let in.
-- Once a team has signed in, its `NEXT`, `GIVEUP`, `BEARING`, `SILENT` and `BLOCKED` lines are carried out with the numbers that it wrote.
-- A change that the rules refuse leaves everything as it was, and a connection that has been replaced can't change anything.
+## What's only tested
+`stet test --scripts` tests everything else, which includes these jobs that the proofs rely on:
+- **Working out an ellipse or a prediction.** No proof says that a position or a size is right or finite, that a target stays open while its range is unknown, or that an earlier goal leaves no trace.
+- **Reading and writing lines.** That covers the coordinator's requests, matching a token to its name, the text of each reply, and which word a refusal gets.
+- **Noticing what happens on a connection.** That covers telling a repeated `NEXT` from a new one, noticing a disconnect, waking the line when there's work, and the ten minutes after a restart.
+- **Keeping confirmed changes** through crashes and disk faults.
 
-**Checked at run time**
-- Each ellipse and prediction is checked to have a finite size, and each position that's shown to be finite. One that failed would stop the server. That none does is only tested. It's proved that carrying out a change always ends, and can't panic in any other way.
-- When a saved tasking is loaded, it's checked that each held point exists and has one team, that each blocked one exists and has none, that silences are in order, and that each target's size is its ellipse's.
-
-The proofs suppose that memory doesn't run out, and that `server/state_machine` runs each command that it's given, one at a time. So a change that the rules allow can still get `ERR down`.
-
-Anything else is only tested. That includes:
-- that confirmed changes survive crashes and disk faults
-- how often an ellipse holds its target, and how close a prediction comes
-- that bearings which agree give the average that's described above, and outweigh a circle that's too small
-- that a report, a bearing's removal or a change of goal takes under a second, with up to 10,000 bearings on a target (slow/many_bearings.py)
-- that choosing a point takes under a second, with 10,000 points and 999 targets that are silent from them all (slow/many_silences.py)
+The scripts in slow/ take minutes, and are run by hand. They test that a dead link returns its point, and that a report or a choice of point takes under a second at the largest sizes.
